@@ -1,0 +1,23 @@
+# Notes
+
+## Open questions
+- **What is a "step" of a head-to-head comparison?** It's taken to be one line of the rules. A line
+  with several measures reads them all from one small table, of the teams that were tied when the
+  line began, as UEFA's rules do. A league that wants a new small table for each measure writes a
+  line for each, or asks for a restart.
+- **Who gets a place that falls among tied teams?** Nobody yet. Each team that could get it is shown
+  with it as uncertain, since choosing one would separate teams that no rule separates.
+- **What happens to a cup's place before the cup has a winner?** It's held back, and not passed down.
+- **What is a "penalty"?** A deduction of points, fair play points for cards, or a ban from a
+  competition. It isn't a shoot-out.
+
+## Rules that must always hold
+1. Every team is in the table once, with the record that its results and penalties give it.
+2. A head-to-head comparison counts only matches among the teams tied at that step.
+3. The reason given for a team standing above the next is true, and is the first rule that
+   separates them.
+4. Teams that no rule separates are shown as tied, and the order of the input changes nothing.
+5. A place passed down from a team that has already qualified goes to the next eligible one. Nobody
+   is skipped, nobody gets two, and a banned team gets none that it's banned from.
+6. A place is shown as certain only if the team gets it however the remaining ties are settled.
+7. Rules or results that make no sense are refused, with what's wrong, and never guessed at.

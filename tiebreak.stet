@@ -1,0 +1,1 @@
+// Ranks a league's teams by its own rules, and explains the order.
