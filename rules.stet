@@ -1,0 +1,80 @@
+// Compiles the text of a competition's rules. README.md describes the language.
+
+import ./measure { Measure, PointsSystem }
+
+pub type Rules {
+  pub readonly points: PointsSystem,
+  // Tied teams go through these in order.
+  pub readonly comparisons: List<Comparison>,
+}
+
+// One measure from one line of the rules.
+pub data Comparison { line: Int, measure: Measure }
+
+// `line` counts from 1, and is 0 if the mistake is something that's missing from the whole text.
+pub data RulesError { line: Int, message: Text }
+
+// What the lines so far have said.
+type Draft { points: PointsSystem? = none, comparisons: List<Comparison> = [] }
+
+// What's wrong with the line that's being read.
+type Mistake { message: Text }
+
+// Compiles a competition's rules, or says which line is wrong.
+export fn compile(source: Str) -> Rules fails RulesError {
+  var draft = Draft {}
+  for index, text in source.lines() {
+    (rule, _comment) = text.cut('#')
+    if rule.is_blank() { continue }
+    line = index + 1
+    draft.add_rule(rule, line) catch mistake { fail RulesError { line, message: mistake.message } }
+  }
+
+  points = draft.points else fail RulesError { line: 0, message: "the rules have no points line" }
+  if draft.comparisons.is_empty() {
+    fail RulesError { line: 0, message: "the rules have nothing to rank teams by" }
+  }
+
+  Rules { points, comparisons: draft.comparisons }
+}
+
+fn Draft.add_rule(edit self, rule: Str, line: Int) {
+  (head, rest) = rule.cut(':')
+  body = rest else fail Mistake { message: "a rule needs a colon, as in \"overall: points\"" }
+  match head.words().list() {
+    ["points"] => {
+      if @points is not none { fail Mistake { message: "there's already a points line" } }
+      @points = parse_points(body)
+    }
+    ["overall"] => {
+      for measure in parse_measures(body) { @comparisons.push(Comparison { line, measure }) }
+    }
+    else => fail Mistake { message: "\"{head.trim()}\" isn't a kind of rule" }
+  }
+}
+
+fn parse_points(text: Str) -> PointsSystem {
+  ["win", win, ",", "draw", draw, ",", "loss", loss] = text.replace(",", " , ").words().list()
+    else fail Mistake { message: "write the points as in \"points: win 3, draw 1, loss 0\"" }
+
+  PointsSystem {
+    win: parse_number(win, 0),
+    draw: parse_number(draw, 0),
+    loss: parse_number(loss, 0),
+  }
+}
+
+fn parse_measures(text: Str) -> List<Measure> { text.split(',').map(name => parse_measure(name)) }
+
+fn parse_measure(text: Str) -> Measure {
+  title = text.words().list().join(" ")
+  Measure.all.first_where(measure => measure.title == title) else {
+    known = Measure.all.map(measure => measure.title).join(", ")
+    fail Mistake { message: "\"{title}\" isn't a measure (choose from {known})" }
+  }
+}
+
+fn parse_number(text: Str, least: u16) -> u16 {
+  if text.to_int() is some(number) and least <= number <= u16.max_value() { return u16(number) }
+  fail Mistake { message: "\"{text}\" isn't a whole number from {least} to {u16.max_value()}" }
+}

@@ -1,0 +1,61 @@
+const three_for_a_win = "points: win 3, draw 1, loss 0\n"
+
+// Returns what's wrong with a rule that follows a good points line.
+fn mistake_in(rule: Str) -> Text {
+  _ = compile(three_for_a_win + rule) catch error {
+    expect error.line == 2
+    return error.message
+  }
+
+  "nothing"
+}
+
+test "each measure becomes a comparison that remembers its line" {
+  rules = compile("points: win 2, draw 1, loss 0\noverall: points\n\noverall: wins, away goals")
+  expect rules.points == PointsSystem { win: 2, draw: 1, loss: 0 }
+  expect rules.comparisons.map(comparison => (comparison.line, comparison.measure))
+    == [(2, Measure.points), (4, Measure.wins), (4, Measure.away_goals)]
+}
+
+test "comments, spacing and Windows line ends don't matter" {
+  rules =
+    compile("# 2027\r\n points :win 3 ,draw  1,loss 0 # usual\r\noverall:\tgoal   difference\r\n")
+  expect rules.points == PointsSystem { win: 3, draw: 1, loss: 0 }
+  expect rules.comparisons.map(comparison => comparison.measure) == [Measure.goal_difference]
+}
+
+test "the rules need a points system and something to rank by" {
+  expect compile("overall: points") fails RulesError {
+    line: 0,
+    message: "the rules have no points line",
+  }
+
+  expect compile(three_for_a_win) fails RulesError {
+    line: 0,
+    message: "the rules have nothing to rank teams by",
+  }
+}
+
+test "a bad points line is refused" {
+  points = each(
+    "win 3, draw 1",
+    "win 3, loss 0, draw 1",
+    "win 3, draw 1, loss -1",
+    "win 65536, draw 1, loss 0",
+    "win 1.5, draw 1, loss 0",
+  )
+  expect compile("points: {points}\noverall: points") fails RulesError { line: 1, .. }
+}
+
+test "a mistake is reported with its line" {
+  expect mistake_in("overall points") == "a rule needs a colon, as in \"overall: points\""
+  expect mistake_in("overal: points") == "\"overal\" isn't a kind of rule"
+  expect mistake_in(three_for_a_win) == "there's already a points line"
+  expect mistake_in("overall: corners")
+    .starts_with("\"corners\" isn't a measure (choose from points,")
+  expect mistake_in("overall: points,").starts_with("\"\" isn't a measure")
+}
+
+test "any text is compiled or refused" (head: Text, body: Text) {
+  _ = compile("{three_for_a_win}{head}:{body}") catch error { expect not error.message.is_empty() }
+}
