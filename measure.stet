@@ -1,5 +1,7 @@
 // The things that teams can be compared on.
 
+import ./season { Game, Team }
+
 // `title` is the measure's name in the rules and in explanations.
 pub table Measure | title: Str         | is_more_better: Bool {
   points          | "points"           | true
@@ -14,3 +16,28 @@ pub table Measure | title: Str         | is_more_better: Bool {
 
 // What a match is worth.
 pub data PointsSystem { win: u16, draw: u16, loss: u16 }
+
+// Returns the team's total for the whole season, with its penalties.
+pub fn Measure.overall(self, team: Team, points: PointsSystem) -> Int {
+  earned = team.games.sum(game => @earned_in(game, points))
+  match self {
+    :points => earned - team.deducted
+    :fair_play => team.fair_play_points
+    else => earned
+  }
+}
+
+fn Measure.earned_in(self, game: Game, points: PointsSystem) -> Int {
+  is_win = game.scored > game.conceded
+  match self {
+    :points if is_win => points.win
+    :points => if game.scored == game.conceded { points.draw } else { points.loss }
+    :goal_difference => game.scored - game.conceded
+    :goals_scored => game.scored
+    :goals_conceded => game.conceded
+    :wins => if is_win { 1 } else { 0 }
+    :away_wins => if is_win and game.is_away { 1 } else { 0 }
+    :away_goals => if game.is_away { game.scored } else { 0 }
+    :fair_play => 0
+  }
+}

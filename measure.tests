@@ -1,0 +1,25 @@
+import ./helpers { season_of }
+import ./season { Penalty }
+
+const points = PointsSystem { win: 100, draw: 10, loss: 1 }
+
+// Returns a team that has won three, drawn one and lost one, and has lost 7 points.
+fn sample_team() -> Team {
+  var season = season_of("ABC", "A 4-1 B, B 0-2 A, A 1-0 C, C 3-3 A, C 2-1 A, B 9-0 C")
+  season.penalties = [Penalty { team: "A", points: 7, fair_play_points: 12 }]
+  season.gather_teams()[0]
+}
+
+test "each measure totals the whole season" {
+  team = sample_team()
+  expect Measure.all.map(measure => "{measure.title} {measure.overall(team, points)}") == [
+    "points 304",
+    "goal difference 5",
+    "goals scored 11",
+    "goals conceded 6",
+    "wins 3",
+    "away wins 1",
+    "away goals 6",
+    "fair play points 12",
+  ]
+}

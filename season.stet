@@ -1,0 +1,85 @@
+// Checks what the caller says about a season, and gathers it by team.
+
+// The state of a season. The order of these lists makes no difference to the table.
+pub data Season {
+  teams: List<Text>,
+  results: List<MatchResult> = [],
+  penalties: List<Penalty> = [],
+}
+
+// The final score of a match, or the score so far of one that's being played.
+pub data MatchResult { home: Text, away: Text, home_goals: Int, away_goals: Int }
+
+// A team's penalties add up.
+pub data Penalty {
+  team: Text,
+  // These are taken off the team's points.
+  points: Int = 0,
+  // These are for cards, and count only where the rules rank by them.
+  fair_play_points: Int = 0,
+}
+
+// Says which part of a Season is wrong, and how.
+pub data SeasonError { message: Text }
+
+// All that a team can be ranked on.
+pub data Team { name: Text, games: List<Game> = [], deducted: Int = 0, fair_play_points: Int = 0 }
+
+// A match, as one of its two teams saw it.
+pub data Game { opponent: Text, scored: Int, conceded: Int, is_away: Bool }
+
+// Returns the teams in order of name, so that nothing later can depend on the caller's order.
+pub fn Season.gather_teams(self) -> List<Team> fails SeasonError {
+  var teams = Map<Text, Team>()
+  for name in @teams {
+    if name.is_blank() { fail SeasonError { message: "a team has no name" } }
+    if teams.has(name) { fail SeasonError { message: "\"{name}\" is listed twice" } }
+    teams[name] = Team { name }
+  }
+
+  for played in @results {
+    add_result(edit teams, played) catch error {
+      fail SeasonError { message: "{played.home} v {played.away}: {error.message}" }
+    }
+  }
+
+  for penalty in @penalties {
+    add_penalty(edit teams, penalty) catch error {
+      fail SeasonError { message: "penalty for {penalty.team}: {error.message}" }
+    }
+  }
+
+  teams.values().sorted_by(team => team.name[..])
+}
+
+fn add_result(edit teams: Map<Text, Team>, played: MatchResult) {
+  MatchResult { home, away, home_goals, away_goals } = played
+  if home == away { fail SeasonError { message: "a team can't play itself" } }
+  check_amount(home_goals, "goals")
+  check_amount(away_goals, "goals")
+
+  edit host = teams.get(home) else fail unknown_team(home)
+  host.games.push(Game { opponent: away, scored: home_goals, conceded: away_goals, is_away: false })
+  edit guest = teams.get(away) else fail unknown_team(away)
+  guest.games.push(Game { opponent: home, scored: away_goals, conceded: home_goals, is_away: true })
+}
+
+fn add_penalty(edit teams: Map<Text, Team>, penalty: Penalty) {
+  check_amount(penalty.points, "points")
+  check_amount(penalty.fair_play_points, "fair play points")
+
+  edit team = teams.get(penalty.team) else fail unknown_team(penalty.team)
+  team.deducted += penalty.points
+  team.fair_play_points += penalty.fair_play_points
+}
+
+// The upper limit keeps a season's totals far from overflowing.
+fn check_amount(amount: Int, unit: Str) {
+  if u16.of(amount) is none {
+    fail SeasonError { message: "{unit} must be from 0 to {u16.max_value()}, not {amount}" }
+  }
+}
+
+fn unknown_team(name: Str) -> SeasonError {
+  SeasonError { message: "\"{name}\" isn't one of the season's teams" }
+}
