@@ -1,3 +1,61 @@
 // Ranks a league's teams by its own rules, and explains the order.
 
-import ./rules
+import ./measure { Measure, PointsSystem }
+import ./ranking { Reason }
+import ./rules { Rules }
+import ./season { Season, SeasonError, Team }
+
+// One team's line in the table.
+pub data Row {
+  // One more than the number of teams above it, so tied teams have the same position.
+  position: Int,
+  team: Text,
+  is_tied: Bool,
+  record: Record,
+  // Why it stands above the next row. It's none in the last row, or if the two are tied.
+  reason: Reason?,
+}
+
+// A team's whole season. `points` is what's left once `deducted` has been taken off.
+pub data Record {
+  played: Int,
+  won: Int,
+  drawn: Int,
+  lost: Int,
+  goals_scored: Int,
+  goals_conceded: Int,
+  deducted: Int,
+  points: Int,
+}
+
+// Returns the table as the season stands, best team first. Tied teams are listed by name.
+export fn standings(rules: Rules, season: Season) -> List<Row> fails SeasonError {
+  var rows = List<Row>()
+  for tier in ranking.rank(rules, season.gather_teams()) {
+    position = rows.size + 1
+    for at, team in tier.teams {
+      rows.push(Row {
+        position,
+        team: team.name,
+        is_tied: tier.teams.size > 1,
+        record: record_of(team, rules.points),
+        reason: if at == tier.teams.size - 1 { tier.reason } else { none },
+      })
+    }
+  }
+
+  rows
+}
+
+fn record_of(team: Team, points: PointsSystem) -> Record {
+  Record {
+    played: team.games.size,
+    won: Measure.wins.overall(team, points),
+    drawn: team.games.count(game => game.scored == game.conceded),
+    lost: team.games.count(game => game.scored < game.conceded),
+    goals_scored: Measure.goals_scored.overall(team, points),
+    goals_conceded: Measure.goals_conceded.overall(team, points),
+    deducted: team.deducted,
+    points: Measure.points.overall(team, points),
+  }
+}
