@@ -41,3 +41,6 @@ fn Measure.earned_in(self, game: Game, points: PointsSystem) -> Int {
     :fair_play => 0
   }
 }
+
+// Returns the measure's name, as the rules spell it.
+export fn measure_title(measure: Measure) -> Str { measure.title }

@@ -1,0 +1,3 @@
+module tiebreak
+
+go 1.24

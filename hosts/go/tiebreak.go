@@ -1,0 +1,67 @@
+// Package tiebreak ranks a league's teams by its own rules, and explains the order.
+//
+// Compile the rules once, and call Table whenever a score changes.
+package tiebreak
+
+import "fmt"
+
+// Season is the state of a season. The order of its lists makes no difference to the table.
+type Season struct {
+	Teams     []string
+	Results   []Result
+	Penalties []Penalty
+}
+
+// Result is the final score of a match, or the score so far of one that's being played.
+type Result struct {
+	Home, Away           string
+	HomeGoals, AwayGoals int
+}
+
+// Penalty is a sanction on a team. A team's penalties add up.
+type Penalty struct {
+	Team           string
+	Points         int // Points are taken off the team's total, so this isn't negative.
+	FairPlayPoints int // FairPlayPoints are for cards, and count only where the rules rank by them.
+}
+
+// Row is one team's line in the table.
+type Row struct {
+	Position int // Position is one more than the number of teams above, so tied teams share it.
+	Team     string
+	Tied     bool
+	Record
+	Reason *Reason // Reason is nil in the last row, and if the team is tied with the next.
+}
+
+// Record is a team's whole season. Points is what's left once Deducted has been taken off.
+type Record struct {
+	Played, Won, Drawn, Lost   int
+	GoalsScored, GoalsConceded int
+	Deducted, Points           int
+}
+
+// Reason is the comparison that put a team above the next one.
+type Reason struct {
+	Line             int    // Line is the line of the rules that asked for it.
+	Measure          string // Measure is spelled as in the rules, such as "goal difference".
+	Value, NextValue int
+}
+
+// RulesError says why rules can't be compiled.
+type RulesError struct {
+	Line    int // Line counts from 1, and is 0 if the mistake is in the text as a whole.
+	Message string
+}
+
+func (e *RulesError) Error() string {
+	if e.Line == 0 {
+		return e.Message
+	}
+	return fmt.Sprintf("line %d: %s", e.Line, e.Message)
+}
+
+// SeasonError says which part of a Season is wrong, and how.
+type SeasonError struct{ Message string }
+
+func (e *SeasonError) Error() string { return e.Message }

@@ -1,0 +1,120 @@
+package tiebreak
+
+import (
+	"errors"
+	"reflect"
+	"runtime"
+	"sync"
+	"testing"
+)
+
+const byPoints = "points: win 3, draw 1, loss 0\noverall: points\n"
+
+func mustCompile(t testing.TB, source string) *Rules {
+	t.Helper()
+	rules, err := Compile(source)
+	if err != nil {
+		t.Fatal(err)
+	}
+	return rules
+}
+
+func mustTable(t testing.TB, rules *Rules, season Season) []Row {
+	t.Helper()
+	rows, err := rules.Table(season)
+	if err != nil {
+		t.Fatal(err)
+	}
+	return rows
+}
+
+func expectEqual(t *testing.T, got, want any) {
+	t.Helper()
+	if !reflect.DeepEqual(got, want) {
+		t.Errorf("got  %+v\nwant %+v", got, want)
+	}
+}
+
+func TestRecordsAndReasonsReachGo(t *testing.T) {
+	rows := mustTable(t, mustCompile(t, byPoints+"overall: fair play points"), Season{
+		Teams: []string{"Örebro", "Malmö"},
+		Results: []Result{
+			{"Malmö", "Örebro", 4, 1}, {"Örebro", "Malmö", 0, 2}, {"Malmö", "Örebro", 5, 0},
+			{"Örebro", "Malmö", 3, 3}, {"Örebro", "Malmö", 2, 1}, {"Malmö", "Örebro", 1, 1},
+		},
+		Penalties: []Penalty{{Team: "Malmö", Points: 6}, {Team: "Örebro", FairPlayPoints: 9}},
+	})
+	expectEqual(t, rows[0].Record, Record{
+		Played: 6, Won: 3, Drawn: 2, Lost: 1, GoalsScored: 16, GoalsConceded: 7, Deducted: 6, Points: 5,
+	})
+	expectEqual(t, rows[0].Reason, &Reason{Line: 3, Measure: "fair play points", NextValue: 9})
+	expectEqual(t, []any{rows[1].Position, rows[1].Team, rows[1].Tied}, []any{2, "Örebro", false})
+	expectEqual(t, rows[1].Reason, (*Reason)(nil))
+}
+
+func TestEmptySeason(t *testing.T) {
+	expectEqual(t, len(mustTable(t, mustCompile(t, byPoints), Season{})), 0)
+}
+
+func TestBadRules(t *testing.T) {
+	for source, want := range map[string]string{
+		"":                        "the rules have no points line",
+		byPoints + "luck: of old": `line 3: "luck" isn't a kind of rule`,
+	} {
+		_, err := Compile(source)
+		var mistake *RulesError
+		if !errors.As(err, &mistake) || err.Error() != want {
+			t.Errorf("got %v, want %s", err, want)
+		}
+	}
+}
+
+func TestBadSeason(t *testing.T) {
+	season := Season{Teams: []string{"A", "B"}, Results: []Result{{"A", "B", -1, 0}}}
+	_, err := mustCompile(t, byPoints).Table(season)
+	expectEqual(t, err, &SeasonError{"A v B: goals must be from 0 to 65535, not -1"})
+	_, err = mustCompile(t, byPoints).Table(Season{Teams: []string{""}})
+	expectEqual(t, err, &SeasonError{"a team has no name"})
+}
+
+func TestTextThatIsNotUTF8(t *testing.T) {
+	rules := mustCompile(t, byPoints)
+	_, err := rules.Table(Season{Teams: []string{"Malm\xf6"}})
+	expectEqual(t, err, &SeasonError{`"Malm\xf6" isn't valid UTF-8`})
+	_, err = Compile(byPoints + "# Malm\xf6")
+	expectEqual(t, err, &RulesError{Message: "the rules aren't valid UTF-8"})
+	expectEqual(t, mustTable(t, rules, Season{Teams: []string{"A", "B"}})[1].Tied, true)
+}
+
+func TestRulesThatWereNeverCompiled(t *testing.T) {
+	if _, err := new(Rules).Table(Season{}); err == nil {
+		t.Error("got a table")
+	}
+}
+
+func TestGoroutinesShareRules(t *testing.T) {
+	shared := mustCompile(t, byPoints+"overall: goals scored")
+	var group sync.WaitGroup
+	for worker := range 8 {
+		group.Add(1)
+		go func() {
+			defer group.Done()
+			for round := range 200 {
+				goals := worker*1000 + round + 1
+				season := Season{Teams: []string{"A", "B"}, Results: []Result{{"A", "B", 0, goals}}}
+				rows, err := shared.Table(season)
+				if err != nil || rows[0].Team != "B" || rows[0].GoalsScored != goals {
+					t.Errorf("got %v, %v for %d goals", rows, err, goals)
+				}
+				// Other rules are freed while these are in use.
+				if _, err := Compile(byPoints); err != nil {
+					t.Error(err)
+				}
+				if round%50 == 0 {
+					runtime.GC()
+				}
+			}
+		}()
+	}
+	group.Wait()
+}
