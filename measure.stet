@@ -3,15 +3,15 @@
 import ./season { Game, Team }
 
 // `title` is the measure's name in the rules and in explanations.
-pub table Measure | title: Str         | is_more_better: Bool {
-  points          | "points"           | true
-  goal_difference | "goal difference"  | true
-  goals_scored    | "goals scored"     | true
-  goals_conceded  | "goals conceded"   | false
-  wins            | "wins"             | true
-  away_wins       | "away wins"        | true
-  away_goals      | "away goals"       | true
-  fair_play       | "fair play points" | false
+pub table Measure | title: Str         | is_more_better: Bool | is_from_matches: Bool {
+  points          | "points"           | true                 | true
+  goal_difference | "goal difference"  | true                 | true
+  goals_scored    | "goals scored"     | true                 | true
+  goals_conceded  | "goals conceded"   | false                | true
+  wins            | "wins"             | true                 | true
+  away_wins       | "away wins"        | true                 | true
+  away_goals      | "away goals"       | true                 | true
+  fair_play       | "fair play points" | false                | false
 }
 
 // What a match is worth.
@@ -25,6 +25,11 @@ pub fn Measure.overall(self, team: Team, points: PointsSystem) -> Int {
     :fair_play => team.fair_play_points
     else => earned
   }
+}
+
+// Returns the team's total from just its matches against `rivals`. Penalties don't count there.
+pub fn Measure.head_to_head(self, team: Team, points: PointsSystem, rivals: Set<Text>) -> Int {
+  team.games.sum(game => if rivals.has(game.opponent) { @earned_in(game, points) } else { 0 })
 }
 
 fn Measure.earned_in(self, game: Game, points: PointsSystem) -> Int {

@@ -23,3 +23,9 @@ test "each measure totals the whole season" {
     "fair play points 12",
   ]
 }
+
+test "a head-to-head total leaves out other opponents and penalties" {
+  rivals = Set.of(season_of("AC").teams)
+  expect Measure.points.head_to_head(sample_team(), points, rivals) == 111
+  expect Measure.away_goals.head_to_head(sample_team(), points, rivals) == 4
+}

@@ -9,7 +9,21 @@ pub type Rules {
 }
 
 // One measure from one line of the rules.
-pub data Comparison { line: Int, measure: Measure }
+pub data Comparison {
+  line: Int,
+  measure: Measure,
+  is_head_to_head: Bool = false,
+  // The position of its line's first comparison. Those of one line share one small table.
+  line_start: Size,
+  // If the tie has shrunk since its line began, this comparison sends it back to `line_start`.
+  restarts: Bool = false,
+}
+
+// When a head-to-head line starts again with a new small table, for the teams that are still tied.
+type Restart = at_once | after_table
+
+// What may follow the measures on a head-to-head line.
+type Options { restart: Restart? = none }
 
 // `line` counts from 1, and is 0 if the mistake is something that's missing from the whole text.
 pub data RulesError { line: Int, message: Text }
@@ -46,11 +60,55 @@ fn Draft.add_rule(edit self, rule: Str, line: Int) {
       if @points is not none { fail Mistake { message: "there's already a points line" } }
       @points = parse_points(body)
     }
-    ["overall"] => {
-      for measure in parse_measures(body) { @comparisons.push(Comparison { line, measure }) }
-    }
+    ["overall"] => @add_overall(body, line)
+    ["head-to-head"] => @add_head_to_head(body, line)
     else => fail Mistake { message: "\"{head.trim()}\" isn't a kind of rule" }
   }
+}
+
+fn Draft.add_overall(edit self, body: Str, line: Int) {
+  line_start = @comparisons.size
+  for measure in parse_measures(body) {
+    @comparisons.push(Comparison { line, measure, line_start })
+  }
+}
+
+fn Draft.add_head_to_head(edit self, body: Str, line: Int) {
+  parts = body.split(';').list()
+  measures = parse_measures(parts[0])
+  var options = Options {}
+  for option in parts[1..] { options.add(option) }
+
+  line_start = @comparisons.size
+  for at, measure in measures {
+    if not measure.is_from_matches {
+      fail Mistake { message: "\"{measure.title}\" can't be compared head-to-head" }
+    }
+
+    restarts = match options.restart {
+      some(:at_once) => true
+      some(:after_table) => at == measures.size - 1
+      none => false
+    }
+
+    @comparisons.push(Comparison { line, measure, is_head_to_head: true, line_start, restarts })
+  }
+}
+
+fn Options.add(edit self, text: Str) {
+  match text.words().list() {
+    ["restart", "at", "once"] => set_once(edit @restart, Restart.at_once, text)
+    ["restart", "after", "the", "table"] => set_once(edit @restart, Restart.after_table, text)
+    else => fail Mistake { message: "\"{text.trim()}\" isn't an option of a head-to-head rule" }
+  }
+}
+
+fn set_once<T>(edit option: T?, take value: T, text: Str) {
+  if option is not none {
+    fail Mistake { message: "\"{text.trim()}\" repeats or contradicts an earlier option" }
+  }
+
+  option = value
 }
 
 fn parse_points(text: Str) -> PointsSystem {

@@ -56,6 +56,16 @@ test "a mistake is reported with its line" {
   expect mistake_in("overall: points,").starts_with("\"\" isn't a measure")
 }
 
+test "a head-to-head line that makes no sense is refused" {
+  expect mistake_in("head-to-head: fair play points")
+    == "\"fair play points\" can't be compared head-to-head"
+  expect mistake_in("head-to-head: points; restart")
+    == "\"restart\" isn't an option of a head-to-head rule"
+  expect mistake_in("head-to-head: points; restart at once; restart after the table")
+    == "\"restart after the table\" repeats or contradicts an earlier option"
+  expect mistake_in("overall: points; restart at once").contains("isn't a measure")
+}
+
 test "any text is compiled or refused" (head: Text, body: Text) {
   _ = compile("{three_for_a_win}{head}:{body}") catch error { expect not error.message.is_empty() }
 }

@@ -60,3 +60,76 @@ test "fewer goals conceded and fewer fair play points are better" {
   season.penalties = [Penalty { team: "C", fair_play_points: 1 }]
   expect order_of(table_of("overall: goals conceded, fair play points", season)) == "1D 2C 3A= 3B="
 }
+
+// Returns a season in which deductions leave all of `tied` on no points, and the rest below them.
+fn season_with_tie(tied: Str, teams: Str, scores: Str) -> Season {
+  var season = season_of(teams, scores)
+  for row in table_of("", copy season) {
+    points = row.record.points + if tied.contains(row.team) { 0 } else { 1 }
+    season.penalties.push(Penalty { team: row.team, points })
+  }
+
+  season
+}
+
+test "a head-to-head comparison ignores matches against teams outside the tie" {
+  season = season_with_tie("AB", "ABC", "B 1-0 A, A 9-0 C, C 9-0 B")
+  rows = table_of("head-to-head: goal difference", season)
+  expect order_of(rows) == "1B 2A 3C"
+  expect rows[0].reason == Reason {
+    line: 3,
+    measure: :goal_difference,
+    among: some(["A", "B"]),
+    value: 1,
+    next_value: -1,
+  }
+}
+
+test "teams that beat each other in a circle stay tied, even with a restart" {
+  option = each("", "; restart at once", "; restart after the table")
+  season = season_of("ABC", "A 1-0 B, B 1-0 C, C 1-0 A")
+  expect order_of(table_of("head-to-head: points, goal difference{option}", season))
+    == "1A= 1B= 1C="
+}
+
+test "a restart at once drops the matches of a team that has separated" {
+  // C is last on points in the small table. A beat C by more, but B beat A.
+  season = season_with_tie("ABC", "ABC", "B 1-0 A, A 9-0 C, A 9-0 C, B 1-0 C")
+  rule = "head-to-head: points, goal difference"
+  expect order_of(table_of(rule, season)) == "1A 2B 3C"
+  expect order_of(table_of("{rule}; restart after the table", season)) == "1A 2B 3C"
+
+  rows = table_of("{rule}; restart at once", season)
+  expect order_of(rows) == "1B 2A 3C"
+  expect rows[0].reason is some(Reason { measure: :points, among: some(["A", "B"]), .. })
+  expect rows[1].reason is some(Reason { measure: :points, among: some(["A", "B", "C"]), .. })
+}
+
+test "a restart after the table is for teams that all of its measures leave level" {
+  // A and B both have 6 points and a goal difference of 2 in the small table.
+  season = season_with_tie("ABC", "ABC", "B 1-0 A, A 2-0 C, A 1-0 C, B 1-0 C")
+  rule = "head-to-head: points, goal difference"
+  expect order_of(table_of(rule, season)) == "1A= 1B= 3C"
+  expect order_of(table_of("{rule}; restart after the table", season)) == "1B 2A 3C"
+}
+
+test "each line makes a new small table, of the teams that are tied by then" {
+  season = season_with_tie("ABC", "ABC", "B 1-0 A, A 9-0 C, A 9-0 C, B 1-0 C")
+  expect order_of(table_of("head-to-head: points\nhead-to-head: goal difference", season))
+    == "1B 2A 3C"
+}
+
+test "a line restarts as often as the tie shrinks" {
+  // Only the last team in the chain has no win, so each table separates just that one.
+  season = season_with_tie("ABCDE", "ABCDE", "E 1-0 D, D 1-0 C, C 1-0 B, B 1-0 A")
+  expect order_of(table_of("head-to-head: wins; restart at once", season)) == "1E 2D 3C 4B 5A"
+}
+
+test "Euro 2020's group B, where three teams had 3 points" {
+  // Belgium, Denmark, Finland and Russia.
+  season = season_of("BDFR", "D 0-1 F, B 3-0 R, F 0-1 R, D 1-2 B, R 1-4 D, F 0-2 B")
+  rows =
+    table_of("head-to-head: points, goal difference, goals scored; restart after the table", season)
+  expect order_of(rows) == "1B 2D 3F 4R"
+  expect rows[1].reason is some(Reason { measure: :goal_difference, value: 2, next_value: 0, .. })
+}

@@ -188,9 +188,14 @@ func goReason(optional C.tiebreak_ReasonOrNone) *Reason {
 	}
 	reason := optional.value
 	title := C.tiebreak_measure_title(reason.measure)
+	var among []string
+	if reason.among.is_some {
+		among = goSlice(reason.among.value.data, reason.among.value.size, goString)
+	}
 	return &Reason{
 		Line:      int(reason.line),
 		Measure:   C.GoStringN(title.data, C.int(title.size)),
+		Among:     among,
 		Value:     int(reason.value),
 		NextValue: int(reason.next_value),
 	}

@@ -43,8 +43,9 @@ type Record struct {
 
 // Reason is the comparison that put a team above the next one.
 type Reason struct {
-	Line             int    // Line is the line of the rules that asked for it.
-	Measure          string // Measure is spelled as in the rules, such as "goal difference".
+	Line             int      // Line is the line of the rules that asked for it.
+	Measure          string   // Measure is spelled as in the rules, such as "goal difference".
+	Among            []string // Among has the teams of a head-to-head table, and is nil for the whole season.
 	Value, NextValue int
 }
 

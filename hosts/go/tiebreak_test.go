@@ -52,6 +52,16 @@ func TestRecordsAndReasonsReachGo(t *testing.T) {
 	expectEqual(t, rows[1].Reason, (*Reason)(nil))
 }
 
+func TestHeadToHeadReasonNamesItsTeams(t *testing.T) {
+	rows := mustTable(t, mustCompile(t, byPoints+"head-to-head: goals scored"), Season{
+		Teams:   []string{"A", "B", "C"},
+		Results: []Result{{"B", "A", 2, 1}, {"A", "C", 9, 0}},
+	})
+	expectEqual(t, rows[0].Reason, &Reason{
+		Line: 3, Measure: "goals scored", Among: []string{"A", "B"}, Value: 2, NextValue: 1,
+	})
+}
+
 func TestEmptySeason(t *testing.T) {
 	expectEqual(t, len(mustTable(t, mustCompile(t, byPoints), Season{})), 0)
 }
