@@ -12,6 +12,7 @@ pub table Measure | title: Str         | is_more_better: Bool | is_from_matches:
   away_wins       | "away wins"        | true                 | true
   away_goals      | "away goals"       | true                 | true
   fair_play       | "fair play points" | false                | false
+  lots            | "lots"             | false                | false
 }
 
 // What a match is worth.
@@ -23,6 +24,7 @@ pub fn Measure.overall(self, team: Team, points: PointsSystem) -> Int {
   match self {
     :points => earned - team.deducted
     :fair_play => team.fair_play_points
+    :lots => team.lot else panic("lots are only compared among teams that all have one")
     else => earned
   }
 }
@@ -43,7 +45,7 @@ fn Measure.earned_in(self, game: Game, points: PointsSystem) -> Int {
     :wins => if is_win { 1 } else { 0 }
     :away_wins => if is_win and game.is_away { 1 } else { 0 }
     :away_goals => if game.is_away { game.scored } else { 0 }
-    :fair_play => 0
+    :fair_play | :lots => 0
   }
 }
 

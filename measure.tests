@@ -1,5 +1,5 @@
 import ./helpers { season_of }
-import ./season { Penalty }
+import ./season { Lot, Penalty }
 
 const points = PointsSystem { win: 100, draw: 10, loss: 1 }
 
@@ -7,6 +7,7 @@ const points = PointsSystem { win: 100, draw: 10, loss: 1 }
 fn sample_team() -> Team {
   var season = season_of("ABC", "A 4-1 B, B 0-2 A, A 1-0 C, C 3-3 A, C 2-1 A, B 9-0 C")
   season.penalties = [Penalty { team: "A", points: 7, fair_play_points: 12 }]
+  season.lots = [Lot { team: "A", number: 2 }]
   season.gather_teams()[0]
 }
 
@@ -21,6 +22,7 @@ test "each measure totals the whole season" {
     "away wins 1",
     "away goals 6",
     "fair play points 12",
+    "lots 2",
   ]
 }
 

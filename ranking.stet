@@ -70,6 +70,8 @@ fn advance(rules: Rules, tie: Tie, take part: Tier) -> Tie {
 // Makes the tie's next comparison, and returns a tier for each value, best first.
 fn split(rules: Rules, tie: Tie) -> List<Tier> {
   comparison = rules.comparisons[tie.next]
+  if not applies(comparison, tie.tier.teams) { return [tie.tier] }
+
   measure = comparison.measure
   scores = tie.tier.teams
     .map(team => Score { team, value: value_of(team, comparison, rules.points, tie.rivals) })
@@ -95,6 +97,20 @@ fn split(rules: Rules, tie: Tie) -> List<Tier> {
   // The last of them stands above whatever the whole tie stood above, for the same reason.
   tiers.push(Tier { teams: level, reason: tie.tier.reason })
   tiers
+}
+
+// A condition that holds for a tie holds for each part of it, so a line is never left half done.
+fn applies(comparison: Comparison, teams: [Frozen<Team>]) -> Bool {
+  if comparison.measure is :lots and teams.any(team => team.lot is none) { return false }
+  if comparison.conditions.max_teams is some(most) and teams.size > most { return false }
+  least = comparison.conditions.min_meetings else return true
+  teams.all(team => has_met_all(team, teams, least))
+}
+
+fn has_met_all(team: Team, teams: [Frozen<Team>], least: Int) -> Bool {
+  var meetings = Map<Text, Int>()
+  for game in team.games { meetings.increment(game.opponent) }
+  teams.all(other => other.name == team.name or (meetings.get(other.name) else 0) >= least)
 }
 
 fn value_of(team: Team, comparison: Comparison, points: PointsSystem, rivals: Set<Text>) -> Int {

@@ -17,13 +17,21 @@ pub data Comparison {
   line_start: Size,
   // If the tie has shrunk since its line began, this comparison sends it back to `line_start`.
   restarts: Bool = false,
+  conditions: Conditions = Conditions {},
+}
+
+// A comparison is skipped for a tie that doesn't meet these.
+pub data Conditions {
+  // Each pair of tied teams has to have played each other at least this often.
+  min_meetings: u16? = none,
+  max_teams: u16? = none,
 }
 
 // When a head-to-head line starts again with a new small table, for the teams that are still tied.
 type Restart = at_once | after_table
 
 // What may follow the measures on a head-to-head line.
-type Options { restart: Restart? = none }
+type Options { restart: Restart? = none, conditions: Conditions = Conditions {} }
 
 // `line` counts from 1, and is 0 if the mistake is something that's missing from the whole text.
 pub data RulesError { line: Int, message: Text }
@@ -91,7 +99,14 @@ fn Draft.add_head_to_head(edit self, body: Str, line: Int) {
       none => false
     }
 
-    @comparisons.push(Comparison { line, measure, is_head_to_head: true, line_start, restarts })
+    @comparisons.push(Comparison {
+      line,
+      measure,
+      is_head_to_head: true,
+      line_start,
+      restarts,
+      conditions: options.conditions,
+    })
   }
 }
 
@@ -99,6 +114,10 @@ fn Options.add(edit self, text: Str) {
   match text.words().list() {
     ["restart", "at", "once"] => set_once(edit @restart, Restart.at_once, text)
     ["restart", "after", "the", "table"] => set_once(edit @restart, Restart.after_table, text)
+    ["after", count, "meeting" | "meetings"] =>
+      set_once(edit @conditions.min_meetings, parse_number(count, 1), text)
+    ["at", "most", count, "teams"] =>
+      set_once(edit @conditions.max_teams, parse_number(count, 2), text)
     else => fail Mistake { message: "\"{text.trim()}\" isn't an option of a head-to-head rule" }
   }
 }

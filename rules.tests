@@ -63,6 +63,11 @@ test "a head-to-head line that makes no sense is refused" {
     == "\"restart\" isn't an option of a head-to-head rule"
   expect mistake_in("head-to-head: points; restart at once; restart after the table")
     == "\"restart after the table\" repeats or contradicts an earlier option"
+  expect mistake_in("head-to-head: points; at most 1 teams")
+    == "\"1\" isn't a whole number from 2 to 65535"
+  expect mistake_in("head-to-head: points; after 0 meetings")
+    == "\"0\" isn't a whole number from 1 to 65535"
+  expect mistake_in("head-to-head: lots") == "\"lots\" can't be compared head-to-head"
   expect mistake_in("overall: points; restart at once").contains("isn't a measure")
 }
 

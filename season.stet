@@ -5,6 +5,7 @@ pub data Season {
   teams: List<Text>,
   results: List<MatchResult> = [],
   penalties: List<Penalty> = [],
+  lots: List<Lot> = [],
 }
 
 // The final score of a match, or the score so far of one that's being played.
@@ -19,11 +20,20 @@ pub data Penalty {
   fair_play_points: Int = 0,
 }
 
+// Where a team came in a drawing of lots, or in a play-off. A lower number is better.
+pub data Lot { team: Text, number: Int }
+
 // Says which part of a Season is wrong, and how.
 pub data SeasonError { message: Text }
 
 // All that a team can be ranked on.
-pub data Team { name: Text, games: List<Game> = [], deducted: Int = 0, fair_play_points: Int = 0 }
+pub data Team {
+  name: Text,
+  games: List<Game> = [],
+  deducted: Int = 0,
+  fair_play_points: Int = 0,
+  lot: Int? = none,
+}
 
 // A match, as one of its two teams saw it.
 pub data Game { opponent: Text, scored: Int, conceded: Int, is_away: Bool }
@@ -49,6 +59,12 @@ pub fn Season.gather_teams(self) -> List<Team> fails SeasonError {
     }
   }
 
+  for lot in @lots {
+    add_lot(edit teams, lot) catch error {
+      fail SeasonError { message: "lot for {lot.team}: {error.message}" }
+    }
+  }
+
   teams.values().sorted_by(team => team.name[..])
 }
 
@@ -71,6 +87,14 @@ fn add_penalty(edit teams: Map<Text, Team>, penalty: Penalty) {
   edit team = teams.get(penalty.team) else fail unknown_team(penalty.team)
   team.deducted += penalty.points
   team.fair_play_points += penalty.fair_play_points
+}
+
+fn add_lot(edit teams: Map<Text, Team>, lot: Lot) {
+  check_amount(lot.number, "the number")
+
+  edit team = teams.get(lot.team) else fail unknown_team(lot.team)
+  if team.lot is not none { fail SeasonError { message: "the team already has one" } }
+  team.lot = lot.number
 }
 
 // The upper limit keeps a season's totals far from overflowing.

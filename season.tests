@@ -54,3 +54,13 @@ test "an impossible penalty is refused" {
   season.penalties = [Penalty { team: "A", fair_play_points: -1 }]
   expect refusal_of(season) == "penalty for A: fair play points must be from 0 to 65535, not -1"
 }
+
+test "an impossible lot is refused" {
+  var season = season_of("AB")
+  season.lots = [Lot { team: "X", number: 1 }]
+  expect refusal_of(season) == "lot for X: \"X\" isn't one of the season's teams"
+  season.lots = [Lot { team: "A", number: -1 }]
+  expect refusal_of(season) == "lot for A: the number must be from 0 to 65535, not -1"
+  season.lots = [Lot { team: "A", number: 1 }, Lot { team: "A", number: 2 }]
+  expect refusal_of(season) == "lot for A: the team already has one"
+}

@@ -1,6 +1,6 @@
 import ./helpers { season_of }
 import ./rules { compile }
-import ./season { Penalty }
+import ./season { Lot, Penalty }
 
 // Points are compared on line 2, so the tiebreakers begin on line 3.
 fn table_of(tiebreakers: Str, season: Season) -> List<Row> {
@@ -132,4 +132,27 @@ test "Euro 2020's group B, where three teams had 3 points" {
     table_of("head-to-head: points, goal difference, goals scored; restart after the table", season)
   expect order_of(rows) == "1B 2D 3F 4R"
   expect rows[1].reason is some(Reason { measure: :goal_difference, value: 2, next_value: 0, .. })
+}
+
+test "a head-to-head line can wait until the tied teams have all met often enough" {
+  rules = "head-to-head: points; after 2 meetings\noverall: goal difference"
+  expect order_of(table_of(rules, season_with_tie("AB", "ABC", "B 1-0 A, A 9-0 C"))) == "1A 2B 3C"
+
+  twice = "B 1-0 A, A 0-0 B, A 9-0 C"
+  expect order_of(table_of(rules, season_with_tie("AB", "ABC", twice))) == "1B 2A 3C"
+  expect order_of(table_of(rules, season_with_tie("ABC", "ABC", twice))) == "1A 2B 3C"
+}
+
+test "a head-to-head line can be just for small ties" {
+  rules = "head-to-head: wins; at most 2 teams"
+  expect order_of(table_of(rules, season_with_tie("AB", "ABC", "B 1-0 A"))) == "1B 2A 3C"
+  expect order_of(table_of(rules, season_with_tie("ABC", "ABC", "B 1-0 A"))) == "1A= 1B= 1C="
+}
+
+test "lots settle a tie only when all of its teams have drawn" {
+  var season = season_of("ABC")
+  season.lots = [Lot { team: "C", number: 1 }, Lot { team: "A", number: 2 }]
+  expect order_of(table_of("overall: lots", season)) == "1A= 1B= 1C="
+  season.lots.push(Lot { team: "B", number: 3 })
+  expect order_of(table_of("overall: lots", season)) == "1C 2A 3B"
 }

@@ -123,6 +123,7 @@ func (l *loan) season(season Season) (lent C.tiebreak_Season) {
 	lent.teams.data, lent.teams.size = lendSlice(l, season.Teams, l.text)
 	lent.results.data, lent.results.size = lendSlice(l, season.Results, l.result)
 	lent.penalties.data, lent.penalties.size = lendSlice(l, season.Penalties, l.penalty)
+	lent.lots.data, lent.lots.size = lendSlice(l, season.Lots, l.lot)
 	return lent
 }
 
@@ -141,6 +142,10 @@ func (l *loan) penalty(penalty Penalty) C.tiebreak_Penalty {
 		points:           C.int64_t(penalty.Points),
 		fair_play_points: C.int64_t(penalty.FairPlayPoints),
 	}
+}
+
+func (l *loan) lot(lot Lot) C.tiebreak_Lot {
+	return C.tiebreak_Lot{team: l.text(lot.Team), number: C.int64_t(lot.Number)}
 }
 
 func (l *loan) text(text string) C.tiebreak_Text {

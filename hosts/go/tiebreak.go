@@ -10,6 +10,7 @@ type Season struct {
 	Teams     []string
 	Results   []Result
 	Penalties []Penalty
+	Lots      []Lot
 }
 
 // Result is the final score of a match, or the score so far of one that's being played.
@@ -23,6 +24,12 @@ type Penalty struct {
 	Team           string
 	Points         int // Points are taken off the team's total, so this isn't negative.
 	FairPlayPoints int // FairPlayPoints are for cards, and count only where the rules rank by them.
+}
+
+// Lot is where a team came in a drawing of lots, or in a play-off. A lower number is better.
+type Lot struct {
+	Team   string
+	Number int
 }
 
 // Row is one team's line in the table.

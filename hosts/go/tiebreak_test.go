@@ -62,6 +62,13 @@ func TestHeadToHeadReasonNamesItsTeams(t *testing.T) {
 	})
 }
 
+func TestLots(t *testing.T) {
+	season := Season{Teams: []string{"A", "B"}, Lots: []Lot{{"A", 2}, {"B", 1}}}
+	rows := mustTable(t, mustCompile(t, byPoints+"overall: lots"), season)
+	expectEqual(t, rows[0].Team, "B")
+	expectEqual(t, rows[0].Reason, &Reason{Line: 3, Measure: "lots", Value: 1, NextValue: 2})
+}
+
 func TestEmptySeason(t *testing.T) {
 	expectEqual(t, len(mustTable(t, mustCompile(t, byPoints), Season{})), 0)
 }
