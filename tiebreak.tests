@@ -1,4 +1,6 @@
+import random
 import ./helpers { season_of }
+import ./model { random_league }
 import ./rules { compile }
 import ./season { Lot, Penalty }
 
@@ -155,4 +157,41 @@ test "lots settle a tie only when all of its teams have drawn" {
   expect order_of(table_of("overall: lots", season)) == "1A= 1B= 1C="
   season.lots.push(Lot { team: "B", number: 3 })
   expect order_of(table_of("overall: lots", season)) == "1C 2A 3B"
+}
+
+// Words a row's reason as the model does.
+fn verdict_of(row: Row) -> Text {
+  reason = row.reason else return "tied"
+  scope = reason.among.map(names => names.join("")) else "all"
+  "line {reason.line}, {reason.measure.title}, {scope}, {reason.value}, {reason.next_value}"
+}
+
+test "positions and reasons agree with a plain model" {
+  var rng = random.new(each(0..20))
+  for _ in 0..150 {
+    league = random_league(edit rng)
+    rows = standings(compile(league.source()), league.season)
+    teams = league.season.teams
+    expect rows.map(row => row.team).sorted() == teams.sorted()
+    for at, row in rows {
+      expect row.position == 1 + teams.count(other => league.compare(row.team, other) == "below")
+      expect row.is_tied == (teams.count(other => league.compare(row.team, other) == "tied") > 1)
+      if rows.get(at + 1) is some(next) {
+        expect verdict_of(row) == league.compare(row.team, next.team)
+      }
+    }
+  }
+}
+
+test "the order of the input changes nothing" (seed: u32) {
+  var rng = random.new(seed)
+  league = random_league(edit rng)
+  rules = compile(league.source())
+
+  var shuffled = copy league.season
+  rng.shuffle(edit shuffled.teams)
+  rng.shuffle(edit shuffled.results)
+  rng.shuffle(edit shuffled.penalties)
+  rng.shuffle(edit shuffled.lots)
+  expect standings(rules, shuffled) == standings(rules, league.season)
 }
