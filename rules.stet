@@ -6,6 +6,9 @@ pub type Rules {
   pub readonly points: PointsSystem,
   // Tied teams go through these in order.
   pub readonly comparisons: List<Comparison>,
+  // These go out in order, from the top of the table and from its bottom.
+  pub readonly qualification: List<Allocation>,
+  pub readonly relegation: List<Allocation>,
 }
 
 // One measure from one line of the rules.
@@ -27,6 +30,9 @@ pub data Conditions {
   max_teams: u16? = none,
 }
 
+// The places that one line of the rules hands out.
+pub data Allocation { competition: Text, count: u16 }
+
 // When a head-to-head line starts again with a new small table, for the teams that are still tied.
 type Restart = at_once | after_table
 
@@ -37,7 +43,12 @@ type Options { restart: Restart? = none, conditions: Conditions = Conditions {} 
 pub data RulesError { line: Int, message: Text }
 
 // What the lines so far have said.
-type Draft { points: PointsSystem? = none, comparisons: List<Comparison> = [] }
+type Draft {
+  points: PointsSystem? = none,
+  comparisons: List<Comparison> = [],
+  qualification: List<Allocation> = [],
+  relegation: List<Allocation> = [],
+}
 
 // What's wrong with the line that's being read.
 type Mistake { message: Text }
@@ -57,7 +68,12 @@ export fn compile(source: Str) -> Rules fails RulesError {
     fail RulesError { line: 0, message: "the rules have nothing to rank teams by" }
   }
 
-  Rules { points, comparisons: draft.comparisons }
+  Rules {
+    points,
+    comparisons: draft.comparisons,
+    qualification: draft.qualification,
+    relegation: draft.relegation,
+  }
 }
 
 fn Draft.add_rule(edit self, rule: Str, line: Int) {
@@ -70,6 +86,8 @@ fn Draft.add_rule(edit self, rule: Str, line: Int) {
     }
     ["overall"] => @add_overall(body, line)
     ["head-to-head"] => @add_head_to_head(body, line)
+    ["top", count] => @qualification.push(parse_table_places(count, body))
+    ["bottom", count] => @relegation.push(parse_table_places(count, body))
     else => fail Mistake { message: "\"{head.trim()}\" isn't a kind of rule" }
   }
 }
@@ -128,6 +146,22 @@ fn set_once<T>(edit option: T?, take value: T, text: Str) {
   }
 
   option = value
+}
+
+fn parse_table_places(count: Str, body: Str) -> Allocation {
+  Allocation { competition: parse_competition(body), count: parse_number(count, 1) }
+}
+
+fn parse_competition(text: Str) -> Text {
+  if text.is_blank() {
+    fail Mistake { message: "the place needs a name, after the colon" }
+  }
+
+  if text.has(';') {
+    fail Mistake { message: "this kind of place has no options" }
+  }
+
+  text.trim()
 }
 
 fn parse_points(text: Str) -> PointsSystem {

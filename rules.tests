@@ -71,6 +71,12 @@ test "a head-to-head line that makes no sense is refused" {
   expect mistake_in("overall: points; restart at once").contains("isn't a measure")
 }
 
+test "a place that makes no sense is refused" {
+  expect mistake_in("top 0: Cup") == "\"0\" isn't a whole number from 1 to 65535"
+  expect mistake_in("bottom 3: ") == "the place needs a name, after the colon"
+  expect mistake_in("top 1: Cup; restart at once") == "this kind of place has no options"
+}
+
 test "any text is compiled or refused" (head: Text, body: Text) {
   _ = compile("{three_for_a_win}{head}:{body}") catch error { expect not error.message.is_empty() }
 }

@@ -1,7 +1,8 @@
 // Ranks a league's teams by its own rules, and explains the order.
 
 import ./measure { Measure, PointsSystem }
-import ./ranking { Reason }
+import ./places { Entrant, Place }
+import ./ranking { Reason, Tier }
 import ./rules { Rules }
 import ./season { Season, SeasonError, Team }
 
@@ -14,6 +15,9 @@ pub data Row {
   record: Record,
   // Why it stands above the next row. It's none in the last row, or if the two are tied.
   reason: Reason?,
+  // Each of these has either one certain place, or every place that a tie leaves possible.
+  qualification: List<Place> = [],
+  relegation: List<Place> = [],
 }
 
 // A team's whole season. `points` is what's left once `deducted` has been taken off.
@@ -30,15 +34,28 @@ pub data Record {
 
 // Returns the table as the season stands, best team first. Tied teams are listed by name.
 export fn standings(rules: Rules, season: Season) -> List<Row> fails SeasonError {
+  var rows = rows_of(ranking.rank(rules, season.gather_teams()), rules.points)
+  qualification =
+    places.award(rules.qualification, rows.map(row => Entrant { position: row.position }))
+  relegation = places.award(rules.relegation, rows.map(row => Entrant { position: -row.position }))
+  for at, edit row in rows {
+    row.qualification = qualification[at]
+    row.relegation = relegation[at]
+  }
+
+  rows
+}
+
+fn rows_of(tiers: [Tier], points: PointsSystem) -> List<Row> {
   var rows = List<Row>()
-  for tier in ranking.rank(rules, season.gather_teams()) {
+  for tier in tiers {
     position = rows.size + 1
     for at, team in tier.teams {
       rows.push(Row {
         position,
         team: team.name,
         is_tied: tier.teams.size > 1,
-        record: record_of(team, rules.points),
+        record: record_of(team, points),
         reason: if at == tier.teams.size - 1 { tier.reason } else { none },
       })
     }

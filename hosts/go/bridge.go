@@ -183,7 +183,9 @@ func goRow(row C.tiebreak_Row) Row {
 			Deducted:      int(row.record.deducted),
 			Points:        int(row.record.points),
 		},
-		Reason: goReason(row.reason),
+		Reason:        goReason(row.reason),
+		Qualification: goSlice(row.qualification.data, row.qualification.size, goPlace),
+		Relegation:    goSlice(row.relegation.data, row.relegation.size, goPlace),
 	}
 }
 
@@ -204,6 +206,10 @@ func goReason(optional C.tiebreak_ReasonOrNone) *Reason {
 		Value:     int(reason.value),
 		NextValue: int(reason.next_value),
 	}
+}
+
+func goPlace(place C.tiebreak_Place) Place {
+	return Place{Competition: goString(place.competition), Certain: bool(place.is_certain)}
 }
 
 func goString(text C.tiebreak_Text) string {

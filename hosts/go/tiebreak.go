@@ -39,6 +39,9 @@ type Row struct {
 	Tied     bool
 	Record
 	Reason *Reason // Reason is nil in the last row, and if the team is tied with the next.
+
+	// Each of these has either one certain place, or every place that a tie leaves possible.
+	Qualification, Relegation []Place
 }
 
 // Record is a team's whole season. Points is what's left once Deducted has been taken off.
@@ -54,6 +57,12 @@ type Reason struct {
 	Measure          string   // Measure is spelled as in the rules, such as "goal difference".
 	Among            []string // Among has the teams of a head-to-head table, and is nil for the whole season.
 	Value, NextValue int
+}
+
+// Place is a place that a team has, or may have.
+type Place struct {
+	Competition string
+	Certain     bool // Certain is false if the team's getting the place depends on how a tie is settled.
 }
 
 // RulesError says why rules can't be compiled.

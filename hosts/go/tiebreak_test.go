@@ -69,6 +69,15 @@ func TestLots(t *testing.T) {
 	expectEqual(t, rows[0].Reason, &Reason{Line: 3, Measure: "lots", Value: 1, NextValue: 2})
 }
 
+func TestPlaces(t *testing.T) {
+	rules := mustCompile(t, byPoints+"top 1: Champions\nbottom 1: Relegation")
+	season := Season{Teams: []string{"A", "B", "C"}, Penalties: []Penalty{{Team: "A", Points: 1}}}
+	rows := mustTable(t, rules, season)
+	expectEqual(t, rows[0].Qualification, []Place{{"Champions", false}})
+	expectEqual(t, rows[0].Relegation, []Place(nil))
+	expectEqual(t, rows[2].Relegation, []Place{{"Relegation", true}})
+}
+
 func TestEmptySeason(t *testing.T) {
 	expectEqual(t, len(mustTable(t, mustCompile(t, byPoints), Season{})), 0)
 }
