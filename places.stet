@@ -12,8 +12,14 @@ pub data Place {
   is_certain: Bool,
 }
 
-// All that decides a team's place. A lower position is served first.
-pub data Entrant { position: Int }
+// All that decides a club's place.
+pub data Entrant {
+  // A lower position is served first. A club from outside the league has none.
+  position: Int?,
+  // The cups that it has won, and the competitions that it's banned from.
+  cups: List<Text> = [],
+  bans: List<Text> = [],
+}
 
 // For each kind of entrant, how many have no place yet. Equal entrants are counted and not told
 // apart, or a league that's all tied would have a scenario for each subset of its teams.
@@ -46,7 +52,7 @@ fn give_place(
 ) -> Set<Waiting> {
   var outcomes = Set<Waiting>()
   for waiting in scenarios {
-    choices = next_in_line(kinds, waiting)
+    choices = takers(allocation, kinds, waiting)
     if choices.is_empty() { outcomes.add(waiting) }
     for kind in choices {
       possible[kind].push_unique(allocation.competition)
@@ -59,18 +65,30 @@ fn give_place(
   outcomes
 }
 
-// Returns the best-placed kinds that are still waiting. There are several only if they're tied.
-fn next_in_line(kinds: [Entrant], waiting: [Size]) -> List<Size> {
-  var best = List<Size>()
-  for kind, entrant in kinds {
-    if waiting[kind] == 0 { continue }
-    if best.first() is some(leader) {
-      if kinds[leader].position < entrant.position { continue }
-      if kinds[leader].position > entrant.position { best.clear() }
-    }
+// Returns the kinds of entrant that could get the allocation's next place.
+fn takers(allocation: Allocation, kinds: [Entrant], waiting: [Size]) -> List<Size> {
+  if allocation.cup is some(cup) {
+    winner = kinds.find_where(entrant => entrant.cups.has(cup.name)) else return []
+    if is_eligible(kinds[winner], waiting[winner], allocation.competition) { return [winner] }
+    if not cup.passes_down { return [] }
+  }
 
+  next_in_line(allocation.competition, kinds, waiting)
+}
+
+// Returns the best-placed kinds that are eligible. There are several only if they're tied.
+fn next_in_line(competition: Text, kinds: [Entrant], waiting: [Size]) -> List<Size> {
+  var best = List<Size>(), best_position = Int.max_value()
+  for kind, entrant in kinds {
+    position = entrant.position else continue
+    if position > best_position or not is_eligible(entrant, waiting[kind], competition) { continue }
+    if position < best_position { (best, best_position) = ([], position) }
     best.push(kind)
   }
 
   best
+}
+
+fn is_eligible(entrant: Entrant, waiting: Size, competition: Text) -> Bool {
+  waiting > 0 and not entrant.bans.has(competition)
 }

@@ -1,6 +1,6 @@
 import ./helpers { season_of }
 import ./rules { compile }
-import ./season { Penalty, Season }
+import ./season { Ban, CupWinner, Penalty, Season, SeasonError }
 import ./tiebreak { Row, standings }
 
 // Returns a season that ends in the given order. In "A BC D", B and C are tied.
@@ -49,4 +49,103 @@ test "a tie across a line is left open, and the teams around it aren't" {
 test "there may be more places than teams" {
   expect places_of("top 65535: CL\ntop 1: EL", season_ending("A BC")) == "A:CL B:CL C:CL"
   expect places_of(ladder, season_ending("")) == ""
+}
+
+const europe = "top 2: CL\nwinner of FA Cup: EL\ntop 1: EL\nwinner of League Cup: Conf"
+
+fn with_winners(order: Str, fa_cup: Str, league_cup: Str) -> Season {
+  var season = season_ending(order)
+  season.cup_winners = [
+    CupWinner { cup: "FA Cup", team: fa_cup },
+    CupWinner { cup: "League Cup", team: league_cup },
+  ]
+  season
+}
+
+test "a cup's winner takes its place from anywhere in the table, even if it's relegated" {
+  expect places_of("{europe}\nbottom 1: Down", with_winners("A B C D E F", "F", "E"))
+    == "A:CL B:CL C:EL E:Conf F:ELDown"
+}
+
+test "a place passes down from a winner that has already qualified" {
+  expect places_of(europe, with_winners("A B C D E F", "A", "B")) == "A:CL B:CL C:EL D:EL E:Conf"
+  expect places_of(europe, with_winners("A B C D E F", "F", "F")) == "A:CL B:CL C:EL D:Conf F:EL"
+}
+
+test "the league's place passes down from a team that has one from a cup" {
+  expect places_of(europe, with_winners("A B C D E F", "C", "F")) == "A:CL B:CL C:EL D:EL F:Conf"
+}
+
+test "a place skips a team that's banned from it, even a cup's winner" {
+  var season = with_winners("A B C D E F", "D", "A")
+  season.bans = [Ban { team: "A", competition: "CL" }, Ban { team: "D", competition: "EL" }]
+  expect places_of(europe, season) == "A:EL B:CL C:CL D:Conf E:EL"
+}
+
+test "a cup with no winner yet holds its place back" {
+  expect places_of(europe, season_ending("A B C D E F")) == "A:CL B:CL C:EL"
+}
+
+test "a winner from outside the league uses up one place" {
+  var season = with_winners("A B C D E F", "X", "X")
+  season.outsiders = ["X"]
+  expect places_of(europe, season) == "A:CL B:CL C:EL D:Conf"
+}
+
+test "a place that's never passed down lapses" {
+  rules = "top 1: CL\nwinner of CL: CL; never passed down"
+  var season = season_ending("A B C")
+  season.cup_winners = [CupWinner { cup: "CL", team: "A" }]
+  expect places_of(rules, season) == "A:CL"
+  season.cup_winners = [CupWinner { cup: "CL", team: "C" }]
+  expect places_of(rules, season) == "A:CL C:CL"
+}
+
+test "a tie with a cup's winner in it can decide the places of teams below" {
+  // If C takes the last CL place, B uses its cup's, and the League Cup's passes down as far as D.
+  rules = "top 2: CL\nwinner of FA Cup: EL; never passed down\nwinner of League Cup: Conf"
+  expect places_of(rules, with_winners("A BC D", "B", "A")) == "A:CL B:CL?EL? C:CL?Conf? D:Conf?"
+}
+
+test "a ban can make a tied team's place certain" {
+  var season = season_ending("AB C")
+  season.bans = [Ban { team: "A", competition: "CL" }]
+  expect places_of("top 1: CL", season) == "B:CL"
+}
+
+test "a cup, a competition or a club that's unknown is refused" {
+  var season = with_winners("A B", "X", "A")
+  expect table_of(europe, season) fails SeasonError {
+    message: "\"X\" isn't one of the season's teams or outsiders",
+  }
+
+  season.cup_winners = [CupWinner { cup: "FA cup", team: "A" }]
+  expect table_of(europe, season) fails SeasonError {
+    message: "the rules have no place for the winner of \"FA cup\"",
+  }
+
+  season = season_ending("A B")
+  season.bans = [Ban { team: "A", competition: "UCL" }]
+  expect table_of(europe, season) fails SeasonError {
+    message: "the rules have no \"UCL\" to be banned from",
+  }
+
+  season.bans = [Ban { team: "X", competition: "CL" }]
+  expect table_of(europe, season) fails SeasonError {
+    message: "\"X\" isn't one of the season's teams or outsiders",
+  }
+}
+
+test "a cup has one winner, and an outsider has a name of its own" {
+  var season = with_winners("A B", "A", "B")
+  season.cup_winners[1].cup = "FA Cup"
+  expect table_of(europe, season) fails SeasonError {
+    message: "the winner of \"FA Cup\" is given twice",
+  }
+
+  season = season_ending("A B")
+  season.outsiders = ["B"]
+  expect table_of(europe, season) fails SeasonError { message: "\"B\" is listed twice" }
+  season.outsiders = [""]
+  expect table_of(europe, season) fails SeasonError { message: "an outsider has no name" }
 }

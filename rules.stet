@@ -31,7 +31,10 @@ pub data Conditions {
 }
 
 // The places that one line of the rules hands out.
-pub data Allocation { competition: Text, count: u16 }
+pub data Allocation { competition: Text, count: u16, cup: Cup? = none }
+
+// The cup whose winner is offered a place. If the winner can't take it, it passes down or lapses.
+pub data Cup { name: Text, passes_down: Bool }
 
 // When a head-to-head line starts again with a new small table, for the teams that are still tied.
 type Restart = at_once | after_table
@@ -79,7 +82,8 @@ export fn compile(source: Str) -> Rules fails RulesError {
 fn Draft.add_rule(edit self, rule: Str, line: Int) {
   (head, rest) = rule.cut(':')
   body = rest else fail Mistake { message: "a rule needs a colon, as in \"overall: points\"" }
-  match head.words().list() {
+  words = head.words().list()
+  match words {
     ["points"] => {
       if @points is not none { fail Mistake { message: "there's already a points line" } }
       @points = parse_points(body)
@@ -88,6 +92,7 @@ fn Draft.add_rule(edit self, rule: Str, line: Int) {
     ["head-to-head"] => @add_head_to_head(body, line)
     ["top", count] => @qualification.push(parse_table_places(count, body))
     ["bottom", count] => @relegation.push(parse_table_places(count, body))
+    ["winner", "of", _, ..] => @qualification.push(parse_cup_place(words[2..].join(" "), body))
     else => fail Mistake { message: "\"{head.trim()}\" isn't a kind of rule" }
   }
 }
@@ -152,6 +157,16 @@ fn parse_table_places(count: Str, body: Str) -> Allocation {
   Allocation { competition: parse_competition(body), count: parse_number(count, 1) }
 }
 
+fn parse_cup_place(name: Str, body: Str) -> Allocation {
+  (competition, option) = body.cut(';')
+  if option is some(text) and text.words().list() is not ["never", "passed", "down"] {
+    fail Mistake { message: "\"{text.trim()}\" isn't an option of a cup's place" }
+  }
+
+  cup = Cup { name, passes_down: option is none }
+  Allocation { competition: parse_competition(competition), count: 1, cup }
+}
+
 fn parse_competition(text: Str) -> Text {
   if text.is_blank() {
     fail Mistake { message: "the place needs a name, after the colon" }
@@ -161,7 +176,7 @@ fn parse_competition(text: Str) -> Text {
     fail Mistake { message: "this kind of place has no options" }
   }
 
-  text.trim()
+  text.words().list().join(" ")
 }
 
 fn parse_points(text: Str) -> PointsSystem {

@@ -74,6 +74,8 @@ test "a head-to-head line that makes no sense is refused" {
 test "a place that makes no sense is refused" {
   expect mistake_in("top 0: Cup") == "\"0\" isn't a whole number from 1 to 65535"
   expect mistake_in("bottom 3: ") == "the place needs a name, after the colon"
+  expect mistake_in("winner of: Cup") == "\"winner of\" isn't a kind of rule"
+  expect mistake_in("winner of FA Cup: EL; never") == "\"never\" isn't an option of a cup's place"
   expect mistake_in("top 1: Cup; restart at once") == "this kind of place has no options"
 }
 

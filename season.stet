@@ -6,6 +6,11 @@ pub data Season {
   results: List<MatchResult> = [],
   penalties: List<Penalty> = [],
   lots: List<Lot> = [],
+  bans: List<Ban> = [],
+  // A cup that isn't here has no winner yet, and its place is held back.
+  cup_winners: List<CupWinner> = [],
+  // Clubs from outside this league that `cup_winners` or `bans` name.
+  outsiders: List<Text> = [],
 }
 
 // The final score of a match, or the score so far of one that's being played.
@@ -22,6 +27,11 @@ pub data Penalty {
 
 // Where a team came in a drawing of lots, or in a play-off. A lower number is better.
 pub data Lot { team: Text, number: Int }
+
+// The team can't qualify for this competition. It keeps its position in the table.
+pub data Ban { team: Text, competition: Text }
+
+pub data CupWinner { cup: Text, team: Text }
 
 // Says which part of a Season is wrong, and how.
 pub data SeasonError { message: Text }

@@ -1,5 +1,6 @@
 // Ranks a league's teams by its own rules, and explains the order.
 
+import ./eligibility { entrant_for }
 import ./measure { Measure, PointsSystem }
 import ./places { Entrant, Place }
 import ./ranking { Reason, Tier }
@@ -34,9 +35,15 @@ pub data Record {
 
 // Returns the table as the season stands, best team first. Tied teams are listed by name.
 export fn standings(rules: Rules, season: Season) -> List<Row> fails SeasonError {
-  var rows = rows_of(ranking.rank(rules, season.gather_teams()), rules.points)
-  qualification =
-    places.award(rules.qualification, rows.map(row => Entrant { position: row.position }))
+  teams = season.gather_teams()
+  eligibility.check(rules, season)
+  var rows = rows_of(ranking.rank(rules, teams), rules.points)
+
+  entrants = rows.map(row => entrant_for(row.team, row.position, season))
+    + season.outsiders.map(club => entrant_for(club, none, season))
+  qualification = places.award(rules.qualification, entrants)
+
+  // Relegation reads the table upside down, and no cup or ban saves a team from it.
   relegation = places.award(rules.relegation, rows.map(row => Entrant { position: -row.position }))
   for at, edit row in rows {
     row.qualification = qualification[at]

@@ -124,6 +124,9 @@ func (l *loan) season(season Season) (lent C.tiebreak_Season) {
 	lent.results.data, lent.results.size = lendSlice(l, season.Results, l.result)
 	lent.penalties.data, lent.penalties.size = lendSlice(l, season.Penalties, l.penalty)
 	lent.lots.data, lent.lots.size = lendSlice(l, season.Lots, l.lot)
+	lent.bans.data, lent.bans.size = lendSlice(l, season.Bans, l.ban)
+	lent.cup_winners.data, lent.cup_winners.size = lendSlice(l, season.CupWinners, l.cupWinner)
+	lent.outsiders.data, lent.outsiders.size = lendSlice(l, season.Outsiders, l.text)
 	return lent
 }
 
@@ -146,6 +149,14 @@ func (l *loan) penalty(penalty Penalty) C.tiebreak_Penalty {
 
 func (l *loan) lot(lot Lot) C.tiebreak_Lot {
 	return C.tiebreak_Lot{team: l.text(lot.Team), number: C.int64_t(lot.Number)}
+}
+
+func (l *loan) ban(ban Ban) C.tiebreak_Ban {
+	return C.tiebreak_Ban{team: l.text(ban.Team), competition: l.text(ban.Competition)}
+}
+
+func (l *loan) cupWinner(winner CupWinner) C.tiebreak_CupWinner {
+	return C.tiebreak_CupWinner{cup: l.text(winner.Cup), team: l.text(winner.Team)}
 }
 
 func (l *loan) text(text string) C.tiebreak_Text {

@@ -11,6 +11,12 @@ type Season struct {
 	Results   []Result
 	Penalties []Penalty
 	Lots      []Lot
+	Bans      []Ban
+
+	// A cup that isn't in CupWinners has no winner yet, and its place is held back.
+	CupWinners []CupWinner
+	// Outsiders are clubs from outside this league that CupWinners or Bans name.
+	Outsiders []string
 }
 
 // Result is the final score of a match, or the score so far of one that's being played.
@@ -31,6 +37,12 @@ type Lot struct {
 	Team   string
 	Number int
 }
+
+// Ban stops a team from qualifying for a competition. It keeps its position in the table.
+type Ban struct{ Team, Competition string }
+
+// CupWinner names the winner of a cup that the rules have a place for.
+type CupWinner struct{ Cup, Team string }
 
 // Row is one team's line in the table.
 type Row struct {

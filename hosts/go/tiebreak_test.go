@@ -78,6 +78,14 @@ func TestPlaces(t *testing.T) {
 	expectEqual(t, rows[2].Relegation, []Place{{"Relegation", true}})
 }
 
+func TestPlacePassesFromABannedOutsider(t *testing.T) {
+	rules := mustCompile(t, byPoints+"winner of Cup: Europe")
+	season := Season{Teams: []string{"A"}, Outsiders: []string{"X"}, CupWinners: []CupWinner{{"Cup", "X"}}}
+	expectEqual(t, mustTable(t, rules, season)[0].Qualification, []Place(nil))
+	season.Bans = []Ban{{"X", "Europe"}}
+	expectEqual(t, mustTable(t, rules, season)[0].Qualification, []Place{{"Europe", true}})
+}
+
 func TestEmptySeason(t *testing.T) {
 	expectEqual(t, len(mustTable(t, mustCompile(t, byPoints), Season{})), 0)
 }

@@ -1,0 +1,53 @@
+// Checks a season's cup winners and bans against the rules, and works out who can enter what.
+
+import ./places { Entrant }
+import ./rules { Rules }
+import ./season { Season, SeasonError }
+
+// A misspelled name would silently give a place to the wrong team, so every name has to be known.
+pub fn check(rules: Rules, season: Season) fails SeasonError {
+  var clubs = Set.of(season.teams)
+  for name in season.outsiders {
+    if name.is_blank() { fail SeasonError { message: "an outsider has no name" } }
+    if clubs.has(name) { fail SeasonError { message: "\"{name}\" is listed twice" } }
+    clubs.add(name)
+  }
+
+  for winner in season.cup_winners {
+    if not rules.qualification.any(allocation => allocation.cup?.name == winner.cup) {
+      fail SeasonError { message: "the rules have no place for the winner of \"{winner.cup}\"" }
+    }
+
+    if season.cup_winners.count(other => other.cup == winner.cup) > 1 {
+      fail SeasonError { message: "the winner of \"{winner.cup}\" is given twice" }
+    }
+
+    check_club(winner.team, clubs)
+  }
+
+  for ban in season.bans {
+    if not rules.qualification.any(allocation => allocation.competition == ban.competition) {
+      fail SeasonError { message: "the rules have no \"{ban.competition}\" to be banned from" }
+    }
+
+    check_club(ban.team, clubs)
+  }
+}
+
+fn check_club(name: Str, clubs: Set<Text>) {
+  if not clubs.has(name) {
+    fail SeasonError { message: "\"{name}\" isn't one of the season's teams or outsiders" }
+  }
+}
+
+// The lists are sorted, so that clubs with the same history make equal entrants.
+pub fn entrant_for(club: Str, position: Int?, season: Season) -> Entrant {
+  Entrant {
+    position,
+    cups: season.cup_winners
+      .filter(winner => winner.team == club)
+      .map(winner => winner.cup)
+      .sorted(),
+    bans: season.bans.filter(ban => ban.team == club).map(ban => ban.competition).sorted(),
+  }
+}
