@@ -16,6 +16,8 @@ pub data Row {
   record: Record,
   // Why it stands above the next row. It's none in the last row, or if the two are tied.
   reason: Reason?,
+  // The reason as a sentence, or that the two are tied. It's empty in the last row.
+  explanation: Text = "",
   // Each of these has either one certain place, or every place that a tie leaves possible.
   qualification: List<Place> = [],
   relegation: List<Place> = [],
@@ -50,6 +52,10 @@ export fn standings(rules: Rules, season: Season) -> List<Row> fails SeasonError
     row.relegation = relegation[at]
   }
 
+  for at in 1..rows.size {
+    rows[at - 1].explanation = explain(rows[at - 1], rows[at].team)
+  }
+
   rows
 }
 
@@ -82,4 +88,16 @@ fn record_of(team: Team, points: PointsSystem) -> Record {
     deducted: team.deducted,
     points: Measure.points.overall(team, points),
   }
+}
+
+fn explain(row: Row, next_team: Str) -> Text {
+  reason = row.reason else return "{row.team} is tied with {next_team}: no rule separates them."
+  title = reason.measure.title
+  comparison = match reason.among {
+    some([_, _]) => "head-to-head {title}"
+    some(teams) => "head-to-head {title} among {teams.join(", ")}"
+    none => title
+  }
+
+  "{row.team} is above {next_team} on {comparison}: {reason.value} to {reason.next_value}."
 }

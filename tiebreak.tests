@@ -159,6 +159,17 @@ test "lots settle a tie only when all of its teams have drawn" {
   expect order_of(table_of("overall: lots", season)) == "1C 2A 3B"
 }
 
+test "each row but the last explains itself in a sentence" {
+  season = season_with_tie("ABC", "ABCDE", "B 1-0 A, A 9-0 C, A 9-0 C, B 1-0 C")
+  expect table_of("head-to-head: points; restart at once", season).map(row => row.explanation) == [
+    "B is above A on head-to-head points: 3 to 0.",
+    "A is above C on head-to-head points among A, B, C: 6 to 0.",
+    "C is above D on points: 0 to -1.",
+    "D is tied with E: no rule separates them.",
+    "",
+  ]
+}
+
 // Words a row's reason as the model does.
 fn verdict_of(row: Row) -> Text {
   reason = row.reason else return "tied"

@@ -195,6 +195,7 @@ func goRow(row C.tiebreak_Row) Row {
 			Points:        int(row.record.points),
 		},
 		Reason:        goReason(row.reason),
+		Explanation:   goString(row.explanation),
 		Qualification: goSlice(row.qualification.data, row.qualification.size, goPlace),
 		Relegation:    goSlice(row.relegation.data, row.relegation.size, goPlace),
 	}

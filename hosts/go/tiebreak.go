@@ -50,7 +50,8 @@ type Row struct {
 	Team     string
 	Tied     bool
 	Record
-	Reason *Reason // Reason is nil in the last row, and if the team is tied with the next.
+	Reason      *Reason // Reason is nil in the last row, and if the team is tied with the next.
+	Explanation string  // Explanation is a sentence about the next row, and is empty in the last.
 
 	// Each of these has either one certain place, or every place that a tie leaves possible.
 	Qualification, Relegation []Place

@@ -60,6 +60,7 @@ func TestHeadToHeadReasonNamesItsTeams(t *testing.T) {
 	expectEqual(t, rows[0].Reason, &Reason{
 		Line: 3, Measure: "goals scored", Among: []string{"A", "B"}, Value: 2, NextValue: 1,
 	})
+	expectEqual(t, rows[0].Explanation, "B is above A on head-to-head goals scored: 2 to 1.")
 }
 
 func TestLots(t *testing.T) {
