@@ -1,0 +1,75 @@
+package tiebreak
+
+import (
+	"fmt"
+	"math/rand"
+	"testing"
+)
+
+const nationalRules = byPoints + `
+head-to-head: points, goal difference, goals scored; restart at once; after 2 meetings
+overall: goal difference, goals scored
+top 4: Champions League
+winner of Cup: Europa League
+top 1: Europa League
+bottom 3: Relegation`
+
+// roundRobin returns a season in which every team has been at home to every other.
+func roundRobin(size int, goals func() int) Season {
+	var season Season
+	for i := range size {
+		season.Teams = append(season.Teams, fmt.Sprintf("Team %04d", i))
+	}
+	for _, home := range season.Teams {
+		for _, away := range season.Teams {
+			if home != away {
+				season.Results = append(season.Results, Result{home, away, goals(), goals()})
+			}
+		}
+	}
+	season.CupWinners = []CupWinner{{"Cup", season.Teams[size/2]}}
+	return season
+}
+
+func randomGoals() func() int {
+	random := rand.New(rand.NewSource(1))
+	return func() int { return random.Intn(4) }
+}
+
+// With every match drawn, every comparison is made on the whole league, and every place is open.
+func TestLargeLeagueThatIsAllTied(t *testing.T) {
+	season := roundRobin(500, func() int { return 1 })
+	rows := mustTable(t, mustCompile(t, nationalRules), season)
+	expectEqual(t, len(rows), 500)
+	for _, row := range rows {
+		expectEqual(t, []int{row.Position, row.Points}, []int{1, 998})
+		expectEqual(t, row.Qualification, []Place{{"Champions League", false}, {"Europa League", false}})
+		expectEqual(t, row.Relegation, []Place{{"Relegation", false}})
+	}
+}
+
+// Each team has beaten just the one before it, so each restart separates a single team.
+func TestLongChainOfRestarts(t *testing.T) {
+	season := Season{Teams: []string{"0"}}
+	for i := 1; i < 1000; i++ {
+		season.Teams = append(season.Teams, fmt.Sprint(i))
+		season.Results = append(season.Results, Result{fmt.Sprint(i), fmt.Sprint(i - 1), 1, 0})
+	}
+	rules := mustCompile(t, "points: win 3, draw 1, loss 0\nhead-to-head: wins; restart at once")
+	rows := mustTable(t, rules, season)
+	expectEqual(t, len(rows), 1000)
+	for i, row := range rows {
+		expectEqual(t, []any{row.Position, row.Team}, []any{i + 1, fmt.Sprint(999 - i)})
+	}
+}
+
+func BenchmarkTable(b *testing.B) {
+	for _, size := range []int{20, 1000} {
+		b.Run(fmt.Sprint(size, " teams"), func(b *testing.B) {
+			rules, season := mustCompile(b, nationalRules), roundRobin(size, randomGoals())
+			for b.Loop() {
+				mustTable(b, rules, season)
+			}
+		})
+	}
+}
