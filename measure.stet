@@ -1,6 +1,7 @@
 // The things that teams can be compared on.
 
-import ./season { Game, Team }
+import ./season { Game, Season, Team }
+import ./totals { earned_in_games, games_add_up, total, worth }
 
 // `title` is the measure's name in the rules and in explanations.
 pub table Measure | title: Str         | is_more_better: Bool | is_from_matches: Bool {
@@ -20,6 +21,12 @@ pub data PointsSystem { win: u16, draw: u16, loss: u16 }
 
 // Returns the team's total for the whole season, with its penalties.
 pub fn Measure.overall(self, team: Team, points: PointsSystem) -> Int {
+  claim every season: Season {
+    if team.is_from(season) { result == total(season, points, team.name, self, none) }
+  } by {
+    games_add_up(season.results, points, team.name, self, none)
+  }
+
   earned = team.games.sum(game => @earned_in(game, points))
   match self {
     :points => earned - team.deducted
@@ -31,10 +38,20 @@ pub fn Measure.overall(self, team: Team, points: PointsSystem) -> Int {
 
 // Returns the team's total from just its matches against `rivals`. Penalties don't count there.
 pub fn Measure.head_to_head(self, team: Team, points: PointsSystem, rivals: Set<Text>) -> Int {
+  claim every season: Season {
+    if team.is_from(season) {
+      result == total(season, points, team.name, self, rivals.keys())
+    }
+  } by {
+    games_add_up(season.results, points, team.name, self, rivals.keys())
+  }
+
   team.games.sum(game => if rivals.has(game.opponent) { @earned_in(game, points) } else { 0 })
 }
 
 fn Measure.earned_in(self, game: Game, points: PointsSystem) -> Int {
+  claim result == worth(self, points, game.scored, game.conceded, game.is_away)
+
   is_win = game.scored > game.conceded
   match self {
     :points if is_win => points.win

@@ -50,26 +50,41 @@ pub data Game { opponent: Text, scored: Int, conceded: Int, is_away: Bool }
 
 // Returns the teams in order of name, so that nothing later can depend on the caller's order.
 pub fn Season.gather_teams(self) -> List<Team> fails SeasonError {
+  claim if succeeds {
+    (every team in result { team.is_from(self) }) and every name: Text {
+      result.count(team => team.name == name) == if @teams.has(name) { 1 } else { 0 }
+    }
+  }
+
   var teams = Map<Text, Team>()
-  for name in @teams {
+  for at, name in @teams {
+    invariant every key, team in teams { team == Team { name: key } }
+    invariant every key: Text { teams.has(key) == @teams[..at].has(key) }
+
     if name.is_blank() { fail SeasonError { message: "a team has no name" } }
     if teams.has(name) { fail SeasonError { message: "\"{name}\" is listed twice" } }
     teams[name] = Team { name }
   }
 
-  for played in @results {
+  for at, played in @results {
+    invariant are_gathered(teams, @teams, @results[..at], [], [])
+
     add_result(edit teams, played) catch error {
       fail SeasonError { message: "{played.home} v {played.away}: {error.message}" }
     }
   }
 
-  for penalty in @penalties {
+  for at, penalty in @penalties {
+    invariant are_gathered(teams, @teams, @results, @penalties[..at], [])
+
     add_penalty(edit teams, penalty) catch error {
       fail SeasonError { message: "penalty for {penalty.team}: {error.message}" }
     }
   }
 
-  for lot in @lots {
+  for at, lot in @lots {
+    invariant are_gathered(teams, @teams, @results, @penalties, @lots[..at])
+
     add_lot(edit teams, lot) catch error {
       fail SeasonError { message: "lot for {lot.team}: {error.message}" }
     }
@@ -116,4 +131,51 @@ fn check_amount(amount: Int, unit: Str) {
 
 fn unknown_team(name: Str) -> SeasonError {
   SeasonError { message: "\"{name}\" isn't one of the season's teams" }
+}
+
+// True if the team holds exactly what the season says about it.
+pub spec fn Team.is_from(self, season: Season) -> Bool {
+  @holds(season.results, season.penalties, season.lots)
+}
+
+spec fn Team.holds(self, results: [MatchResult], penalties: [Penalty], lots: [Lot]) -> Bool {
+  @games == games_of(results, @name)
+    and @deducted == deducted_from(penalties, @name)
+    and @fair_play_points == fair_play_points_of(penalties, @name)
+    and (@lot else 0) == lot_of(lots, @name)
+}
+
+spec fn are_gathered(
+  teams: Map<Text, Team>,
+  names: [Text],
+  results: [MatchResult],
+  penalties: [Penalty],
+  lots: [Lot],
+) -> Bool {
+  (every name: Text { teams.has(name) == names.has(name) })
+    and every name, team in teams { team.name == name and team.holds(results, penalties, lots) }
+}
+
+pub spec fn games_of(results: [MatchResult], name: Text) -> List<Game> {
+  MatchResult { home, away, home_goals, away_goals } = results.last() else return []
+  earlier = games_of(results[..results.size - 1], name)
+  if home == name {
+    earlier + [Game { opponent: away, scored: home_goals, conceded: away_goals, is_away: false }]
+  } else if away == name {
+    earlier + [Game { opponent: home, scored: away_goals, conceded: home_goals, is_away: true }]
+  } else {
+    earlier
+  }
+}
+
+pub spec fn deducted_from(penalties: [Penalty], name: Text) -> Int {
+  penalties.sum(penalty => if penalty.team == name { penalty.points } else { 0 })
+}
+
+pub spec fn fair_play_points_of(penalties: [Penalty], name: Text) -> Int {
+  penalties.sum(penalty => if penalty.team == name { penalty.fair_play_points } else { 0 })
+}
+
+pub spec fn lot_of(lots: [Lot], name: Text) -> Int {
+  lots.sum(lot => if lot.team == name { lot.number } else { 0 })
 }

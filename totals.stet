@@ -1,0 +1,96 @@
+// Defines a team's totals straight from the caller's results and penalties. Only claims use this.
+
+import ./measure { Measure, PointsSystem }
+import ./season { Game, MatchResult, Season, deducted_from, fair_play_points_of, games_of, lot_of }
+
+// With `among`, a match counts only if the opponent is one of those teams, and no penalty counts.
+pub spec fn total(
+  season: Season,
+  points: PointsSystem,
+  name: Text,
+  measure: Measure,
+  among: List<Text>?,
+) -> Int {
+  from_matches = earned(season.results, points, name, measure, among)
+  if among is not none { return from_matches }
+  match measure {
+    :points => from_matches - deducted_from(season.penalties, name)
+    :fair_play => fair_play_points_of(season.penalties, name)
+    :lots => lot_of(season.lots, name)
+    else => from_matches
+  }
+}
+
+spec fn earned(
+  results: [MatchResult],
+  points: PointsSystem,
+  name: Text,
+  measure: Measure,
+  among: List<Text>?,
+) -> Int {
+  results.sum(played => {
+    if played.home == name and is_counted(played.away, among) {
+      worth(measure, points, played.home_goals, played.away_goals, false)
+    } else if played.away == name and is_counted(played.home, among) {
+      worth(measure, points, played.away_goals, played.home_goals, true)
+    } else {
+      0
+    }
+  })
+}
+
+spec fn is_counted(opponent: Text, among: List<Text>?) -> Bool {
+  among is not some(names) or names.has(opponent)
+}
+
+// What one match adds to a measure.
+pub spec fn worth(
+  measure: Measure,
+  points: PointsSystem,
+  scored: Int,
+  conceded: Int,
+  is_away: Bool,
+) -> Int {
+  margin = scored - conceded
+  match measure {
+    :points if margin < 0 => points.loss
+    :points if margin == 0 => points.draw
+    :points => points.win
+    :goal_difference => margin
+    :goals_scored => scored
+    :goals_conceded => conceded
+    :wins if margin > 0 => 1
+    :away_wins if margin > 0 and is_away => 1
+    :away_goals if is_away => scored
+    else => 0
+  }
+}
+
+// The same sum as `earned`, over the games that were gathered for one team.
+pub spec fn earned_in_games(
+  games: [Game],
+  points: PointsSystem,
+  measure: Measure,
+  among: List<Text>?,
+) -> Int {
+  games.sum(game => if is_counted(game.opponent, among) {
+    worth(measure, points, game.scored, game.conceded, game.is_away)
+  } else {
+    0
+  })
+}
+
+pub proof fn games_add_up(
+  results: [MatchResult],
+  points: PointsSystem,
+  name: Text,
+  measure: Measure,
+  among: List<Text>?,
+) {
+  claim earned_in_games(games_of(results, name), points, measure, among)
+    == earned(results, points, name, measure, among)
+
+  if not results.is_empty() {
+    games_add_up(results[..results.size - 1], points, name, measure, among)
+  }
+}
