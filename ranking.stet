@@ -1,8 +1,12 @@
 // Puts teams in order, by splitting ties until the rules run out.
 
+part proofs/ranking
+
 import ./measure { Measure, PointsSystem }
+import ./promises { are_level, is_true_reason }
 import ./rules { Comparison, Rules }
-import ./season { Team }
+import ./season { Season, SeasonError, Team }
+import ./totals { total }
 
 // Teams that share a position, and why they stand above the next tier, if there is one.
 pub data Tier { teams: List<Frozen<Team>>, reason: Reason? }
@@ -27,21 +31,40 @@ type Tie {
 }
 
 type Score { team: Frozen<Team>, value: Int }
+type Level { value: Int, teams: List<Frozen<Team>> }
 
-// Returns the tiers, best first. Within a tier, teams stay in the order that they were given.
-pub fn rank(rules: Rules, teams: [Team]) -> List<Tier> {
+// Returns the tiers, best first. Within a tier, teams are in order of name.
+pub fn rank(rules: Rules, season: Season) -> List<Tier> fails SeasonError {
+  claim if succeeds { is_ranking(result, rules, season) }
+
+  teams = season.gather_teams()
   if teams.is_empty() { return [] }
 
   // The best tie is last, so that tiers are finished in order.
   everyone = Tier { teams: teams.map(team => Frozen.of(team)), reason: none }
   var pending: List<Tie> = [begin_line(everyone, 0)], finished = List<Tier>()
   while pending.pop() is some(tie) {
+    invariant is_under_way(finished, pending, rules, season)
+    invariant every name: Text {
+      appearances(finished, name) + still_tied(pending, name)
+        == if season.teams.has(name) { 1 } else { 0 }
+    }
+
     if tie.tier.teams.size == 1 or tie.next == rules.comparisons.size {
       finished.push(tie.tier)
       continue
     }
 
-    for tier in reverse split(rules, tie) { pending.push(advance(rules, tie, tier)) }
+    parts = split(rules, tie, proof_only(season))
+    spec before = pending
+    for at, part in reverse parts {
+      invariant is_stacked(pending, before, parts[at..], rules, season)
+      invariant every name: Text {
+        still_tied(pending, name) == still_tied(before, name) + appearances(parts[at..], name)
+      }
+
+      pending.push(advance(rules, tie, part))
+    }
   }
 
   finished
@@ -54,6 +77,21 @@ fn begin_line(take tier: Tier, line_start: Size) -> Tie {
 
 // Decides how one part of a tie goes on, once the tie's comparison has been made.
 fn advance(rules: Rules, tie: Tie, take part: Tier) -> Tie {
+  claim identical(result.tier, old part)
+    and result.next <= min(tie.next + 1, rules.comparisons.size)
+
+  // A line that begins or restarts has a new small table, of just the teams that are tied now.
+  spec begins = result.next != tie.next + 1
+    or rules.comparisons.get(result.next)?.line_start != rules.comparisons[tie.next].line_start
+  claim every name: Text {
+    result.rivals.has(name)
+      == if begins {
+        result.tier.teams.any(team => team.name == name)
+      } else {
+        tie.rivals.has(name)
+      }
+  }
+
   made = rules.comparisons[tie.next]
   if made.restarts and part.teams.size < tie.rivals.size {
     return begin_line(part, made.line_start)
@@ -68,35 +106,84 @@ fn advance(rules: Rules, tie: Tie, take part: Tier) -> Tie {
 }
 
 // Makes the tie's next comparison, and returns a tier for each value, best first.
-fn split(rules: Rules, tie: Tie) -> List<Tier> {
+fn split(rules: Rules, tie: Tie, season: ProofOnly<Season>) -> List<Tier> {
+  proved require is_sound(tie, rules, season)
+
+  claim every part in result { is_part(part, tie, rules, season) }
+  claim is_chain(result, rules, season)
+  claim result.last() is some(bottom) and identical(bottom.reason, tie.tier.reason)
+  claim every name: Text { appearances(result, name) == tie.tier.count(name) }
+
   comparison = rules.comparisons[tie.next]
   if not applies(comparison, tie.tier.teams) { return [tie.tier] }
 
-  measure = comparison.measure
-  scores = tie.tier.teams
-    .map(team => Score { team, value: value_of(team, comparison, rules.points, tie.rivals) })
-    .sorted_by(score => if measure.is_more_better { -score.value } else { score.value })
-
+  Comparison { line, measure, .. } = comparison
   among = if comparison.is_head_to_head { some(tie.rivals.keys()) } else { none }
-  var tiers = List<Tier>(), level = List<Frozen<Team>>()
-  for at, score in scores {
-    level.push(score.team)
-    if scores.get(at + 1) is some(next) and next.value != score.value {
-      reason = Reason {
-        line: comparison.line,
-        measure,
-        among,
-        value: score.value,
-        next_value: next.value,
-      }
+  scores = tie.tier.teams.map(team => Score {
+    team,
+    value: value_of(team, comparison, rules.points, tie.rivals),
+  })
 
-      tiers.push(Tier { teams: replace(edit level, []), reason })
+  levels = levels_of(scores, measure.is_more_better)
+  prove every level in levels { is_level_of(level, tie, among, rules, season) }
+
+  parts = List.filled_by(levels.size, at => {
+    // The last part stands above whatever the whole tie stood above, for the same reason.
+    level = levels[at]
+    next = levels.get(at + 1) else return Tier { teams: level.teams, reason: tie.tier.reason }
+    Tier {
+      teams: level.teams,
+      reason: Reason { line, measure, among, value: level.value, next_value: next.value },
+    }
+  })
+
+  prove every at, part in parts { identical(part.teams, levels[at].teams) }
+  prove every at in 0..parts.size { is_part(parts[at], tie, rules, season) } by {
+    level_is_part(parts[at], levels[at], tie, among, rules, season)
+  }
+
+  prove every at in 1..parts.size { stands_above(parts[at - 1], parts[at], rules, season) } by {
+    levels_are_separated(
+      parts[at - 1],
+      parts[at],
+      levels[at - 1],
+      levels[at],
+      tie,
+      among,
+      rules,
+      season,
+    )
+  }
+
+  parts
+}
+
+// Groups the teams by their values, best first.
+fn levels_of(scores: [Score], is_more_better: Bool) -> List<Level> {
+  claim every level in result { level.is_from(scores) }
+  claim are_in_order(result, is_more_better)
+  claim every name: Text {
+    members(result, name) == scores.count(score => score.team.name == name)
+  }
+
+  sorted = scores.sorted_by(score => if is_more_better { -score.value } else { score.value })
+  var levels = List<Level>()
+  for at, score in sorted {
+    invariant every level in levels { level.is_from(scores) }
+    invariant are_in_order(levels, is_more_better)
+    invariant if at == 0 { levels.is_empty() } else { levels.last()?.value == sorted[at - 1].value }
+    invariant every name: Text {
+      members(levels, name) == sorted[..at].count(done => done.team.name == name)
+    }
+
+    if levels.last()?.value == score.value {
+      levels[levels.size - 1].teams.push(score.team)
+    } else {
+      levels.push(Level { value: score.value, teams: [score.team] })
     }
   }
 
-  // The last of them stands above whatever the whole tie stood above, for the same reason.
-  tiers.push(Tier { teams: level, reason: tie.tier.reason })
-  tiers
+  levels
 }
 
 // A condition that holds for a tie holds for each part of it, so a line is never left half done.
@@ -118,5 +205,38 @@ fn value_of(team: Team, comparison: Comparison, points: PointsSystem, rivals: Se
     comparison.measure.head_to_head(team, points, rivals)
   } else {
     comparison.measure.overall(team, points)
+  }
+}
+
+// True if each team is in one tier, and each tier is level and has a true reason to be above the
+// next.
+pub spec fn is_ranking(tiers: [Tier], rules: Rules, season: Season) -> Bool {
+  (every name: Text {
+    appearances(tiers, name) == if season.teams.has(name) { 1 } else { 0 }
+  })
+    and (every tier in tiers { is_tie(tier, rules.comparisons.size, rules, season) })
+    and is_chain(tiers, rules, season)
+    and (tiers.last() is not some(bottom) or bottom.reason is none)
+}
+
+pub spec fn appearances(tiers: [Tier], name: Text) -> Int { tiers.sum(tier => tier.count(name)) }
+
+spec fn Tier.count(self, name: Text) -> Int { @teams.count(team => team.name == name) }
+
+// True if the tier has some of the season's teams, which the first `count` comparisons leave level.
+spec fn is_tie(tier: Tier, count: Int, rules: Rules, season: Season) -> Bool {
+  not tier.teams.is_empty() and every team in tier.teams {
+    team.is_from(season)
+      and every other in tier.teams { are_level(count, rules, season, team.name, other.name) }
+  }
+}
+
+spec fn is_chain(tiers: [Tier], rules: Rules, season: Season) -> Bool {
+  every at in 1..tiers.size { stands_above(tiers[at - 1], tiers[at], rules, season) }
+}
+
+spec fn stands_above(upper: Tier, lower: Tier, rules: Rules, season: Season) -> Bool {
+  upper.reason is some(reason) and every one in upper.teams {
+    every other in lower.teams { is_true_reason(reason, rules, season, one.name, other.name) }
   }
 }

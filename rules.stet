@@ -10,6 +10,7 @@ pub type Rules {
   pub readonly qualification: List<Allocation>,
   pub readonly relegation: List<Allocation>,
 }
+  claim are_well_formed(@comparisons)
 
 // One measure from one line of the rules.
 pub data Comparison {
@@ -60,6 +61,8 @@ type Mistake { message: Text }
 export fn compile(source: Str) -> Rules fails RulesError {
   var draft = Draft {}
   for index, text in source.lines() {
+    invariant are_well_formed_up_to(draft.comparisons, index)
+
     (rule, _comment) = text.cut('#')
     if rule.is_blank() { continue }
     line = index + 1
@@ -80,6 +83,10 @@ export fn compile(source: Str) -> Rules fails RulesError {
 }
 
 fn Draft.add_rule(edit self, rule: Str, line: Int) {
+  claim if are_well_formed_up_to(old @comparisons, line) {
+    are_well_formed_up_to(@comparisons, line)
+  }
+
   (head, rest) = rule.cut(':')
   body = rest else fail Mistake { message: "a rule needs a colon, as in \"overall: points\"" }
   words = head.words().list()
@@ -203,4 +210,18 @@ fn parse_measure(text: Str) -> Measure {
 fn parse_number(text: Str, least: u16) -> u16 {
   if text.to_int() is some(number) and least <= number <= u16.max_value() { return u16(number) }
   fail Mistake { message: "\"{text}\" isn't a whole number from {least} to {u16.max_value()}" }
+}
+
+// Comparisons are in the order of their lines, a restart never jumps ahead, and only those that are
+// head-to-head have conditions.
+pub spec fn are_well_formed(comparisons: [Comparison]) -> Bool {
+  every at, comparison in comparisons {
+    comparison.line_start <= at
+      and (comparison.is_head_to_head or comparison.conditions == Conditions {})
+      and every earlier in 0..at { comparisons[earlier].line <= comparison.line }
+  }
+}
+
+spec fn are_well_formed_up_to(comparisons: [Comparison], line: Int) -> Bool {
+  are_well_formed(comparisons) and every comparison in comparisons { comparison.line <= line }
 }

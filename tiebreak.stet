@@ -37,9 +37,9 @@ pub data Record {
 
 // Returns the table as the season stands, best team first. Tied teams are listed by name.
 export fn standings(rules: Rules, season: Season) -> List<Row> fails SeasonError {
-  teams = season.gather_teams()
+  tiers = ranking.rank(rules, season)
   eligibility.check(rules, season)
-  var rows = rows_of(ranking.rank(rules, teams), rules.points)
+  var rows = rows_of(tiers, rules.points)
 
   entrants = rows.map(row => entrant_for(row.team, row.position, season))
     + season.outsiders.map(club => entrant_for(club, none, season))
