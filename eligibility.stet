@@ -2,7 +2,7 @@
 
 import ./places { Entrant }
 import ./rules { Rules }
-import ./season { Season, SeasonError }
+import ./season { Ban, CupWinner, Season, SeasonError }
 
 // A misspelled name would silently give a place to the wrong team, so every name has to be known.
 pub fn check(rules: Rules, season: Season) fails SeasonError {
@@ -41,7 +41,16 @@ fn check_club(name: Str, clubs: Set<Text>) {
 }
 
 // The lists are sorted, so that clubs with the same history make equal entrants.
-pub fn entrant_for(club: Str, position: Int?, season: Season) -> Entrant {
+pub fn entrant_for(club: Text, position: Int?, season: Season) -> Entrant {
+  claim result.position == position
+  claim every competition: Text {
+    result.bans.has(competition) == season.bans.has(Ban { team: club, competition })
+  }
+
+  claim every cup: Text {
+    result.cups.has(cup) == season.cup_winners.has(CupWinner { cup, team: club })
+  }
+
   Entrant {
     position,
     cups: season.cup_winners

@@ -1,8 +1,10 @@
-// Defines what it means for a table's order to be right. Only claims use this.
+// Defines what it means for a table to be right. Only claims use this.
 
+import ./measure { PointsSystem }
 import ./ranking { Reason }
 import ./rules { Comparison, Rules }
 import ./season { Season }
+import ./tiebreak { Row }
 import ./totals { total }
 
 // True if `reason` is a true reason, under the rules, for `upper` to stand above `lower`.
@@ -47,4 +49,43 @@ spec fn is_level(
     or comparison.measure is :lots
     or total(season, rules.points, one, comparison.measure, none)
       == total(season, rules.points, other, comparison.measure, none)
+}
+
+// True if each team has one row, with its true totals, and each row rightly follows the one above.
+pub spec fn is_true_table(rows: [Row], rules: Rules, season: Season) -> Bool {
+  (every name: Text {
+    rows_for(rows, name) == if season.teams.has(name) { 1 } else { 0 }
+  })
+    and are_true_rows(rows, rules, season)
+    and (rows.last() is not some(bottom) or bottom.reason is none)
+}
+
+pub spec fn rows_for(rows: [Row], name: Text) -> Int {
+  rows.map(row => row.team).count(team => team == name)
+}
+
+pub spec fn are_true_rows(rows: [Row], rules: Rules, season: Season) -> Bool {
+  every at, row in rows {
+    has_true_totals(row, rules.points, season)
+      and if at == 0 { row.position == 1 } else { follows(row, at, rows[at - 1], rules, season) }
+  }
+}
+
+spec fn has_true_totals(row: Row, points: PointsSystem, season: Season) -> Bool {
+  row.record.points == total(season, points, row.team, :points, none)
+    and row.record.won == total(season, points, row.team, :wins, none)
+    and row.record.goals_scored == total(season, points, row.team, :goals_scored, none)
+    and row.record.goals_conceded == total(season, points, row.team, :goals_conceded, none)
+}
+
+// True if `row`, which has `at` rows before it, is rightly below `above` or tied with it.
+spec fn follows(row: Row, at: Int, above: Row, rules: Rules, season: Season) -> Bool {
+  if above.reason is some(reason) {
+    row.position == at + 1 and is_true_reason(reason, rules, season, above.team, row.team)
+  } else {
+    row.position == above.position
+      and row.is_tied
+      and above.is_tied
+      and are_level(rules.comparisons.size, rules, season, above.team, row.team)
+  }
 }

@@ -221,7 +221,7 @@ pub spec fn is_ranking(tiers: [Tier], rules: Rules, season: Season) -> Bool {
 
 pub spec fn appearances(tiers: [Tier], name: Text) -> Int { tiers.sum(tier => tier.count(name)) }
 
-spec fn Tier.count(self, name: Text) -> Int { @teams.count(team => team.name == name) }
+pub spec fn Tier.count(self, name: Text) -> Int { @teams.count(team => team.name == name) }
 
 // True if the tier has some of the season's teams, which the first `count` comparisons leave level.
 spec fn is_tie(tier: Tier, count: Int, rules: Rules, season: Season) -> Bool {

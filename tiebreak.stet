@@ -1,11 +1,14 @@
 // Ranks a league's teams by its own rules, and explains the order.
 
+part proofs/tiebreak
+
 import ./eligibility { entrant_for }
 import ./measure { Measure, PointsSystem }
 import ./places { Entrant, Place }
-import ./ranking { Reason, Tier }
+import ./promises { are_true_rows, is_true_table, rows_for }
+import ./ranking { Reason, Tier, appearances, is_ranking }
 import ./rules { Rules }
-import ./season { Season, SeasonError, Team }
+import ./season { Ban, Season, SeasonError, Team }
 
 // One team's line in the table.
 pub data Row {
@@ -37,9 +40,22 @@ pub data Record {
 
 // Returns the table as the season stands, best team first. Tied teams are listed by name.
 export fn standings(rules: Rules, season: Season) -> List<Row> fails SeasonError {
+  // Each team is there once, with its true totals, and with a true reason or a true tie below it.
+  claim if succeeds { is_true_table(result, rules, season) }
+
+  // Nobody is shown in a competition that it's banned from.
+  claim if succeeds {
+    every row in result {
+      every place in row.qualification {
+        not season.bans.has(Ban { team: row.team, competition: place.competition })
+      }
+    }
+  }
+
   tiers = ranking.rank(rules, season)
   eligibility.check(rules, season)
-  var rows = rows_of(tiers, rules.points)
+  var rows = rows_of(tiers, rules, proof_only(season))
+  spec ranked = rows
 
   entrants = rows.map(row => entrant_for(row.team, row.position, season))
     + season.outsiders.map(club => entrant_for(club, none, season))
@@ -48,27 +64,62 @@ export fn standings(rules: Rules, season: Season) -> List<Row> fails SeasonError
   // Relegation reads the table upside down, and no cup or ban saves a team from it.
   relegation = places.award(rules.relegation, rows.map(row => Entrant { position: -row.position }))
   for at, edit row in rows {
+    invariant are_ranked_alike(rows, ranked)
+    invariant every done in 0..at { rows[done].qualification == qualification[done] }
+
     row.qualification = qualification[at]
     row.relegation = relegation[at]
   }
 
   for at in 1..rows.size {
+    invariant are_ranked_alike(rows, ranked)
+    invariant every i, row in rows { row.qualification == qualification[i] }
+
     rows[at - 1].explanation = explain(rows[at - 1], rows[at].team)
   }
 
+  prove rows.map(row => row.team) == ranked.map(row => row.team)
   rows
 }
 
-fn rows_of(tiers: [Tier], points: PointsSystem) -> List<Row> {
+fn rows_of(tiers: [Tier], rules: Rules, season: ProofOnly<Season>) -> List<Row> {
+  proved require is_ranking(tiers, rules, season)
+  claim is_true_table(result, rules, season)
+
   var rows = List<Row>()
-  for tier in tiers {
+  for done, tier in tiers {
+    invariant are_true_rows(rows, rules, season)
+    invariant every name: Text { rows_for(rows, name) == appearances(tiers[..done], name) }
+    invariant if done == 0 { rows.is_empty() } else { ends_with(rows, tiers[done - 1]) }
+
+    spec above = rows
     position = rows.size + 1
     for at, team in tier.teams {
+      invariant are_true_rows(rows, rules, season) and rows.size == above.size + at
+      invariant every name: Text {
+        rows_for(rows, name)
+          == rows_for(above, name) + tier.teams[..at].count(each => each.name == name)
+      }
+
+      invariant if at == 0 {
+        identical(rows, above)
+      } else {
+        rows.last() is some(last)
+          and last.team == tier.teams[at - 1].name
+          and last.position == position
+          and last.is_tied == (tier.teams.size > 1)
+          and if at == tier.teams.size {
+            identical(last.reason, tier.reason)
+          } else {
+            last.reason is none
+          }
+      }
+
       rows.push(Row {
         position,
         team: team.name,
         is_tied: tier.teams.size > 1,
-        record: record_of(team, points),
+        record: record_of(team, rules.points),
         reason: if at == tier.teams.size - 1 { tier.reason } else { none },
       })
     }
