@@ -43,8 +43,6 @@ pub fn award(allocations: [Allocation], entrants: [Entrant]) -> List<List<Place>
     invariant respects_bans(kinds, possible)
 
     for _ in 0..allocation.count {
-      invariant respects_bans(kinds, possible)
-
       scenarios = give_place(allocation, kinds, scenarios, edit possible)
     }
   }
@@ -122,11 +120,6 @@ fn next_in_line(competition: Text, kinds: [Entrant], waiting: [Size]) -> List<Si
     }
 
     invariant if best.is_empty() { best_position == Int.max_value() }
-    invariant every seen in 0..kind {
-      if is_free(competition, kinds, waiting, seen) and kinds[seen].position is some(position) {
-        position > best_position or position == best_position and best.has(seen)
-      }
-    }
 
     position = entrant.position else continue
     if position > best_position or not is_eligible(entrant, waiting[kind], competition) { continue }

@@ -128,8 +128,9 @@ fn split(rules: Rules, tie: Tie, season: ProofOnly<Season>) -> List<Tier> {
   prove every level in levels { is_level_of(level, tie, among, rules, season) }
 
   parts = List.filled_by(levels.size, at => {
-    // The last part stands above whatever the whole tie stood above, for the same reason.
     level = levels[at]
+
+    // The last part stands above whatever the whole tie stood above, for the same reason.
     next = levels.get(at + 1) else return Tier { teams: level.teams, reason: tie.tier.reason }
     Tier {
       teams: level.teams,

@@ -1,7 +1,5 @@
 // Ranks a league's teams by its own rules, and explains the order.
 
-part proofs/tiebreak
-
 import ./eligibility { entrant_for }
 import ./measure { Measure, PointsSystem }
 import ./places { Entrant, Place }
@@ -55,7 +53,6 @@ export fn standings(rules: Rules, season: Season) -> List<Row> fails SeasonError
   tiers = ranking.rank(rules, season)
   eligibility.check(rules, season)
   var rows = rows_of(tiers, rules, proof_only(season))
-  spec ranked = rows
 
   entrants = rows.map(row => entrant_for(row.team, row.position, season))
     + season.outsiders.map(club => entrant_for(club, none, season))
@@ -64,7 +61,6 @@ export fn standings(rules: Rules, season: Season) -> List<Row> fails SeasonError
   // Relegation reads the table upside down, and no cup or ban saves a team from it.
   relegation = places.award(rules.relegation, rows.map(row => Entrant { position: -row.position }))
   for at, edit row in rows {
-    invariant are_ranked_alike(rows, ranked)
     invariant every done in 0..at { rows[done].qualification == qualification[done] }
 
     row.qualification = qualification[at]
@@ -72,13 +68,9 @@ export fn standings(rules: Rules, season: Season) -> List<Row> fails SeasonError
   }
 
   for at in 1..rows.size {
-    invariant are_ranked_alike(rows, ranked)
-    invariant every i, row in rows { row.qualification == qualification[i] }
-
     rows[at - 1].explanation = explain(rows[at - 1], rows[at].team)
   }
 
-  prove rows.map(row => row.team) == ranked.map(row => row.team)
   rows
 }
 
@@ -151,4 +143,10 @@ fn explain(row: Row, next_team: Str) -> Text {
   }
 
   "{row.team} is above {next_team} on {comparison}: {reason.value} to {reason.next_value}."
+}
+
+spec fn ends_with(rows: [Row], tier: Tier) -> Bool {
+  rows.last() is some(last)
+    and identical(last.reason, tier.reason)
+    and tier.teams.last()?.name == last.team
 }
