@@ -57,10 +57,13 @@ type Draft {
 // What's wrong with the line that's being read.
 type Mistake { message: Text }
 
+// Some editors put this at the start of a file.
+const byte_order_mark = "\u{feff}"
+
 // Compiles a competition's rules, or says which line is wrong.
 export fn compile(source: Str) -> Rules fails RulesError {
   var draft = Draft {}
-  for index, text in source.lines() {
+  for index, text in source.trim_prefix(byte_order_mark).lines() {
     invariant are_well_formed_up_to(draft.comparisons, index)
 
     (rule, _comment) = text.cut('#')

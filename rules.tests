@@ -24,6 +24,10 @@ test "comments, spacing and Windows line ends don't matter" {
   expect rules.comparisons.map(comparison => comparison.measure) == [Measure.goal_difference]
 }
 
+test "a byte order mark is ignored" {
+  expect compile("\u{feff}{three_for_a_win}overall: points").points.win == 3
+}
+
 test "the rules need a points system and something to rank by" {
   expect compile("overall: points") fails RulesError {
     line: 0,
