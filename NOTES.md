@@ -21,3 +21,19 @@
    is skipped, nobody gets two, and a banned team gets none that it's banned from.
 6. A place is shown as certain only if the team gets it however the remaining ties are settled.
 7. Rules or results that make no sense are refused, with what's wrong, and never guessed at.
+
+## Other rules that a user would notice
+- Names of teams, cups and competitions are matched exactly, including case. In the rules, a run of
+  spaces counts as one, a name can't contain `#`, a competition's can't contain `;`, and a cup's
+  can't contain `:`.
+- Goals, penalties, lots and the numbers in the rules are whole numbers up to 65,535, and never
+  negative. A penalty that's overturned is left out of the season, and not given back.
+- A team's points may go below zero.
+- Two results between the same teams are two matches, since leagues differ in how often teams meet.
+  A match in progress counts as a meeting, and a forfeit is given as its awarded score.
+- Teams with the same lot number stay tied.
+- A banned team keeps its position, and can still qualify for another competition or be relegated.
+- A cup's winner from another league has to be listed as an outsider. It uses up the cup's place,
+  and has no row.
+- A cup or a competition that the rules don't mention is refused, as a likely misspelling.
+- Tied teams, and the teams in a head-to-head reason, are listed by the bytes of their names.
