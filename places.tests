@@ -1,5 +1,6 @@
 import random
 import ./helpers { season_of }
+import ./place_model { add_cups_and_bans, model_places, random_offers, settlements }
 import ./rules { compile }
 import ./season { Ban, CupWinner, Penalty, Season, SeasonError }
 import ./tiebreak { Row, standings }
@@ -151,68 +152,6 @@ test "a cup has one winner, and an outsider has a name of its own" {
   expect table_of(europe, season) fails SeasonError { message: "an outsider has no name" }
 }
 
-// A plain model of a line that gives places. `cup` is empty for a line that goes by the table.
-data Offer { competition: Text, count: Int, cup: Text, passes_down: Bool }
-
-fn Offer.source(self) -> Text {
-  if @cup == "" { return "top {@count}: {@competition}" }
-  "winner of {@cup}: {@competition}{if @passes_down { "" } else { "; never passed down" }}"
-}
-
-// Returns each club's competition, for a table that has no ties.
-fn model_places(offers: [Offer], order: [Text], season: Season) -> Map<Text, Text> {
-  var given = Map<Text, Text>()
-  for offer in offers {
-    var queue = copy order
-    if offer.cup != "" {
-      winner = season.cup_winners.first_where(winner => winner.cup == offer.cup) else continue
-      if not offer.passes_down { queue.clear() }
-      queue.insert(0, winner.team)
-    }
-
-    queue.retain(team => not season.bans.has(Ban { team, competition: offer.competition }))
-    for _ in 0..offer.count {
-      club = queue.first_where(club => not given.has(club)) else break
-      given[club] = offer.competition
-    }
-  }
-
-  given
-}
-
-// Returns every table that settling the ties could give.
-fn settlements(rows: [Row]) -> List<List<Text>> {
-  if rows.is_empty() { return [[]] }
-  rows.filter(row => row.position == rows[0].position).flat_map(first => {
-    settlements(rows.filter(row => row.team != first.team)).map(rest => [first.team] + rest)
-  })
-}
-
-fn random_offer(edit rng: random.Rng) -> Offer {
-  cup = ["", "", "P", "Q"][rng.below(4)]
-  count = if cup == "" { rng.between(1, 2) } else { 1 }
-  Offer { competition: "C{rng.below(3)}", count, cup, passes_down: rng.chance(0.7) }
-}
-
-fn random_season(edit rng: random.Rng, offers: [Offer]) -> Season {
-  var season = season_of("ABCDE")
-  season.outsiders = ["X"]
-  season.penalties = season.teams.map(team => Penalty { team, points: rng.below(3) })
-  clubs = season.teams + season.outsiders
-  for cup in ["P", "Q"] {
-    if offers.any(offer => offer.cup == cup) and rng.chance(0.9) {
-      season.cup_winners.push(CupWinner { cup, team: clubs[rng.below(clubs.size)] })
-    }
-  }
-
-  for _ in 0..rng.below(5) {
-    competition = offers[rng.below(offers.size)].competition
-    season.bans.push(Ban { team: clubs[rng.below(clubs.size)], competition })
-  }
-
-  season
-}
-
 // Checks a row's places against what it gets in each settlement, where "" is no place.
 fn expect_places(places: [Place], outcomes: [Text]) {
   distinct = Set.of(outcomes).keys()
@@ -224,18 +163,19 @@ fn expect_places(places: [Place], outcomes: [Text]) {
 test "a team's places are exactly those that it gets in some way of settling the ties" {
   var rng = random.new(each(0..20))
   for _ in 0..100 {
-    offers = List.filled_by(rng.between(1, 5), _ => random_offer(edit rng))
-    season = random_season(edit rng, offers)
-    rows = table_of(offers.map(offer => offer.source()).join("\n") + "\nbottom 2: Down", season)
+    offers = random_offers(edit rng)
+    var season = season_of("ABCDE")
+    season.penalties = season.teams.map(team => Penalty { team, points: rng.below(3) })
+    add_cups_and_bans(edit season, offers, edit rng)
+
+    rows = table_of(offers.source(), season)
     orders = settlements(rows)
-    outcomes = orders.map(order => model_places(offers, order, season))
+    qualified = orders.map(order => model_places(offers.top, order, season))
+    without_bans = Season { teams: season.teams }
+    relegated = orders.map(order => model_places(offers.bottom, order.reversed(), without_bans))
     for row in rows {
-      expect_places(row.qualification, outcomes.map(given => given.get(row.team) else ""))
-      expect_places(row.relegation, orders.map(order => if order[3..].has(row.team) {
-        "Down"
-      } else {
-        ""
-      }))
+      expect_places(row.qualification, qualified.map(given => given.get(row.team) else ""))
+      expect_places(row.relegation, relegated.map(given => given.get(row.team) else ""))
     }
   }
 }
