@@ -1,6 +1,7 @@
 import random
 import ./helpers { season_of }
 import ./model { random_league }
+import ./place_model { add_cups_and_bans, random_offers }
 import ./rules { compile }
 import ./season { Lot, Penalty }
 
@@ -194,15 +195,28 @@ test "positions and reasons agree with a plain model" {
   }
 }
 
+fn shuffled(take season: Season, edit rng: random.Rng) -> Season {
+  rng.shuffle(edit season.teams)
+  rng.shuffle(edit season.results)
+  rng.shuffle(edit season.penalties)
+  rng.shuffle(edit season.lots)
+  rng.shuffle(edit season.bans)
+  rng.shuffle(edit season.cup_winners)
+  rng.shuffle(edit season.outsiders)
+  season
+}
+
 test "the order of the input changes nothing" (seed: u32) {
   var rng = random.new(seed)
-  league = random_league(edit rng)
-  rules = compile(league.source())
+  for _ in 0..10 {
+    var league = random_league(edit rng)
+    offers = random_offers(edit rng)
+    add_cups_and_bans(edit league.season, offers, edit rng)
 
-  var shuffled = copy league.season
-  rng.shuffle(edit shuffled.teams)
-  rng.shuffle(edit shuffled.results)
-  rng.shuffle(edit shuffled.penalties)
-  rng.shuffle(edit shuffled.lots)
-  expect standings(rules, shuffled) == standings(rules, league.season)
+    // With few matches played, more places fall among tied teams.
+    if rng.chance(0.5) { league.season.results.truncate(rng.below(3)) }
+
+    rules = compile(league.source() + offers.source())
+    expect standings(rules, shuffled(league.season, edit rng)) == standings(rules, league.season)
+  }
 }
