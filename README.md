@@ -106,8 +106,28 @@ for one if it has none yet, and isn't banned from that competition.
 | `bottom 2: NAME` | The next two teams from the bottom, whatever they've qualified for |
 
 If a tie decides a place, each team that could get it has it with `Certain` false. A place is
-certain when the team gets it however the ties are settled, as the results stand. The work doubles,
-at worst, with each team in a tie that has its own mix of cups and bans: 20 such teams took 50 ms.
+certain when the team gets it however the ties are settled, as the results stand.
+
+### A limit on ties with many different bans
+Working out uncertain places takes exponential time and memory when tied teams differ in their cups
+and bans. Each tied team with a mix of its own can double the work or more, a mix that n tied teams
+share can multiply it by n + 1, and separate ties can multiply each other's. Nothing caps this, and a
+call can't be canceled, so limit the bans in any season that comes from someone you don't trust.
+
+These leagues are all tied. One line has places for half of the teams, five `top 1` lines for other
+competitions follow, and the teams are banned from different sets of those five. To measure them,
+run `go test -bench MixedBans`.
+
+| Tied teams | Different sets of bans | Time for one table |
+|-:|-:|-:|
+| 24 | 4 | 0.6 ms |
+| 100 | 4 | 80 ms |
+| 24 | 8 | 35 ms |
+| 48 | 8 | 4 s |
+| 12 | 12 | 2 ms |
+| 16 | 16 | 50 ms |
+| 20 | 20 | 1 to 2 s, and 90 MB |
+| 24 | 24 | 40 to 70 s, and 1.2 GB |
 
 ## What's proved
 For every table that the Stet library returns:

@@ -3,6 +3,7 @@ package tiebreak
 import (
 	"fmt"
 	"math/rand"
+	"slices"
 	"testing"
 )
 
@@ -67,6 +68,55 @@ func BenchmarkTable(b *testing.B) {
 	for _, size := range []int{20, 1000} {
 		b.Run(fmt.Sprint(size, " teams"), func(b *testing.B) {
 			rules, season := mustCompile(b, nationalRules), roundRobin(size, randomGoals())
+			for b.Loop() {
+				mustTable(b, rules, season)
+			}
+		})
+	}
+}
+
+// mixedBans returns a league that's all tied, in which half of the teams get the first line's place.
+// Five more competitions follow, and the teams are banned from up to mixes different sets of those.
+func mixedBans(t testing.TB, size, mixes int) (*Rules, Season) {
+	source := fmt.Sprintf("%stop %d: First\n", byPoints, size/2)
+	for competition := range 5 {
+		source += fmt.Sprintf("top 1: Other %d\n", competition)
+	}
+	var season Season
+	for i := range size {
+		team := fmt.Sprintf("Team %04d", i)
+		season.Teams = append(season.Teams, team)
+		for competition := range 5 {
+			if (i%mixes)>>competition&1 == 1 {
+				season.Bans = append(season.Bans, Ban{team, fmt.Sprint("Other ", competition)})
+			}
+		}
+	}
+	return mustCompile(t, source), season
+}
+
+// Any team may take the first line's place, or be left for any other that it isn't banned from.
+func TestTieWithADifferentMixOfBansForEachTeam(t *testing.T) {
+	rules, season := mixedBans(t, 16, 16)
+	for _, row := range mustTable(t, rules, season) {
+		want := []Place{{"First", false}}
+		for competition := range 5 {
+			name := fmt.Sprint("Other ", competition)
+			if !slices.Contains(season.Bans, Ban{row.Team, name}) {
+				want = append(want, Place{name, false})
+			}
+		}
+		expectEqual(t, row.Qualification, want)
+	}
+}
+
+// README.md quotes these. The last takes about a minute, and over 1 GB.
+func BenchmarkMixedBans(b *testing.B) {
+	for _, league := range []struct{ size, mixes int }{
+		{24, 4}, {100, 4}, {24, 8}, {48, 8}, {12, 12}, {16, 16}, {20, 20}, {24, 24},
+	} {
+		b.Run(fmt.Sprint(league.size, " teams, ", league.mixes, " mixes"), func(b *testing.B) {
+			rules, season := mixedBans(b, league.size, league.mixes)
 			for b.Loop() {
 				mustTable(b, rules, season)
 			}
