@@ -1,6 +1,7 @@
 // Defines what it means for a table to be right. Only claims use this.
 
 import ./measure { PointsSystem }
+import ./procedure { deciding_step }
 import ./ranking { Reason }
 import ./rules { Comparison, Rules }
 import ./season { Season }
@@ -28,6 +29,30 @@ pub spec fn is_true_reason(
     and every comparison in rules.comparisons {
       comparison.line >= line or is_level(comparison, rules, season, upper, lower)
     }
+}
+
+// True if `reason` names the first comparison that separates the two teams, and if that's
+// head-to-head, just the teams that were tied when its line began or restarted.
+pub spec fn is_first_reason(
+  reason: Reason,
+  rules: Rules,
+  season: Season,
+  upper: Text,
+  lower: Text,
+) -> Bool {
+  opaque
+
+  step = deciding_step(rules, season, upper, lower) else return false
+  comparison = rules.comparisons.get(step.next) else return false
+  reason.line == comparison.line and reason.measure == comparison.measure and match reason.among {
+    some(names) => comparison.is_head_to_head and names == step.rivals
+    none => not comparison.is_head_to_head
+  }
+}
+
+// True if no rule separates the two teams.
+pub spec fn are_tied(rules: Rules, season: Season, one: Text, other: Text) -> Bool {
+  deciding_step(rules, season, one, other) is none
 }
 
 // True if none of the rules' first `count` comparisons separates the two teams overall.
@@ -81,11 +106,14 @@ spec fn has_true_totals(row: Row, points: PointsSystem, season: Season) -> Bool 
 // True if `row`, which has `at` rows before it, is rightly below `above` or tied with it.
 spec fn follows(row: Row, at: Int, above: Row, rules: Rules, season: Season) -> Bool {
   if above.reason is some(reason) {
-    row.position == at + 1 and is_true_reason(reason, rules, season, above.team, row.team)
+    row.position == at + 1
+      and is_true_reason(reason, rules, season, above.team, row.team)
+      and is_first_reason(reason, rules, season, above.team, row.team)
   } else {
     row.position == above.position
       and row.is_tied
       and above.is_tied
+      and are_tied(rules, season, above.team, row.team)
       and are_level(rules.comparisons.size, rules, season, above.team, row.team)
   }
 }

@@ -3,10 +3,11 @@
 part proofs/ranking
 
 import ./measure { Measure, PointsSystem }
-import ./promises { are_level, is_true_reason }
+import ./procedure { Step, first_step, deciding_step, is_skipped }
+import ./promises { are_level, are_tied, is_first_reason, is_true_reason }
 import ./rules { Comparison, Rules }
-import ./season { Season, SeasonError, Team }
-import ./totals { total }
+import ./season { Season, SeasonError, Team, are_ascending, games_of }
+import ./totals { meetings_add_up, meetings_of, total }
 
 // Teams that share a position, and why they stand above the next tier, if there is one.
 pub data Tier { teams: List<Frozen<Team>>, reason: Reason? }
@@ -43,6 +44,12 @@ pub fn rank(rules: Rules, season: Season) -> List<Tier> fails SeasonError {
   // The best tie is last, so that tiers are finished in order.
   everyone = Tier { teams: teams.map(team => Frozen.of(team)), reason: none }
   var pending: List<Tie> = [begin_line(everyone, 0)], finished = List<Tier>()
+  prove pending[0].step().tied == teams.map(team => team.name)
+  prove every name: Text {
+    pending[0].step().tied.count(each => each == name) == teams.count(team => team.name == name)
+  }
+
+  proof everyone_is_reached(pending[0], rules, season)
   while pending.pop() is some(tie) {
     invariant is_under_way(finished, pending, rules, season)
     invariant every name: Text {
@@ -51,6 +58,7 @@ pub fn rank(rules: Rules, season: Season) -> List<Tier> fails SeasonError {
     }
 
     if tie.tier.teams.size == 1 or tie.next == rules.comparisons.size {
+      proof ends_tied(tie, rules, season)
       finished.push(tie.tier)
       continue
     }
@@ -63,7 +71,9 @@ pub fn rank(rules: Rules, season: Season) -> List<Tier> fails SeasonError {
         still_tied(pending, name) == still_tied(before, name) + appearances(parts[at..], name)
       }
 
-      pending.push(advance(rules, tie, part))
+      advanced = advance(rules, tie, part)
+      proof goes_on(tie, part, advanced, rules, season)
+      pending.push(advanced)
     }
   }
 
@@ -71,6 +81,15 @@ pub fn rank(rules: Rules, season: Season) -> List<Tier> fails SeasonError {
 }
 
 fn begin_line(take tier: Tier, line_start: Size) -> Tie {
+  claim identical(result.tier, old tier) and result.next == line_start
+  claim every name: Text {
+    result.rivals.has(name) == result.tier.teams.any(team => team.name == name)
+  }
+
+  claim if are_ascending(names_of(result.tier.teams)) {
+    result.rivals.keys() == names_of(result.tier.teams)
+  }
+
   rivals = Frozen.of(Set.of(tier.teams.map(team => team.name)))
   Tie { tier, next: line_start, rivals }
 }
@@ -79,6 +98,13 @@ fn begin_line(take tier: Tier, line_start: Size) -> Tie {
 fn advance(rules: Rules, tie: Tie, take part: Tier) -> Tie {
   claim identical(result.tier, old part)
     and result.next <= min(tie.next + 1, rules.comparisons.size)
+
+  claim if are_ascending(names_of(result.tier.teams)) {
+    identical(
+      result.step(),
+      tie.step().then(rules.comparisons[tie.next], rules, names_of(result.tier.teams)),
+    )
+  }
 
   // A line that begins or restarts has a new small table, of just the teams that are tied now.
   spec begins = result.next != tie.next + 1
@@ -115,7 +141,13 @@ fn split(rules: Rules, tie: Tie, season: ProofOnly<Season>) -> List<Tier> {
   claim every name: Text { appearances(result, name) == tie.tier.count(name) }
 
   comparison = rules.comparisons[tie.next]
-  if not applies(comparison, tie.tier.teams) { return [tie.tier] }
+  if not applies(comparison, tie.tier.teams) {
+    prove is_skipped(comparison, names_of(tie.tier.teams), season)
+    proof skipped_is_level(tie, rules, season)
+    return [tie.tier]
+  }
+
+  prove not is_skipped(comparison, names_of(tie.tier.teams), season)
 
   Comparison { line, measure, .. } = comparison
   among = if comparison.is_head_to_head { some(tie.rivals.keys()) } else { none }
@@ -124,7 +156,19 @@ fn split(rules: Rules, tie: Tie, season: ProofOnly<Season>) -> List<Tier> {
     value: value_of(team, comparison, rules.points, tie.rivals),
   })
 
+  prove are_scores_of(scores, tie, rules, season) by {
+    prove every score in scores {
+      score.value == total(season, rules.points, score.team.name, measure, among)
+    }
+
+    scores_are_right(scores, tie, among, rules, season)
+  }
+
   levels = levels_of(scores, measure.is_more_better)
+  prove every level in levels { is_whole_level(level, tie, rules, season) } by {
+    level_is_whole(level, scores, tie, rules, season)
+  }
+
   prove every level in levels { is_level_of(level, tie, among, rules, season) }
 
   parts = List.filled_by(levels.size, at => {
@@ -162,16 +206,43 @@ fn split(rules: Rules, tie: Tie, season: ProofOnly<Season>) -> List<Tier> {
 // Groups the teams by their values, best first.
 fn levels_of(scores: [Score], is_more_better: Bool) -> List<Level> {
   claim every level in result { level.is_from(scores) }
+  claim every level in result { level.has_all_of(scores) }
+  claim if are_by_name(scores) {
+    every level in result { are_ascending(names_of(level.teams)) }
+  }
+
   claim are_in_order(result, is_more_better)
   claim every name: Text {
     members(result, name) == scores.count(score => score.team.name == name)
   }
 
   sorted = scores.sorted_by(score => if is_more_better { -score.value } else { score.value })
+  prove if are_by_name(scores) {
+    every later in 0..sorted.size {
+      every earlier in 0..later {
+        sorted[earlier].value != sorted[later].value
+          or sorted[earlier].team.name < sorted[later].team.name
+      }
+    }
+  }
+
   var levels = List<Level>()
   for at, score in sorted {
     invariant every level in levels { level.is_from(scores) }
     invariant are_in_order(levels, is_more_better)
+    invariant every level in levels { level.has_all_of(sorted[..at]) }
+    invariant every earlier in 0..levels.size - 1 {
+      every score in sorted[at..] { score.value != levels[earlier].value }
+    }
+
+    invariant if at > 0 {
+      levels[levels.size - 1].teams.last()?.name == sorted[at - 1].team.name
+    }
+
+    invariant if are_by_name(scores) {
+      every level in levels { are_ascending(names_of(level.teams)) }
+    }
+
     invariant if at == 0 { levels.is_empty() } else { levels.last()?.value == sorted[at - 1].value }
     invariant every name: Text {
       members(levels, name) == sorted[..at].count(done => done.team.name == name)
@@ -189,6 +260,12 @@ fn levels_of(scores: [Score], is_more_better: Bool) -> List<Level> {
 
 // A condition that holds for a tie holds for each part of it, so a line is never left half done.
 fn applies(comparison: Comparison, teams: [Frozen<Team>]) -> Bool {
+  claim every season: Season {
+    if every team in teams { team.is_from(season) } {
+      result == not is_skipped(comparison, names_of(teams), season)
+    }
+  }
+
   if comparison.measure is :lots and teams.any(team => team.lot is none) { return false }
   if comparison.conditions.max_teams is some(most) and teams.size > most { return false }
   least = comparison.conditions.min_meetings else return true
@@ -196,8 +273,30 @@ fn applies(comparison: Comparison, teams: [Frozen<Team>]) -> Bool {
 }
 
 fn has_met_all(team: Team, teams: [Frozen<Team>], least: Int) -> Bool {
+  claim every season: Season {
+    if team.is_from(season) {
+      result == every other in teams {
+        other.name == team.name or meetings_of(season.results, team.name, other.name) >= least
+      }
+    }
+  } by {
+    prove every other in teams {
+      games_of(season.results, team.name).count(game => game.opponent == other.name)
+        == meetings_of(season.results, team.name, other.name)
+    } by {
+      meetings_add_up(season.results, team.name, other.name)
+    }
+  }
+
   var meetings = Map<Text, Int>()
-  for game in team.games { meetings.increment(game.opponent) }
+  for at, game in team.games {
+    invariant every name: Text {
+      (meetings.get(name) else 0) == team.games[..at].count(done => done.opponent == name)
+    }
+
+    meetings.increment(game.opponent)
+  }
+
   teams.all(other => other.name == team.name or (meetings.get(other.name) else 0) >= least)
 }
 
@@ -215,7 +314,7 @@ pub spec fn is_ranking(tiers: [Tier], rules: Rules, season: Season) -> Bool {
   (every name: Text {
     appearances(tiers, name) == if season.teams.has(name) { 1 } else { 0 }
   })
-    and (every tier in tiers { is_tie(tier, rules.comparisons.size, rules, season) })
+    and (every tier in tiers { is_final(tier, rules, season) })
     and is_chain(tiers, rules, season)
     and (tiers.last() is not some(bottom) or bottom.reason is none)
 }
@@ -223,6 +322,13 @@ pub spec fn is_ranking(tiers: [Tier], rules: Rules, season: Season) -> Bool {
 pub spec fn appearances(tiers: [Tier], name: Text) -> Int { tiers.sum(tier => tier.count(name)) }
 
 pub spec fn Tier.count(self, name: Text) -> Int { @teams.count(team => team.name == name) }
+
+// True if no rule separates any of the tier's teams.
+spec fn is_final(tier: Tier, rules: Rules, season: Season) -> Bool {
+  is_tie(tier, rules.comparisons.size, rules, season) and every one in tier.teams {
+    every other in tier.teams { are_tied(rules, season, one.name, other.name) }
+  }
+}
 
 // True if the tier has some of the season's teams, which the first `count` comparisons leave level.
 spec fn is_tie(tier: Tier, count: Int, rules: Rules, season: Season) -> Bool {
@@ -238,6 +344,9 @@ spec fn is_chain(tiers: [Tier], rules: Rules, season: Season) -> Bool {
 
 spec fn stands_above(upper: Tier, lower: Tier, rules: Rules, season: Season) -> Bool {
   upper.reason is some(reason) and every one in upper.teams {
-    every other in lower.teams { is_true_reason(reason, rules, season, one.name, other.name) }
+    every other in lower.teams {
+      is_true_reason(reason, rules, season, one.name, other.name)
+        and is_first_reason(reason, rules, season, one.name, other.name)
+    }
   }
 }

@@ -56,10 +56,15 @@ pub fn Season.gather_teams(self) -> List<Team> fails SeasonError {
     }
   }
 
+  claim if succeeds {
+    are_ascending(result.map(team => team.name)) and @teams.all_distinct(name => name)
+  }
+
   var teams = Map<Text, Team>()
   for at, name in @teams {
     invariant every key, team in teams { team == Team { name: key } }
     invariant every key: Text { teams.has(key) == @teams[..at].has(key) }
+    invariant @teams[..at].all_distinct(each => each)
 
     if name.is_blank() { fail SeasonError { message: "a team has no name" } }
     if teams.has(name) { fail SeasonError { message: "\"{name}\" is listed twice" } }
@@ -142,6 +147,7 @@ spec fn Team.holds(self, results: [MatchResult], penalties: [Penalty], lots: [Lo
   @games == games_of(results, @name)
     and @deducted == deducted_from(penalties, @name)
     and @fair_play_points == fair_play_points_of(penalties, @name)
+    and (@lot is not none) == has_lot(lots, @name)
     and (@lot else 0) == lot_of(lots, @name)
 }
 
@@ -178,4 +184,13 @@ pub spec fn fair_play_points_of(penalties: [Penalty], name: Text) -> Int {
 
 pub spec fn lot_of(lots: [Lot], name: Text) -> Int {
   lots.sum(lot => if lot.team == name { lot.number } else { 0 })
+}
+
+pub spec fn has_lot(lots: [Lot], name: Text) -> Bool { lots.count(lot => lot.team == name) > 0 }
+
+// True if the names are in order, and none is repeated.
+pub spec fn are_ascending(names: [Text]) -> Bool {
+  every later in 0..names.size {
+    every earlier in 0..later { names[earlier] < names[later] }
+  }
 }

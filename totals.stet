@@ -66,6 +66,12 @@ pub spec fn worth(
   }
 }
 
+pub spec fn meetings_of(results: [MatchResult], one: Text, other: Text) -> Int {
+  results.count(played => {
+    played.home == one and played.away == other or played.home == other and played.away == one
+  })
+}
+
 // The same sum as `earned`, over the games that were gathered for one team.
 pub spec fn earned_in_games(
   games: [Game],
@@ -93,4 +99,11 @@ pub proof fn games_add_up(
   if not results.is_empty() {
     games_add_up(results[..results.size - 1], points, name, measure, among)
   }
+}
+
+pub proof fn meetings_add_up(results: [MatchResult], one: Text, other: Text) {
+  claim games_of(results, one).count(game => game.opponent == other)
+    == meetings_of(results, one, other)
+
+  if not results.is_empty() { meetings_add_up(results[..results.size - 1], one, other) }
 }

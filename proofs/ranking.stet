@@ -5,11 +5,188 @@ part of ranking
 spec fn is_sound(tie: Tie, rules: Rules, season: Season) -> Bool {
   tie.next <= rules.comparisons.size
     and is_tie(tie.tier, tie.next, rules, season)
+    and is_reached(tie.step(), rules, season)
     and every team in tie.tier.teams { tie.rivals.has(team.name) }
+}
+
+spec fn names_of(teams: [Frozen<Team>]) -> [Text] { teams.map(team => team.name) }
+
+spec fn Tie.step(self) -> Step {
+  Step { tied: names_of(@tier.teams), rivals: @rivals.keys(), next: @next }
+}
+
+// True if no comparison before this step separates any of its teams.
+spec fn is_reached(step: Step, rules: Rules, season: Season) -> Bool {
+  opaque
+
+  are_ascending(step.tied) and every one in step.tied {
+    every other in step.tied {
+      identical(
+        deciding_step(rules, season, one, other),
+        step.first_to_separate(rules, season, one, other),
+      )
+    }
+  }
+}
+
+proof fn same_names(some_names: [Text], others: [Text]) {
+  require are_ascending(some_names), are_ascending(others)
+  require every name: Text { some_names.has(name) == others.has(name) }
+  claim some_names == others
+
+  same_members_sorted(some_names, others, (a, b) => a < b)
+}
+
+proof fn everyone_is_reached(tie: Tie, rules: Rules, season: Season) {
+  spec step = tie.step()
+
+  require season.teams.all_distinct(name => name), are_ascending(step.tied)
+  require every name: Text {
+    step.tied.count(each => each == name) == if season.teams.has(name) { 1 } else { 0 }
+  }
+
+  require step.rivals == step.tied, step.next == 0
+
+  claim is_reached(step, rules, season)
+
+  same_names(names_of(tie.tier.teams), season.teams.sorted())
+  prove identical(step, first_step(season))
+}
+
+proof fn ends_tied(tie: Tie, rules: Rules, season: Season) {
+  require is_sound(tie, rules, season),
+    tie.tier.teams.size == 1 or tie.next == rules.comparisons.size
+  claim is_final(tie.tier, rules, season)
+
+  prove every one in tie.tier.teams { tie.step().tied.has(one.name) }
+}
+
+proof fn level_is_reached(step: Step, value: Int, rules: Rules, season: Season) {
+  require is_reached(step, rules, season), 0 <= step.next < rules.comparisons.size
+
+  spec level = step.level_on(value, rules, season)
+  claim are_ascending(level)
+  claim is_reached(step.then(rules.comparisons[step.next], rules, level), rules, season)
+
+  spec following = step.then(rules.comparisons[step.next], rules, level)
+  prove following.tied == level
+  prove every one in level {
+    every other in level {
+      identical(
+        step.first_to_separate(rules, season, one, other),
+        following.first_to_separate(rules, season, one, other),
+      )
+    }
+  }
+}
+
+proof fn goes_on(tie: Tie, part: Tier, advanced: Tie, rules: Rules, season: Season) {
+  require is_reached(tie.step(), rules, season),
+    tie.next < rules.comparisons.size,
+    is_one_level(part.teams, tie, rules, season)
+  require if are_ascending(names_of(part.teams)) {
+    identical(
+      advanced.step(),
+      tie.step().then(rules.comparisons[tie.next], rules, names_of(part.teams)),
+    )
+  }
+
+  claim is_reached(advanced.step(), rules, season)
+
+  level_is_reached(tie.step(), tie.step().score(rules, season, part.teams[0].name), rules, season)
+}
+
+// True if `teams` are all those of the tie that have some one score in its next comparison.
+spec fn is_one_level(teams: [Frozen<Team>], tie: Tie, rules: Rules, season: Season) -> Bool {
+  opaque
+
+  teams.size > 0
+    and names_of(teams)
+      == tie.step().level_on(tie.step().score(rules, season, teams[0].name), rules, season)
+}
+
+proof fn skipped_is_level(tie: Tie, rules: Rules, season: Season) {
+  require tie.tier.teams.size > 0, tie.next < rules.comparisons.size
+  require is_skipped(rules.comparisons[tie.next], names_of(tie.tier.teams), season)
+  claim is_one_level(tie.tier.teams, tie, rules, season)
+
+  filter_all(tie.step().tied, name => tie.step().score(rules, season, name) == 0)
+}
+
+spec fn are_by_name(scores: [Score]) -> Bool {
+  every later in 0..scores.size {
+    every earlier in 0..later { scores[earlier].team.name < scores[later].team.name }
+  }
+}
+
+spec fn are_scores_of(scores: [Score], tie: Tie, rules: Rules, season: Season) -> Bool {
+  are_by_name(scores) and scores.size == tie.tier.teams.size and every at, score in scores {
+    score.team.name == tie.tier.teams[at].name
+      and score.value == tie.step().score(rules, season, score.team.name)
+  }
+}
+
+proof fn scores_are_right(
+  scores: [Score],
+  tie: Tie,
+  among: List<Text>?,
+  rules: Rules,
+  season: Season,
+) {
+  require is_reached(tie.step(), rules, season), tie.next < rules.comparisons.size
+
+  spec made = rules.comparisons[tie.next]
+
+  require not is_skipped(made, names_of(tie.tier.teams), season)
+  require is_scope_of(among, tie, made)
+  require scores.size == tie.tier.teams.size,
+    every at, score in scores {
+      score.team.name == tie.tier.teams[at].name
+        and score.value == total(season, rules.points, score.team.name, made.measure, among)
+    }
+
+  claim are_scores_of(scores, tie, rules, season)
+}
+
+spec fn is_scope_of(among: List<Text>?, tie: Tie, made: Comparison) -> Bool {
+  match among {
+    some(names) => made.is_head_to_head and names == tie.rivals.keys()
+    none => not made.is_head_to_head
+  }
+}
+
+spec fn Level.has_all_of(self, scores: [Score]) -> Bool {
+  every score in scores {
+    score.value != @value or any team in @teams { team.name == score.team.name }
+  }
+}
+
+spec fn is_whole_level(level: Level, tie: Tie, rules: Rules, season: Season) -> Bool {
+  is_one_level(level.teams, tie, rules, season)
+    and every team in level.teams { tie.step().score(rules, season, team.name) == level.value }
+}
+
+proof fn level_is_whole(level: Level, scores: [Score], tie: Tie, rules: Rules, season: Season) {
+  require are_scores_of(scores, tie, rules, season)
+  require level.is_from(scores), level.has_all_of(scores), are_ascending(names_of(level.teams))
+  claim is_whole_level(level, tie, rules, season)
+
+  spec step = tie.step()
+  prove are_ascending(step.tied)
+  prove every team in level.teams {
+    step.score(rules, season, team.name) == level.value and step.tied.has(team.name)
+  }
+
+  prove every at, name in step.tied {
+    scores[at].team.name == name and scores[at].value == step.score(rules, season, name)
+  }
+
+  same_names(names_of(level.teams), step.level_on(level.value, rules, season))
 }
 
 spec fn is_part(part: Tier, tie: Tie, rules: Rules, season: Season) -> Bool {
   is_tie(part, tie.next + 1, rules, season)
+    and is_one_level(part.teams, tie, rules, season)
     and every team in part.teams { tie.tier.teams.has(team) }
 }
 
@@ -42,7 +219,8 @@ spec fn is_level_of(
 ) -> Bool {
   comparison = rules.comparisons.get(tie.next) else return false
   not level.teams.is_empty()
-    and comparison.is_head_to_head == (among is not none)
+    and is_scope_of(among, tie, comparison)
+    and is_whole_level(level, tie, rules, season)
     and every team in level.teams {
       tie.tier.teams.has(team)
         and (among is not some(names) or names.has(team.name))
@@ -91,11 +269,19 @@ proof fn levels_are_separated(
     and reason.next_value == low.value
 
   claim stands_above(upper, lower, rules, season)
+
+  prove every one in tie.tier.teams { tie.step().tied.has(one.name) }
+  prove every one in upper.teams {
+    every other in lower.teams {
+      deciding_step(rules, season, one.name, other.name) is some(step)
+        and identical(step, tie.step())
+    }
+  }
 }
 
 // True if the finished tiers, followed by the pending ones from last to first, are rightly ordered.
 spec fn is_under_way(finished: [Tier], pending: [Tie], rules: Rules, season: Season) -> Bool {
-  (every tier in finished { is_tie(tier, rules.comparisons.size, rules, season) })
+  (every tier in finished { is_final(tier, rules, season) })
     and (every tie in pending { is_sound(tie, rules, season) })
     and is_chain(finished, rules, season)
     and (every at in 1..pending.size {
