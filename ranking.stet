@@ -37,6 +37,7 @@ type Level { value: Int, teams: List<Frozen<Team>> }
 // Returns the tiers, best first. Within a tier, teams are in order of name.
 pub fn rank(rules: Rules, season: Season) -> List<Tier> fails SeasonError {
   claim if succeeds { is_ranking(result, rules, season) }
+  claim terminates
 
   teams = season.gather_teams()
   if teams.is_empty() { return [] }
@@ -51,6 +52,14 @@ pub fn rank(rules: Rules, season: Season) -> List<Tier> fails SeasonError {
 
   proof everyone_is_reached(pending[0], rules, season)
   while pending.pop() is some(tie) {
+    // Each pass splits a tie, finishes one, restarts it with a smaller table, or moves it on.
+    decreases (
+      splits_left(pending),
+      pending.size,
+      pending.last()?.rivals.size else 0,
+      rules.comparisons.size - (pending.last()?.next else 0),
+    )
+
     invariant is_under_way(finished, pending, rules, season)
     invariant every name: Text {
       appearances(finished, name) + still_tied(pending, name)
@@ -67,6 +76,9 @@ pub fn rank(rules: Rules, season: Season) -> List<Tier> fails SeasonError {
     spec before = pending
     for at, part in reverse parts {
       invariant is_stacked(pending, before, parts[at..], rules, season)
+      invariant splits_left(pending)
+        == splits_left(before) + team_count(parts[at..]) - (parts.size - at)
+      invariant at == parts.size or is_further_on(pending[pending.size - 1], tie)
       invariant every name: Text {
         still_tied(pending, name) == still_tied(before, name) + appearances(parts[at..], name)
       }
@@ -82,6 +94,7 @@ pub fn rank(rules: Rules, season: Season) -> List<Tier> fails SeasonError {
 
 fn begin_line(take tier: Tier, line_start: Size) -> Tie {
   claim identical(result.tier, old tier) and result.next == line_start
+  claim result.rivals.size <= result.tier.teams.size
   claim every name: Text {
     result.rivals.has(name) == result.tier.teams.any(team => team.name == name)
   }
@@ -105,6 +118,8 @@ fn advance(rules: Rules, tie: Tie, take part: Tier) -> Tie {
       tie.step().then(rules.comparisons[tie.next], rules, names_of(result.tier.teams)),
     )
   }
+
+  claim result.tier.teams.size > tie.rivals.size or is_further_on(result, tie)
 
   // A line that begins or restarts has a new small table, of just the teams that are tied now.
   spec begins = result.next != tie.next + 1
@@ -137,6 +152,7 @@ fn split(rules: Rules, tie: Tie, season: ProofOnly<Season>) -> List<Tier> {
 
   claim every part in result { is_part(part, tie, rules, season) }
   claim is_chain(result, rules, season)
+  claim team_count(result) == tie.tier.teams.size
   claim result.last() is some(bottom) and identical(bottom.reason, tie.tier.reason)
   claim every name: Text { appearances(result, name) == tie.tier.count(name) }
 
@@ -169,7 +185,9 @@ fn split(rules: Rules, tie: Tie, season: ProofOnly<Season>) -> List<Tier> {
     level_is_whole(level, scores, tie, rules, season)
   }
 
-  prove every level in levels { is_level_of(level, tie, among, rules, season) }
+  prove every level in levels { is_level_of(level, tie, among, rules, season) } by {
+    level_has_totals(level, scores, tie, among, rules, season)
+  }
 
   parts = List.filled_by(levels.size, at => {
     level = levels[at]
@@ -208,10 +226,11 @@ fn levels_of(scores: [Score], is_more_better: Bool) -> List<Level> {
   claim every level in result { level.is_from(scores) }
   claim every level in result { level.has_all_of(scores) }
   claim if are_by_name(scores) {
-    every level in result { are_ascending(names_of(level.teams)) }
+    every level in result { level.is_by_name() }
   }
 
   claim are_in_order(result, is_more_better)
+  claim result.sum(level => level.teams.size) == scores.size
   claim every name: Text {
     members(result, name) == scores.count(score => score.team.name == name)
   }
@@ -230,6 +249,7 @@ fn levels_of(scores: [Score], is_more_better: Bool) -> List<Level> {
   for at, score in sorted {
     invariant every level in levels { level.is_from(scores) }
     invariant are_in_order(levels, is_more_better)
+    invariant levels.sum(level => level.teams.size) == at
     invariant every level in levels { level.has_all_of(sorted[..at]) }
     invariant every earlier in 0..levels.size - 1 {
       every score in sorted[at..] { score.value != levels[earlier].value }
@@ -240,7 +260,7 @@ fn levels_of(scores: [Score], is_more_better: Bool) -> List<Level> {
     }
 
     invariant if are_by_name(scores) {
-      every level in levels { are_ascending(names_of(level.teams)) }
+      every level in levels { level.is_by_name() }
     }
 
     invariant if at == 0 { levels.is_empty() } else { levels.last()?.value == sorted[at - 1].value }

@@ -62,6 +62,8 @@ const byte_order_mark = "\u{feff}"
 
 // Compiles a competition's rules, or says which line is wrong.
 export fn compile(source: Str) -> Rules fails RulesError {
+  claim terminates
+
   var draft = Draft {}
   for index, text in source.trim_prefix(byte_order_mark).lines() {
     invariant are_well_formed_up_to(draft.comparisons, index)

@@ -41,6 +41,9 @@ export fn standings(rules: Rules, season: Season) -> List<Row> fails SeasonError
   // Each team is there once, with its true totals, and with a true reason or a true tie below it.
   claim if succeeds { is_true_table(result, rules, season) }
 
+  // However the rules restart, the call comes to an end.
+  claim terminates
+
   // Nobody is shown in a competition that it's banned from.
   claim if succeeds {
     every row in result {

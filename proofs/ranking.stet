@@ -6,6 +6,7 @@ spec fn is_sound(tie: Tie, rules: Rules, season: Season) -> Bool {
   tie.next <= rules.comparisons.size
     and is_tie(tie.tier, tie.next, rules, season)
     and is_reached(tie.step(), rules, season)
+    and tie.tier.teams.size <= tie.rivals.size
     and every team in tie.tier.teams { tie.rivals.has(team.name) }
 }
 
@@ -92,6 +93,7 @@ proof fn goes_on(tie: Tie, part: Tier, advanced: Tie, rules: Rules, season: Seas
   }
 
   claim is_reached(advanced.step(), rules, season)
+  claim part.teams.size <= tie.tier.teams.size
 
   level_is_reached(tie.step(), tie.step().score(rules, season, part.teams[0].name), rules, season)
 }
@@ -155,6 +157,12 @@ spec fn is_scope_of(among: List<Text>?, tie: Tie, made: Comparison) -> Bool {
   }
 }
 
+spec fn Level.is_by_name(self) -> Bool {
+  every later in 0..@teams.size {
+    every earlier in 0..later { @teams[earlier].name < @teams[later].name }
+  }
+}
+
 spec fn Level.has_all_of(self, scores: [Score]) -> Bool {
   every score in scores {
     score.value != @value or any team in @teams { team.name == score.team.name }
@@ -168,7 +176,7 @@ spec fn is_whole_level(level: Level, tie: Tie, rules: Rules, season: Season) -> 
 
 proof fn level_is_whole(level: Level, scores: [Score], tie: Tie, rules: Rules, season: Season) {
   require are_scores_of(scores, tie, rules, season)
-  require level.is_from(scores), level.has_all_of(scores), are_ascending(names_of(level.teams))
+  require level.is_from(scores), level.has_all_of(scores), level.is_by_name()
   claim is_whole_level(level, tie, rules, season)
 
   spec step = tie.step()
@@ -226,6 +234,29 @@ spec fn is_level_of(
         and (among is not some(names) or names.has(team.name))
         and total(season, rules.points, team.name, comparison.measure, among) == level.value
     }
+}
+
+proof fn level_has_totals(
+  level: Level,
+  scores: [Score],
+  tie: Tie,
+  among: List<Text>?,
+  rules: Rules,
+  season: Season,
+) {
+  require tie.next < rules.comparisons.size,
+    level.is_from(scores),
+    is_whole_level(level, tie, rules, season)
+
+  spec made = rules.comparisons[tie.next]
+
+  require is_scope_of(among, tie, made), every team in tie.tier.teams { tie.rivals.has(team.name) }
+  require every score in scores {
+    tie.tier.teams.has(score.team)
+      and score.value == total(season, rules.points, score.team.name, made.measure, among)
+  }
+
+  claim is_level_of(level, tie, among, rules, season)
 }
 
 proof fn level_is_part(
@@ -314,3 +345,12 @@ spec fn is_stacked(
 }
 
 spec fn still_tied(pending: [Tie], name: Text) -> Int { pending.sum(tie => tie.tier.count(name)) }
+
+spec fn team_count(tiers: [Tier]) -> Int { tiers.sum(tier => tier.teams.size) }
+
+spec fn splits_left(pending: [Tie]) -> Int { pending.sum(tie => tie.tier.teams.size - 1) }
+
+spec fn is_further_on(later: Tie, tie: Tie) -> Bool {
+  later.rivals.size < tie.rivals.size
+    or later.rivals.size == tie.rivals.size and later.next > tie.next
+}
