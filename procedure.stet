@@ -14,6 +14,16 @@ pub spec data Step {
   next: Int,
 }
 
+// True if `upper` does better than `lower` in the first comparison that separates them.
+pub spec fn is_above(rules: Rules, season: Season, upper: Text, lower: Text) -> Bool {
+  first_step(season).puts_above(rules, season, upper, lower)
+}
+
+// True if no rule separates the two teams.
+pub spec fn are_tied(rules: Rules, season: Season, one: Text, other: Text) -> Bool {
+  deciding_step(rules, season, one, other) is none
+}
+
 // Returns the first step that separates the two teams, or none if no rule does.
 pub spec fn deciding_step(rules: Rules, season: Season, one: Text, other: Text) -> Step? {
   first_step(season).first_to_separate(rules, season, one, other)
@@ -21,6 +31,13 @@ pub spec fn deciding_step(rules: Rules, season: Season, one: Text, other: Text) 
 
 pub spec fn first_step(season: Season) -> Step {
   Step { tied: season.teams.sorted(), rivals: season.teams.sorted(), next: 0 }
+}
+
+pub spec fn Step.puts_above(self, rules: Rules, season: Season, upper: Text, lower: Text) -> Bool {
+  step = @first_to_separate(rules, season, upper, lower) else return false
+  comparison = rules.comparisons.get(step.next) else return false
+  lead = step.score(rules, season, upper) - step.score(rules, season, lower)
+  if comparison.measure.is_more_better { lead > 0 } else { lead < 0 }
 }
 
 pub spec fn Step.first_to_separate(
@@ -32,6 +49,9 @@ pub spec fn Step.first_to_separate(
 ) -> Step? {
   decreases (max(@tied.size, @rivals.size), max(rules.comparisons.size - @next, 0))
   claim if one == other { result is none }
+  claim if result is some(step) {
+    step.score(rules, season, one) != step.score(rules, season, other)
+  }
 
   comparison = rules.comparisons.get(@next) else return none
   value = @score(rules, season, one)

@@ -1,7 +1,7 @@
 // Defines what it means for a table to be right. Only claims use this.
 
 import ./measure { PointsSystem }
-import ./procedure { deciding_step }
+import ./procedure { are_tied, deciding_step, is_above }
 import ./ranking { Reason }
 import ./rules { Comparison, Rules }
 import ./season { Season }
@@ -50,11 +50,6 @@ pub spec fn is_first_reason(
   }
 }
 
-// True if no rule separates the two teams.
-pub spec fn are_tied(rules: Rules, season: Season, one: Text, other: Text) -> Bool {
-  deciding_step(rules, season, one, other) is none
-}
-
 // True if none of the rules' first `count` comparisons separates the two teams overall.
 pub spec fn are_level(count: Int, rules: Rules, season: Season, one: Text, other: Text) -> Bool {
   every at, comparison in rules.comparisons {
@@ -82,7 +77,39 @@ pub spec fn is_true_table(rows: [Row], rules: Rules, season: Season) -> Bool {
     rows_for(rows, name) == if season.teams.has(name) { 1 } else { 0 }
   })
     and are_true_rows(rows, rules, season)
+    and are_ties_marked(rows)
     and (rows.last() is not some(bottom) or bottom.reason is none)
+}
+
+// True if every two rows, and not just neighbors, stand as the rules put them, and the positions
+// and the marks for ties follow from that.
+pub spec fn is_in_order(rows: [Row], rules: Rules, season: Season) -> Bool {
+  opaque
+
+  (every lower in 0..rows.size {
+    every upper in 0..lower {
+      comes_before(rules, season, rows[upper].team, rows[lower].team)
+    }
+  })
+    and every row in rows {
+      row.position == 1 + rows.count(other => is_above(rules, season, other.team, row.team))
+        and row.is_tied == any other in rows {
+          other.team != row.team and are_tied(rules, season, other.team, row.team)
+        }
+    }
+}
+
+pub spec fn comes_before(rules: Rules, season: Season, one: Text, other: Text) -> Bool {
+  is_above(rules, season, one, other) or are_tied(rules, season, one, other) and one < other
+}
+
+// True if just those rows are marked as tied that share their position with a neighbor.
+pub spec fn are_ties_marked(rows: [Row]) -> Bool {
+  every at, row in rows {
+    row.is_tied
+      == (at > 0 and rows[at - 1].position == row.position
+        or at + 1 < rows.size and rows[at + 1].position == row.position)
+  }
 }
 
 pub spec fn rows_for(rows: [Row], name: Text) -> Int {
@@ -113,6 +140,7 @@ spec fn follows(row: Row, at: Int, above: Row, rules: Rules, season: Season) -> 
     row.position == above.position
       and row.is_tied
       and above.is_tied
+      and above.team < row.team
       and are_tied(rules, season, above.team, row.team)
       and are_level(rules.comparisons.size, rules, season, above.team, row.team)
   }

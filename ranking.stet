@@ -3,8 +3,8 @@
 part proofs/ranking
 
 import ./measure { Measure, PointsSystem }
-import ./procedure { Step, first_step, deciding_step, is_skipped }
-import ./promises { are_level, are_tied, is_first_reason, is_true_reason }
+import ./procedure { Step, are_tied, first_step, deciding_step, is_skipped }
+import ./promises { are_level, is_first_reason, is_true_reason }
 import ./rules { Comparison, Rules }
 import ./season { Season, SeasonError, Team, are_ascending, games_of }
 import ./totals { meetings_add_up, meetings_of, total }
@@ -343,11 +343,13 @@ pub spec fn appearances(tiers: [Tier], name: Text) -> Int { tiers.sum(tier => ti
 
 pub spec fn Tier.count(self, name: Text) -> Int { @teams.count(team => team.name == name) }
 
-// True if no rule separates any of the tier's teams.
+// True if the tier's teams are in order of name, and no rule separates any of them.
 spec fn is_final(tier: Tier, rules: Rules, season: Season) -> Bool {
-  is_tie(tier, rules.comparisons.size, rules, season) and every one in tier.teams {
-    every other in tier.teams { are_tied(rules, season, one.name, other.name) }
-  }
+  is_tie(tier, rules.comparisons.size, rules, season)
+    and (every at in 1..tier.teams.size { tier.teams[at - 1].name < tier.teams[at].name })
+    and every one in tier.teams {
+      every other in tier.teams { are_tied(rules, season, one.name, other.name) }
+    }
 }
 
 // True if the tier has some of the season's teams, which the first `count` comparisons leave level.

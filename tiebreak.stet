@@ -2,8 +2,9 @@
 
 import ./eligibility { entrant_for }
 import ./measure { Measure, PointsSystem }
+import ./proofs/order { table_is_in_order }
 import ./places { Entrant, Place }
-import ./promises { are_true_rows, is_true_table, rows_for }
+import ./promises { are_ties_marked, are_true_rows, is_in_order, is_true_table, rows_for }
 import ./ranking { Reason, Tier, appearances, is_ranking }
 import ./rules { Rules }
 import ./season { Ban, Season, SeasonError, Team }
@@ -40,6 +41,11 @@ pub data Record {
 export fn standings(rules: Rules, season: Season) -> List<Row> fails SeasonError {
   // Each team is there once, with its true totals, and with a true reason or a true tie below it.
   claim if succeeds { is_true_table(result, rules, season) }
+
+  // Every two teams stand as the rules put them, and just those that no rule separates are tied.
+  claim if succeeds { is_in_order(result, rules, season) } by {
+    table_is_in_order(result, rules, season)
+  }
 
   // However the rules restart, the call comes to an end.
   claim terminates
@@ -85,6 +91,8 @@ fn rows_of(tiers: [Tier], rules: Rules, season: ProofOnly<Season>) -> List<Row> 
   for done, tier in tiers {
     invariant are_true_rows(rows, rules, season)
     invariant every name: Text { rows_for(rows, name) == appearances(tiers[..done], name) }
+    invariant are_ties_marked(rows)
+    invariant every row in rows { row.position <= rows.size }
     invariant if done == 0 { rows.is_empty() } else { ends_with(rows, tiers[done - 1]) }
 
     spec above = rows
@@ -96,13 +104,16 @@ fn rows_of(tiers: [Tier], rules: Rules, season: ProofOnly<Season>) -> List<Row> 
           == rows_for(above, name) + tier.teams[..at].count(each => each.name == name)
       }
 
+      invariant identical(rows[..above.size], above)
+      invariant every added in above.size..rows.size {
+        rows[added].position == position and rows[added].is_tied == (tier.teams.size > 1)
+      }
+
       invariant if at == 0 {
         identical(rows, above)
       } else {
         rows.last() is some(last)
           and last.team == tier.teams[at - 1].name
-          and last.position == position
-          and last.is_tied == (tier.teams.size > 1)
           and if at == tier.teams.size {
             identical(last.reason, tier.reason)
           } else {

@@ -1,0 +1,167 @@
+// Shows that the rules order teams consistently, so that a table whose neighbors are right is right
+// all through.
+
+import /procedure { Step, are_tied, deciding_step, first_step, is_above }
+import /promises { are_ties_marked, are_true_rows, comes_before, is_in_order, is_true_table }
+import /rules { Rules }
+import /season { Season }
+import /tiebreak { Row }
+
+pub proof fn table_is_in_order(rows: [Row], rules: Rules, season: Season) {
+  require is_true_table(rows, rules, season)
+  claim is_in_order(rows, rules, season)
+
+  neighbors_are_right(rows, rules, season)
+  prove every lower in 0..rows.size {
+    every upper in 0..lower { are_placed(rows[upper], rows[lower], rules, season) }
+  } by {
+    pair_is_right(rows, upper, lower, rules, season)
+  }
+
+  prove every one in rows {
+    every other in rows { agree(one, other, rules, season) }
+  } by {
+    has_one_verdict(first_step(season), rules, season, one.team, other.team)
+  }
+
+  prove every at, row in rows {
+    row.position == 1 + rows.count(other => is_above(rules, season, other.team, row.team))
+  } by {
+    position_counts_those_above(rows, at)
+    count_same(
+      rows,
+      other => is_above(rules, season, other.team, row.team),
+      other => other.position < row.position,
+    )
+  }
+
+  prove every at, row in rows {
+    row.is_tied == any other in rows {
+      other.team != row.team and are_tied(rules, season, other.team, row.team)
+    }
+  } by {
+    mark_is_right(rows, at, rules, season)
+  }
+}
+
+spec fn are_placed(upper: Row, lower: Row, rules: Rules, season: Season) -> Bool {
+  if upper.position == lower.position {
+    are_tied(rules, season, upper.team, lower.team) and upper.team < lower.team
+  } else {
+    upper.position < lower.position and is_above(rules, season, upper.team, lower.team)
+  }
+}
+
+spec fn agree(one: Row, other: Row, rules: Rules, season: Season) -> Bool {
+  is_above(rules, season, one.team, other.team) == (one.position < other.position)
+    and are_tied(rules, season, one.team, other.team) == (one.position == other.position)
+}
+
+spec fn are_numbered(rows: [Row]) -> Bool {
+  every at, row in rows {
+    1 <= row.position <= at + 1
+      and (row.position == at + 1 or at > 0 and row.position == rows[at - 1].position)
+  }
+}
+
+proof fn neighbors_are_right(rows: [Row], rules: Rules, season: Season) {
+  require are_true_rows(rows, rules, season)
+  claim are_numbered(rows)
+  claim every at in 1..rows.size { are_placed(rows[at - 1], rows[at], rules, season) }
+
+  prove every at in 0..rows.size { 1 <= rows[at].position <= at + 1 }
+}
+
+proof fn pair_is_right(rows: [Row], upper: Int, lower: Int, rules: Rules, season: Season) {
+  require 0 <= upper < lower < rows.size
+  require every at in 1..rows.size { are_placed(rows[at - 1], rows[at], rules, season) }
+  claim are_placed(rows[upper], rows[lower], rules, season)
+
+  if upper + 1 < lower {
+    pair_is_right(rows, upper, lower - 1, rules, season)
+    is_transitive(
+      first_step(season),
+      rules,
+      season,
+      rows[upper].team,
+      rows[lower - 1].team,
+      rows[lower].team,
+    )
+  }
+}
+
+proof fn position_counts_those_above(rows: [Row], at: Int) {
+  require 0 <= at < rows.size, are_numbered(rows)
+  require every lower in 0..rows.size {
+    every upper in 0..lower { rows[upper].position <= rows[lower].position }
+  }
+
+  claim rows[at].position == 1 + rows.count(other => other.position < rows[at].position)
+
+  spec position = rows[at].position
+  if position <= at {
+    position_counts_those_above(rows, at - 1)
+  } else {
+    prove rows[..at].count(other => other.position < position) == at
+    prove rows[at..].count(other => other.position < position) == 0
+  }
+}
+
+proof fn mark_is_right(rows: [Row], at: Int, rules: Rules, season: Season) {
+  require 0 <= at < rows.size, are_ties_marked(rows)
+  require every lower in 0..rows.size {
+    every upper in 0..lower { are_placed(rows[upper], rows[lower], rules, season) }
+  }
+
+  require every other in rows { agree(other, rows[at], rules, season) }
+  claim rows[at].is_tied == any other in rows {
+    other.team != rows[at].team and are_tied(rules, season, other.team, rows[at].team)
+  }
+}
+
+// Of two teams, one is above the other or they're tied, whichever is named first.
+pub proof fn has_one_verdict(step: Step, rules: Rules, season: Season, one: Text, other: Text) {
+  decreases (max(step.tied.size, step.rivals.size), max(rules.comparisons.size - step.next, 0))
+  claim identical(
+    step.first_to_separate(rules, season, one, other),
+    step.first_to_separate(rules, season, other, one),
+  )
+  claim not (step.puts_above(rules, season, one, other)
+    and step.puts_above(rules, season, other, one))
+
+  if rules.comparisons.get(step.next) is some(made) {
+    spec level = step.level_on(step.score(rules, season, one), rules, season)
+    has_one_verdict(step.then(made, rules, level), rules, season, one, other)
+  }
+}
+
+// Head-to-head results can go round in a circle, but the order that the rules give can't.
+proof fn is_transitive(step: Step, rules: Rules, season: Season, a: Text, b: Text, c: Text) {
+  decreases (max(step.tied.size, step.rivals.size), max(rules.comparisons.size - step.next, 0))
+
+  spec first_tied = step.first_to_separate(rules, season, a, b) is none
+  spec second_tied = step.first_to_separate(rules, season, b, c) is none
+
+  require first_tied or step.puts_above(rules, season, a, b)
+  require second_tied or step.puts_above(rules, season, b, c)
+
+  claim if first_tied and second_tied {
+    step.first_to_separate(rules, season, a, c) is none
+  } else {
+    step.puts_above(rules, season, a, c)
+  }
+
+  spec value = step.score(rules, season, b)
+  if rules.comparisons.get(step.next) is some(made)
+      and step.score(rules, season, a) == value
+      and step.score(rules, season, c) == value {
+    is_transitive(
+      step.then(made, rules, step.level_on(value, rules, season)),
+      rules,
+      season,
+      a,
+      b,
+      c,
+    )
+  }
+}
