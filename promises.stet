@@ -4,9 +4,9 @@ import ./measure { PointsSystem }
 import ./procedure { are_tied, deciding_step, is_above }
 import ./ranking { Reason }
 import ./rules { Comparison, Rules }
-import ./season { Season }
-import ./tiebreak { Row }
-import ./totals { total }
+import ./season { Season, deducted_from }
+import ./tiebreak { Record, Row }
+import ./totals { draws_of, losses_of, total }
 
 // True if `reason` is a true reason, under the rules, for `upper` to stand above `lower`.
 pub spec fn is_true_reason(
@@ -118,16 +118,27 @@ pub spec fn rows_for(rows: [Row], name: Text) -> Int {
 
 pub spec fn are_true_rows(rows: [Row], rules: Rules, season: Season) -> Bool {
   every at, row in rows {
-    has_true_totals(row, rules.points, season)
+    is_true_record(row.record, row.team, rules.points, season)
       and if at == 0 { row.position == 1 } else { follows(row, at, rows[at - 1], rules, season) }
   }
 }
 
-spec fn has_true_totals(row: Row, points: PointsSystem, season: Season) -> Bool {
-  row.record.points == total(season, points, row.team, :points, none)
-    and row.record.won == total(season, points, row.team, :wins, none)
-    and row.record.goals_scored == total(season, points, row.team, :goals_scored, none)
-    and row.record.goals_conceded == total(season, points, row.team, :goals_conceded, none)
+pub spec fn is_true_record(
+  record: Record,
+  name: Text,
+  points: PointsSystem,
+  season: Season,
+) -> Bool {
+  opaque
+
+  record.points == total(season, points, name, :points, none)
+    and record.won == total(season, points, name, :wins, none)
+    and record.goals_scored == total(season, points, name, :goals_scored, none)
+    and record.goals_conceded == total(season, points, name, :goals_conceded, none)
+    and record.drawn == draws_of(season.results, name)
+    and record.lost == losses_of(season.results, name)
+    and record.played == record.won + record.drawn + record.lost
+    and record.deducted == deducted_from(season.penalties, name)
 }
 
 // True if `row`, which has `at` rows before it, is rightly below `above` or tied with it.

@@ -4,10 +4,13 @@ import ./eligibility { entrant_for }
 import ./measure { Measure, PointsSystem }
 import ./proofs/order { table_is_in_order }
 import ./places { Entrant, Place }
-import ./promises { are_ties_marked, are_true_rows, is_in_order, is_true_table, rows_for }
+import ./promises {
+  are_ties_marked, are_true_rows, is_in_order, is_true_record, is_true_table, rows_for,
+}
 import ./ranking { Reason, Tier, appearances, is_ranking }
 import ./rules { Rules }
 import ./season { Ban, Season, SeasonError, Team }
+import ./totals { results_add_up }
 
 // One team's line in the table.
 pub data Row {
@@ -135,6 +138,12 @@ fn rows_of(tiers: [Tier], rules: Rules, season: ProofOnly<Season>) -> List<Row> 
 }
 
 fn record_of(team: Team, points: PointsSystem) -> Record {
+  claim every season: Season {
+    if team.is_from(season) { is_true_record(result, team.name, points, season) }
+  } by {
+    results_add_up(season.results, points, team.name)
+  }
+
   Record {
     played: team.games.size,
     won: Measure.wins.overall(team, points),

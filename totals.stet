@@ -66,6 +66,21 @@ pub spec fn worth(
   }
 }
 
+pub spec fn draws_of(results: [MatchResult], name: Text) -> Int {
+  results.count(
+    played => (played.home == name or played.away == name)
+      and played.home_goals == played.away_goals
+  )
+}
+
+pub spec fn losses_of(results: [MatchResult], name: Text) -> Int {
+  results.count(played => if played.home == name {
+    played.home_goals < played.away_goals
+  } else {
+    played.away == name and played.away_goals < played.home_goals
+  })
+}
+
 pub spec fn meetings_of(results: [MatchResult], one: Text, other: Text) -> Int {
   results.count(played => {
     played.home == one and played.away == other or played.home == other and played.away == one
@@ -106,4 +121,16 @@ pub proof fn meetings_add_up(results: [MatchResult], one: Text, other: Text) {
     == meetings_of(results, one, other)
 
   if not results.is_empty() { meetings_add_up(results[..results.size - 1], one, other) }
+}
+
+pub proof fn results_add_up(results: [MatchResult], points: PointsSystem, name: Text) {
+  spec games = games_of(results, name)
+  claim games.count(game => game.scored == game.conceded) == draws_of(results, name)
+  claim games.count(game => game.scored < game.conceded) == losses_of(results, name)
+  claim games.size
+    == earned(results, points, name, :wins, none)
+      + draws_of(results, name)
+      + losses_of(results, name)
+
+  if not results.is_empty() { results_add_up(results[..results.size - 1], points, name) }
 }
