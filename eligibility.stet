@@ -6,14 +6,29 @@ import ./season { Ban, CupWinner, Season, SeasonError }
 
 // A misspelled name would silently give a place to the wrong team, so every name has to be known.
 pub fn check(rules: Rules, season: Season) fails SeasonError {
+  claim if succeeds {
+    are_outsiders_apart(season) and season.cup_winners.all_distinct(winner => winner.cup)
+  }
+
   var clubs = Set.of(season.teams)
-  for name in season.outsiders {
+  for at, name in season.outsiders {
+    invariant every club: Text {
+      clubs.has(club) == (season.teams.has(club) or season.outsiders[..at].has(club))
+    }
+
+    invariant season.outsiders[..at].all_distinct(club => club)
+      and every club in season.outsiders[..at] { not season.teams.has(club) }
+
     if name.is_blank() { fail SeasonError { message: "an outsider has no name" } }
     if clubs.has(name) { fail SeasonError { message: "\"{name}\" is listed twice" } }
     clubs.add(name)
   }
 
-  for winner in season.cup_winners {
+  for at, winner in season.cup_winners {
+    invariant every done in season.cup_winners[..at] {
+      season.cup_winners.count(other => other.cup == done.cup) <= 1
+    }
+
     if not rules.qualification.any(allocation => allocation.cup?.name == winner.cup) {
       fail SeasonError { message: "the rules have no place for the winner of \"{winner.cup}\"" }
     }
@@ -59,4 +74,9 @@ pub fn entrant_for(club: Text, position: Int?, season: Season) -> Entrant {
       .sorted(),
     bans: season.bans.filter(ban => ban.team == club).map(ban => ban.competition).sorted(),
   }
+}
+
+pub spec fn are_outsiders_apart(season: Season) -> Bool {
+  season.outsiders.all_distinct(name => name)
+    and every name in season.outsiders { not season.teams.has(name) }
 }

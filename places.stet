@@ -3,7 +3,17 @@
 // Places go out one at a time, in the order of the rules. Where tied teams are next in line, each
 // choice among them is followed, and a place is certain only if all the choices agree on it.
 
+part proofs/places
+
+import ./proofs/fairness {
+  equals_fare_alike, last_turn_gives, misses_or_gets, place_is_kept, run_ends, run_goes_on,
+  shows_it_may_get, shows_it_may_miss,
+}
 import ./rules { Allocation }
+import ./runs {
+  Run, are_true_places, gives, have_own_cups, is_fair, is_fair_turn, is_first_in_line, may_get,
+  may_miss, may_take, nobody, offers_of, repeated,
+}
 
 // A place that a team has, or may have.
 pub data Place {
@@ -27,7 +37,10 @@ type Waiting = List<Size>
 
 // Returns the places that each entrant may get, in the order of the rules.
 pub fn award(allocations: [Allocation], entrants: [Entrant]) -> List<List<Place>> {
+  proved require have_own_cups(entrants)
+
   claim result.size == entrants.size
+  claim every at, shown in result { are_true_places(shown, offers_of(allocations), entrants, at) }
 
   // Nobody is offered a competition that it's banned from, or anything beside a certain place.
   claim every at, offered in result {
@@ -38,19 +51,50 @@ pub fn award(allocations: [Allocation], entrants: [Entrant]) -> List<List<Place>
 
   kinds = Set.of(entrants).keys()
   everyone: Waiting = kinds.map(kind => entrants.count(entrant => entrant == kind))
+  spec start = everyone
   var scenarios = Set.of([everyone]), possible = List.filled(kinds.size, List<Text>())
-  for allocation in allocations {
-    invariant respects_bans(kinds, possible)
+  prove are_kinds_of(kinds, entrants)
+  proof nothing_is_given(start, scenarios, possible, kinds, entrants)
+  for at, allocation in allocations {
+    invariant respects_bans(kinds, possible) and have_no_repeats(possible)
+    invariant are_scenarios(scenarios, offers_of(allocations[..at]), kinds, entrants)
+    invariant are_possible(possible, offers_of(allocations[..at]), kinds, entrants)
 
-    for _ in 0..allocation.count {
+    spec earlier = offers_of(allocations[..at])
+    for given in 0..allocation.count {
+      invariant respects_bans(kinds, possible) and have_no_repeats(possible)
+      invariant are_scenarios(scenarios, earlier + repeated(allocation, given), kinds, entrants)
+      invariant are_possible(possible, earlier + repeated(allocation, given), kinds, entrants)
+
+      spec offers = earlier + repeated(allocation, given)
+      spec before = scenarios
+      spec noted = possible
       scenarios = give_place(allocation, kinds, scenarios, edit possible)
+      proof scenarios_go_on(scenarios, before, offers, allocation, kinds, entrants)
+      proof possibilities_go_on(possible, noted, before, offers, allocation, kinds, entrants)
+      prove identical(earlier + repeated(allocation, given + 1), offers + [allocation])
     }
+
+    prove identical(
+      offers_of(allocations[..at + 1]),
+      earlier + repeated(allocation, allocation.count),
+    )
   }
 
-  entrants.map(entrant => {
-    kind = kinds.find(entrant) else panic("every entrant has a kind")
+  spec offers = offers_of(allocations)
+  List.filled_by(entrants.size, at => {
+    kind = kinds.find(entrants[at]) else panic("every entrant has a kind")
+    proof waiting_means_missing(at, kind, scenarios, offers, kinds, entrants)
+    proof misses_or_gets(at, offers, entrants)
+    proof kind_has_own_chances(at, kind, possible, offers, kinds, entrants)
     is_certain = possible[kind].size == 1 and scenarios.all(waiting => waiting[kind] == 0)
-    possible[kind].map(competition => Place { competition, is_certain })
+    shown = possible[kind].map(competition => Place { competition, is_certain })
+    prove every competition: Text {
+      shown.any(place => place.competition == competition) == possible[kind].has(competition)
+    }
+
+    prove are_true_places(shown, offers, entrants, at)
+    shown
   })
 }
 
@@ -62,20 +106,90 @@ fn give_place(
   edit possible: List<List<Text>>,
 ) -> Set<Waiting> {
   claim if respects_bans(kinds, old possible) { respects_bans(kinds, possible) }
+  claim if have_no_repeats(old possible) { have_no_repeats(possible) }
+  claim are_outcomes(result, allocation, kinds, scenarios)
+  claim are_noted(possible, old possible, allocation, kinds, scenarios)
 
   var outcomes = Set<Waiting>()
   for waiting in scenarios {
-    choices = takers(allocation, kinds, waiting)
-    if choices.is_empty() { outcomes.add(waiting) }
-    for kind in choices {
-      possible[kind].push_unique(allocation.competition)
-      var rest = copy waiting
-      rest[kind] -= 1
-      outcomes.add(rest)
+    invariant if have_no_repeats(old possible) { have_no_repeats(possible) }
+    invariant every done in scenarios {
+      _rest.has(done) or is_followed(done, outcomes, allocation, kinds)
     }
+
+    invariant every rest in outcomes {
+      any done in scenarios { comes_from(rest, allocation, kinds, done) }
+    }
+
+    invariant possible.size == (old possible).size and every kind in 0..possible.size {
+      every competition: Text {
+        possible[kind].has(competition)
+          == ((old possible)[kind].has(competition)
+            or competition == allocation.competition and any done in scenarios {
+              not _rest.has(done) and is_offered(kind, allocation, kinds, done)
+            })
+      }
+    }
+
+    follow(waiting, allocation, kinds, edit outcomes, edit possible)
   }
 
   outcomes
+}
+
+// Gives out one place in every way that it could go from one scenario.
+fn follow(
+  waiting: Waiting,
+  allocation: Allocation,
+  kinds: [Entrant],
+  edit outcomes: Set<Waiting>,
+  edit possible: List<List<Text>>,
+) {
+  claim if respects_bans(kinds, old possible) { respects_bans(kinds, possible) }
+  claim if have_no_repeats(old possible) { have_no_repeats(possible) }
+  claim is_followed(waiting, outcomes, allocation, kinds)
+  claim every rest in old outcomes { outcomes.has(rest) }
+  claim every rest in outcomes {
+    (old outcomes).has(rest) or comes_from(rest, allocation, kinds, waiting)
+  }
+
+  claim possible.size == (old possible).size and every kind in 0..possible.size {
+    every competition: Text {
+      possible[kind].has(competition)
+        == ((old possible)[kind].has(competition)
+          or competition == allocation.competition and is_offered(kind, allocation, kinds, waiting))
+    }
+  }
+
+  choices = takers(allocation, kinds, waiting)
+  if choices.is_empty() {
+    prove leads_to(waiting, nobody, allocation, kinds, waiting)
+    outcomes.add(waiting)
+  }
+
+  for at, kind in choices {
+    invariant if have_no_repeats(old possible) { have_no_repeats(possible) }
+    invariant every rest in old outcomes { outcomes.has(rest) }
+    invariant every rest in outcomes {
+      (old outcomes).has(rest) or comes_from(rest, allocation, kinds, waiting)
+    }
+
+    invariant not choices.is_empty() or has_choice(outcomes, nobody, allocation, kinds, waiting)
+    invariant every done in choices[..at] { has_choice(outcomes, done, allocation, kinds, waiting) }
+    invariant possible.size == (old possible).size and every each in 0..possible.size {
+      every competition: Text {
+        possible[each].has(competition)
+          == ((old possible)[each].has(competition)
+            or competition == allocation.competition and choices[..at].has(each))
+      }
+    }
+
+    possible[kind].push_unique(allocation.competition)
+    var rest = copy waiting
+    rest[kind] -= 1
+    prove leads_to(rest, kind, allocation, kinds, waiting)
+    outcomes.add(rest)
+  }
 }
 
 // Returns the kinds of entrant that could get the allocation's next place.
@@ -83,6 +197,10 @@ fn takers(allocation: Allocation, kinds: [Entrant], waiting: [Size]) -> List<Siz
   // However a place is given, it isn't a club's second, or one that it's banned from.
   claim every kind in result {
     kind < kinds.size and is_free(allocation.competition, kinds, waiting, kind)
+  }
+
+  claim every kind in 0..kinds.size {
+    result.has(kind) == is_offered(kind, allocation, kinds, waiting)
   }
 
   // A place from the table goes to whoever is next.

@@ -1,9 +1,11 @@
 // Defines what it means for a table to be right. Only claims use this.
 
 import ./measure { PointsSystem }
+import ./places { Entrant, Place }
 import ./procedure { are_tied, deciding_step, is_above }
 import ./ranking { Reason }
-import ./rules { Comparison, Rules }
+import ./rules { Allocation, Comparison, Rules }
+import ./runs { are_true_places, offers_of }
 import ./season { Season, deducted_from }
 import ./tiebreak { Record, Row }
 import ./totals { draws_of, losses_of, total }
@@ -154,5 +156,59 @@ spec fn follows(row: Row, at: Int, above: Row, rules: Rules, season: Season) -> 
       and above.team < row.team
       and are_tied(rules, season, above.team, row.team)
       and are_level(rules.comparisons.size, rules, season, above.team, row.team)
+  }
+}
+
+// True if each row shows just the places that the rules could give its team, and which are certain.
+pub spec fn has_true_places(rows: [Row], rules: Rules, season: Season) -> Bool {
+  (any entrants: List<Entrant> {
+    are_clubs(entrants, rows, season)
+      and are_shown(rows.map(row => row.qualification), rules.qualification, entrants)
+  })
+    and any entrants: List<Entrant> {
+      are_upside_down(entrants, rows)
+        and are_shown(rows.map(row => row.relegation), rules.relegation, entrants)
+    }
+}
+
+pub spec fn are_shown(
+  places: [List<Place>],
+  allocations: [Allocation],
+  entrants: [Entrant],
+) -> Bool {
+  every at, shown in places { are_true_places(shown, offers_of(allocations), entrants, at) }
+}
+
+// True if the entrants are the table's teams and then the outsiders, with their own cups and bans.
+pub spec fn are_clubs(entrants: [Entrant], rows: [Row], season: Season) -> Bool {
+  entrants.size == rows.size + season.outsiders.size and every at, entrant in entrants {
+    entrant.position == rows.get(at)?.position
+      and has_history_of(entrant, club_at(at, rows, season), season)
+  }
+}
+
+pub spec fn club_at(at: Int, rows: [Row], season: Season) -> Text {
+  row = rows.get(at) else return season.outsiders.get(at - rows.size) else ""
+  row.team
+}
+
+spec fn has_history_of(entrant: Entrant, team: Text, season: Season) -> Bool {
+  (every cup: Text {
+    entrant.cups.has(cup)
+      == season.cup_winners.any(winner => winner.cup == cup and winner.team == team)
+  })
+    and every competition: Text {
+      entrant.bans.has(competition)
+        == season.bans.any(ban => ban.team == team and ban.competition == competition)
+    }
+}
+
+// True if the entrants are the table's teams, with the lowest served first and no cups or bans.
+pub spec fn are_upside_down(entrants: [Entrant], rows: [Row]) -> Bool {
+  entrants.size == rows.size and every at, entrant in entrants {
+    entrant.position is some(position)
+      and position == -rows[at].position
+      and entrant.cups.is_empty()
+      and entrant.bans.is_empty()
   }
 }

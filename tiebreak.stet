@@ -2,10 +2,12 @@
 
 import ./eligibility { entrant_for }
 import ./measure { Measure, PointsSystem }
+import ./proofs/clubs { cups_are_own, shows_true_places }
 import ./proofs/order { table_is_in_order }
 import ./places { Entrant, Place }
 import ./promises {
-  are_ties_marked, are_true_rows, is_in_order, is_true_record, is_true_table, rows_for,
+  are_clubs, has_true_places, are_ties_marked, are_true_rows, is_in_order, is_true_record,
+  is_true_table, rows_for,
 }
 import ./ranking { Reason, Tier, appearances, is_ranking }
 import ./rules { Rules }
@@ -53,6 +55,10 @@ export fn standings(rules: Rules, season: Season) -> List<Row> fails SeasonError
   // However the rules restart, the call comes to an end.
   claim terminates
 
+  // Each place goes to the next eligible team, however ties are settled, from both ends of the
+  // table.
+  claim if succeeds { has_true_places(result, rules, season) }
+
   // Nobody is shown in a competition that it's banned from.
   claim if succeeds {
     every row in result {
@@ -65,24 +71,30 @@ export fn standings(rules: Rules, season: Season) -> List<Row> fails SeasonError
   tiers = ranking.rank(rules, season)
   eligibility.check(rules, season)
   var rows = rows_of(tiers, rules, proof_only(season))
+  for at in 1..rows.size {
+    rows[at - 1].explanation = explain(rows[at - 1], rows[at].team)
+  }
 
   entrants = rows.map(row => entrant_for(row.team, row.position, season))
     + season.outsiders.map(club => entrant_for(club, none, season))
+  prove are_clubs(entrants, rows, season)
+  proof cups_are_own(entrants, rows, season)
   qualification = places.award(rules.qualification, entrants)
 
   // Relegation reads the table upside down, and no cup or ban saves a team from it.
-  relegation = places.award(rules.relegation, rows.map(row => Entrant { position: -row.position }))
+  upside_down = rows.map(row => Entrant { position: -row.position })
+  relegation = places.award(rules.relegation, upside_down)
   for at, edit row in rows {
-    invariant every done in 0..at { rows[done].qualification == qualification[done] }
+    invariant every done in 0..at {
+      identical(rows[done].qualification, qualification[done])
+        and identical(rows[done].relegation, relegation[done])
+    }
 
     row.qualification = qualification[at]
     row.relegation = relegation[at]
   }
 
-  for at in 1..rows.size {
-    rows[at - 1].explanation = explain(rows[at - 1], rows[at].team)
-  }
-
+  proof shows_true_places(rows, entrants, upside_down, rules, season)
   rows
 }
 

@@ -1,0 +1,46 @@
+// Carries what's proved of entrants over to the rows of a table.
+
+import /eligibility { are_outsiders_apart }
+import /places { Entrant }
+import /promises { are_clubs, are_shown, are_upside_down, club_at, has_true_places, rows_for }
+import /rules { Rules }
+import /runs { have_own_cups }
+import /season { Season }
+import /tiebreak { Row }
+
+pub proof fn cups_are_own(entrants: [Entrant], rows: [Row], season: Season) {
+  require are_clubs(entrants, rows, season), are_outsiders_apart(season)
+  require season.cup_winners.all_distinct(winner => winner.cup)
+  require every name: Text {
+    rows_for(rows, name) == if season.teams.has(name) { 1 } else { 0 }
+  }
+
+  claim have_own_cups(entrants)
+
+  prove every row in rows { season.teams.has(row.team) } by { prove rows_for(rows, row.team) > 0 }
+  prove every later in 0..rows.size {
+    every earlier in 0..later { rows[earlier].team != rows[later].team }
+  } by {
+    prove rows_for(rows, rows[later].team) <= 1
+  }
+
+  prove every one in 0..entrants.size {
+    every other in 0..entrants.size {
+      one == other or club_at(one, rows, season) != club_at(other, rows, season)
+    }
+  }
+}
+
+pub proof fn shows_true_places(
+  rows: [Row],
+  clubs: List<Entrant>,
+  upside_down: List<Entrant>,
+  rules: Rules,
+  season: Season,
+) {
+  require are_clubs(clubs, rows, season),
+    are_shown(rows.map(row => row.qualification), rules.qualification, clubs)
+  require are_upside_down(upside_down, rows),
+    are_shown(rows.map(row => row.relegation), rules.relegation, upside_down)
+  claim has_true_places(rows, rules, season)
+}
