@@ -212,3 +212,41 @@ pub spec fn are_upside_down(entrants: [Entrant], rows: [Row]) -> Bool {
       and entrant.bans.is_empty()
   }
 }
+
+// True if no competition has more teams that are certain of a place than it has places.
+pub spec fn is_not_overbooked(places: [List<Place>], allocations: [Allocation]) -> Bool {
+  every competition: Text {
+    places.count(shown => shown.any(place => place.is_certain and place.competition == competition))
+      <= allocations.sum(allocation => if allocation.competition == competition {
+        allocation.count
+      } else {
+        0
+      })
+  }
+}
+
+// True if no team is left with nothing while a team below it, with no cup, is shown in a
+// competition that both could enter.
+pub spec fn skips_nobody(rows: [Row], season: Season) -> Bool {
+  every upper in rows {
+    every lower in rows {
+      if upper.position < lower.position and upper.qualification.is_empty() {
+        season.cup_winners.any(winner => winner.team == lower.team)
+          or every place in lower.qualification {
+            season.bans.any(ban => ban.team == upper.team and ban.competition == place.competition)
+          }
+      }
+    }
+  }
+}
+
+// True if no team is shown as going down while a team below it is safe.
+pub spec fn relegates_from_the_bottom(rows: [Row]) -> Bool {
+  every upper in rows {
+    every lower in rows {
+      if upper.position < lower.position and lower.relegation.is_empty() {
+        upper.relegation.is_empty()
+      }
+    }
+  }
+}

@@ -3,11 +3,12 @@
 import ./eligibility { entrant_for }
 import ./measure { Measure, PointsSystem }
 import ./proofs/clubs { cups_are_own, shows_true_places }
+import ./proofs/harm { places_do_no_harm }
 import ./proofs/order { table_is_in_order }
 import ./places { Entrant, Place }
 import ./promises {
-  are_clubs, has_true_places, are_ties_marked, are_true_rows, is_in_order, is_true_record,
-  is_true_table, rows_for,
+  are_clubs, is_not_overbooked, relegates_from_the_bottom, skips_nobody, has_true_places,
+  are_ties_marked, are_true_rows, is_in_order, is_true_record, is_true_table, rows_for,
 }
 import ./ranking { Reason, Tier, appearances, is_ranking }
 import ./rules { Rules }
@@ -59,6 +60,14 @@ export fn standings(rules: Rules, season: Season) -> List<Row> fails SeasonError
   // table.
   claim if succeeds { has_true_places(result, rules, season) }
 
+  // No place is promised twice, and nobody is passed over.
+  claim if succeeds {
+    is_not_overbooked(result.map(row => row.qualification), rules.qualification)
+      and is_not_overbooked(result.map(row => row.relegation), rules.relegation)
+      and skips_nobody(result, season)
+      and relegates_from_the_bottom(result)
+  }
+
   // Nobody is shown in a competition that it's banned from.
   claim if succeeds {
     every row in result {
@@ -95,6 +104,7 @@ export fn standings(rules: Rules, season: Season) -> List<Row> fails SeasonError
   }
 
   proof shows_true_places(rows, entrants, upside_down, rules, season)
+  proof places_do_no_harm(rows, entrants, upside_down, rules, season)
   rows
 }
 
