@@ -2,13 +2,11 @@
 
 import ./places { Entrant }
 import ./rules { Rules }
-import ./season { Ban, CupWinner, Season, SeasonError }
+import ./season { Ban, CupWinner, Season, SeasonError, are_good_names }
 
 // A misspelled name would silently give a place to the wrong team, so every name has to be known.
 pub fn check(rules: Rules, season: Season) fails SeasonError {
-  claim if succeeds {
-    are_outsiders_apart(season) and season.cup_winners.all_distinct(winner => winner.cup)
-  }
+  claim succeeds == are_entries_known(rules, season)
 
   var clubs = Set.of(season.teams)
   for at, name in season.outsiders {
@@ -19,6 +17,8 @@ pub fn check(rules: Rules, season: Season) fails SeasonError {
     invariant season.outsiders[..at].all_distinct(club => club)
       and every club in season.outsiders[..at] { not season.teams.has(club) }
 
+    invariant every club in season.outsiders[..at] { not club.is_blank() }
+
     if name.is_blank() { fail SeasonError { message: "an outsider has no name" } }
     if clubs.has(name) { fail SeasonError { message: "\"{name}\" is listed twice" } }
     clubs.add(name)
@@ -28,6 +28,8 @@ pub fn check(rules: Rules, season: Season) fails SeasonError {
     invariant every done in season.cup_winners[..at] {
       season.cup_winners.count(other => other.cup == done.cup) <= 1
     }
+
+    invariant every done in season.cup_winners[..at] { is_known_winner(done, rules, season) }
 
     if not rules.qualification.any(allocation => allocation.cup?.name == winner.cup) {
       fail SeasonError { message: "the rules have no place for the winner of \"{winner.cup}\"" }
@@ -76,7 +78,27 @@ pub fn entrant_for(club: Text, position: Int?, season: Season) -> Entrant {
   }
 }
 
+// True if each cup has one winner, and every club, cup and competition that's named is known.
+pub spec fn are_entries_known(rules: Rules, season: Season) -> Bool {
+  are_outsiders_apart(season)
+    and season.cup_winners.all_distinct(winner => winner.cup)
+    and (every winner in season.cup_winners { is_known_winner(winner, rules, season) })
+    and every ban in season.bans {
+      is_club(ban.team, season)
+        and any allocation in rules.qualification { allocation.competition == ban.competition }
+    }
+}
+
+spec fn is_known_winner(winner: CupWinner, rules: Rules, season: Season) -> Bool {
+  is_club(winner.team, season) and any allocation in rules.qualification {
+    allocation.cup is some(cup) and cup.name == winner.cup
+  }
+}
+
+spec fn is_club(name: Text, season: Season) -> Bool {
+  season.teams.has(name) or season.outsiders.has(name)
+}
+
 pub spec fn are_outsiders_apart(season: Season) -> Bool {
-  season.outsiders.all_distinct(name => name)
-    and every name in season.outsiders { not season.teams.has(name) }
+  are_good_names(season.outsiders) and every name in season.outsiders { not season.teams.has(name) }
 }

@@ -37,6 +37,7 @@ type Level { value: Int, teams: List<Frozen<Team>> }
 // Returns the tiers, best first. Within a tier, teams are in order of name.
 pub fn rank(rules: Rules, season: Season) -> List<Tier> fails SeasonError {
   claim if succeeds { is_ranking(result, rules, season) }
+  claim succeeds == season.makes_sense()
   claim terminates
 
   teams = season.gather_teams()

@@ -50,21 +50,20 @@ pub data Game { opponent: Text, scored: Int, conceded: Int, is_away: Bool }
 
 // Returns the teams in order of name, so that nothing later can depend on the caller's order.
 pub fn Season.gather_teams(self) -> List<Team> fails SeasonError {
+  claim succeeds == @makes_sense()
   claim if succeeds {
     (every team in result { team.is_from(self) }) and every name: Text {
       result.count(team => team.name == name) == if @teams.has(name) { 1 } else { 0 }
     }
   }
 
-  claim if succeeds {
-    are_ascending(result.map(team => team.name)) and @teams.all_distinct(name => name)
-  }
+  claim if succeeds { are_ascending(result.map(team => team.name)) }
 
   var teams = Map<Text, Team>()
   for at, name in @teams {
     invariant every key, team in teams { team == Team { name: key } }
     invariant every key: Text { teams.has(key) == @teams[..at].has(key) }
-    invariant @teams[..at].all_distinct(each => each)
+    invariant are_good_names(@teams[..at])
 
     if name.is_blank() { fail SeasonError { message: "a team has no name" } }
     if teams.has(name) { fail SeasonError { message: "\"{name}\" is listed twice" } }
@@ -73,6 +72,7 @@ pub fn Season.gather_teams(self) -> List<Team> fails SeasonError {
 
   for at, played in @results {
     invariant are_gathered(teams, @teams, @results[..at], [], [])
+    invariant every done in @results[..at] { done.makes_sense(@teams) }
 
     add_result(edit teams, played) catch error {
       fail SeasonError { message: "{played.home} v {played.away}: {error.message}" }
@@ -81,6 +81,7 @@ pub fn Season.gather_teams(self) -> List<Team> fails SeasonError {
 
   for at, penalty in @penalties {
     invariant are_gathered(teams, @teams, @results, @penalties[..at], [])
+    invariant every done in @penalties[..at] { done.makes_sense(@teams) }
 
     add_penalty(edit teams, penalty) catch error {
       fail SeasonError { message: "penalty for {penalty.team}: {error.message}" }
@@ -89,11 +90,28 @@ pub fn Season.gather_teams(self) -> List<Team> fails SeasonError {
 
   for at, lot in @lots {
     invariant are_gathered(teams, @teams, @results, @penalties, @lots[..at])
+    invariant are_good_lots(@lots[..at], @teams)
 
     add_lot(edit teams, lot) catch error {
       fail SeasonError { message: "lot for {lot.team}: {error.message}" }
     }
   }
+
+  sorted_by_name(teams)
+}
+
+fn sorted_by_name(teams: Map<Text, Team>) -> List<Team> {
+  proved require every name, team in teams { team.name == name }
+
+  claim every team in result {
+    teams.get(team.name) is some(listed) and identical(listed, team)
+  }
+
+  claim every name: Text {
+    result.count(team => team.name == name) == if teams.has(name) { 1 } else { 0 }
+  }
+
+  claim are_ascending(result.map(team => team.name))
 
   teams.values().sorted_by(team => team.name[..])
 }
@@ -137,6 +155,37 @@ fn check_amount(amount: Int, unit: Str) {
 fn unknown_team(name: Str) -> SeasonError {
   SeasonError { message: "\"{name}\" isn't one of the season's teams" }
 }
+
+// True if the teams, results, penalties and lots could be those of a real season.
+pub spec fn Season.makes_sense(self) -> Bool {
+  are_good_names(@teams)
+    and (every played in @results { played.makes_sense(@teams) })
+    and (every penalty in @penalties { penalty.makes_sense(@teams) })
+    and are_good_lots(@lots, @teams)
+}
+
+pub spec fn are_good_names(names: [Text]) -> Bool {
+  names.all_distinct(name => name) and every name in names { not name.is_blank() }
+}
+
+spec fn MatchResult.makes_sense(self, teams: [Text]) -> Bool {
+  teams.has(@home)
+    and teams.has(@away)
+    and @home != @away
+    and is_amount(@home_goals)
+    and is_amount(@away_goals)
+}
+
+spec fn Penalty.makes_sense(self, teams: [Text]) -> Bool {
+  teams.has(@team) and is_amount(@points) and is_amount(@fair_play_points)
+}
+
+spec fn are_good_lots(lots: [Lot], teams: [Text]) -> Bool {
+  lots.all_distinct(lot => lot.team)
+    and every lot in lots { teams.has(lot.team) and is_amount(lot.number) }
+}
+
+spec fn is_amount(amount: Int) -> Bool { 0 <= amount <= 65_535 }
 
 // True if the team holds exactly what the season says about it.
 pub spec fn Team.is_from(self, season: Season) -> Bool {

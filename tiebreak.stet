@@ -1,6 +1,6 @@
 // Ranks a league's teams by its own rules, and explains the order.
 
-import ./eligibility { entrant_for }
+import ./eligibility { are_entries_known, entrant_for }
 import ./measure { Measure, PointsSystem }
 import ./proofs/clubs { cups_are_own, shows_true_places }
 import ./proofs/harm { places_do_no_harm }
@@ -45,6 +45,9 @@ pub data Record {
 
 // Returns the table as the season stands, best team first. Tied teams are listed by name.
 export fn standings(rules: Rules, season: Season) -> List<Row> fails SeasonError {
+  // A season is refused just if something in it makes no sense.
+  claim succeeds == (season.makes_sense() and are_entries_known(rules, season))
+
   // Each team is there once, with its true totals, and with a true reason or a true tie below it.
   claim if succeeds { is_true_table(result, rules, season) }
 
