@@ -1,7 +1,7 @@
 // The things that teams can be compared on.
 
 import ./season { Game, Season, Team }
-import ./totals { earned_in_games, games_add_up, total, worth }
+import ./totals { games_add_up, total, worth }
 
 // `title` is the measure's name in the rules and in explanations.
 pub table Measure | title: Str         | is_more_better: Bool | is_from_matches: Bool {

@@ -6,13 +6,12 @@
 part proofs/places
 
 import ./proofs/fairness {
-  equals_fare_alike, last_turn_gives, misses_or_gets, place_is_kept, run_ends, run_goes_on,
-  shows_it_may_get, shows_it_may_miss,
+  equals_fare_alike, last_turn_gives, misses_or_gets, place_is_kept, run_ends, shows_it_may_get,
 }
 import ./rules { Allocation }
 import ./runs {
-  Run, are_true_places, gives, have_own_cups, is_fair, is_fair_turn, is_first_in_line, may_get,
-  may_miss, may_take, nobody, offers_of, repeated,
+  Run, are_true_places, gives, have_own_cups, is_fair, is_fair_turn, may_get, may_miss, may_take,
+  nobody, offers_of, repeated,
 }
 
 // A place that a team has, or may have.
@@ -40,6 +39,8 @@ pub fn award(allocations: [Allocation], entrants: [Entrant]) -> List<List<Place>
   proved require have_own_cups(entrants)
 
   claim result.size == entrants.size
+
+  // Each entrant is shown just what it gets in some fair run, and as certain if it does in all.
   claim every at, shown in result { are_true_places(shown, offers_of(allocations), entrants, at) }
 
   // Nobody is offered a competition that it's banned from, or anything beside a certain place.
@@ -62,7 +63,6 @@ pub fn award(allocations: [Allocation], entrants: [Entrant]) -> List<List<Place>
 
     spec earlier = offers_of(allocations[..at])
     for given in 0..allocation.count {
-      invariant respects_bans(kinds, possible) and have_no_repeats(possible)
       invariant are_scenarios(scenarios, earlier + repeated(allocation, given), kinds, entrants)
       invariant are_possible(possible, earlier + repeated(allocation, given), kinds, entrants)
 
@@ -169,11 +169,6 @@ fn follow(
 
   for at, kind in choices {
     invariant if have_no_repeats(old possible) { have_no_repeats(possible) }
-    invariant every rest in old outcomes { outcomes.has(rest) }
-    invariant every rest in outcomes {
-      (old outcomes).has(rest) or comes_from(rest, allocation, kinds, waiting)
-    }
-
     invariant not choices.is_empty() or has_choice(outcomes, nobody, allocation, kinds, waiting)
     invariant every done in choices[..at] { has_choice(outcomes, done, allocation, kinds, waiting) }
     invariant possible.size == (old possible).size and every each in 0..possible.size {

@@ -3,15 +3,14 @@
 part proofs/input_order
 
 import ./measure { Measure, PointsSystem }
-import ./procedure { Step, are_tied, deciding_step, first_step, is_above, is_skipped }
+import ./procedure { Step, are_tied, deciding_step, first_step, is_above }
 import ./promises {
   comes_before, is_first_reason, is_in_order, is_true_reason, is_true_record, is_true_table,
-  rows_for,
 }
 import ./proofs/order { has_one_verdict }
 import ./ranking { Reason }
 import ./rules { Rules }
-import ./season { Season, has_lot }
+import ./season { Season }
 import ./tiebreak { Row, standings }
 import ./totals { meetings_of, total }
 

@@ -3,7 +3,7 @@
 part proofs/ranking
 
 import ./measure { Measure, PointsSystem }
-import ./procedure { Step, are_tied, first_step, deciding_step, is_skipped }
+import ./procedure { Step, are_tied, deciding_step, is_skipped }
 import ./promises { are_level, is_first_reason, is_true_reason }
 import ./rules { Comparison, Rules }
 import ./season { Season, SeasonError, Team, are_ascending, games_of }
@@ -113,6 +113,7 @@ fn advance(rules: Rules, tie: Tie, take part: Tier) -> Tie {
   claim identical(result.tier, old part)
     and result.next <= min(tie.next + 1, rules.comparisons.size)
 
+  // It goes to the step that the procedure gives.
   claim if are_ascending(names_of(result.tier.teams)) {
     identical(
       result.step(),
@@ -159,12 +160,9 @@ fn split(rules: Rules, tie: Tie, season: ProofOnly<Season>) -> List<Tier> {
 
   comparison = rules.comparisons[tie.next]
   if not applies(comparison, tie.tier.teams) {
-    prove is_skipped(comparison, names_of(tie.tier.teams), season)
     proof skipped_is_level(tie, rules, season)
     return [tie.tier]
   }
-
-  prove not is_skipped(comparison, names_of(tie.tier.teams), season)
 
   Comparison { line, measure, .. } = comparison
   among = if comparison.is_head_to_head { some(tie.rivals.keys()) } else { none }
@@ -177,8 +175,6 @@ fn split(rules: Rules, tie: Tie, season: ProofOnly<Season>) -> List<Tier> {
     prove every score in scores {
       score.value == total(season, rules.points, score.team.name, measure, among)
     }
-
-    scores_are_right(scores, tie, among, rules, season)
   }
 
   levels = levels_of(scores, measure.is_more_better)
@@ -201,7 +197,6 @@ fn split(rules: Rules, tie: Tie, season: ProofOnly<Season>) -> List<Tier> {
     }
   })
 
-  prove every at, part in parts { identical(part.teams, levels[at].teams) }
   prove every at in 0..parts.size { is_part(parts[at], tie, rules, season) } by {
     level_is_part(parts[at], levels[at], tie, among, rules, season)
   }

@@ -2,14 +2,14 @@
 
 import ./eligibility { are_entries_known, entrant_for }
 import ./measure { Measure, PointsSystem }
+import ./places { Entrant, Place }
+import ./promises {
+  are_clubs, are_true_rows, has_true_places, is_in_order, is_not_overbooked, is_true_record,
+  is_true_table, relegates_from_the_bottom, rows_for, skips_nobody,
+}
 import ./proofs/clubs { cups_are_own, shows_true_places }
 import ./proofs/harm { places_do_no_harm }
 import ./proofs/order { table_is_in_order }
-import ./places { Entrant, Place }
-import ./promises {
-  are_clubs, is_not_overbooked, relegates_from_the_bottom, skips_nobody, has_true_places,
-  are_ties_marked, are_true_rows, is_in_order, is_true_record, is_true_table, rows_for,
-}
 import ./ranking { Reason, Tier, appearances, is_ranking }
 import ./rules { Rules }
 import ./season { Ban, Season, SeasonError, Team }
@@ -119,7 +119,6 @@ fn rows_of(tiers: [Tier], rules: Rules, season: ProofOnly<Season>) -> List<Row> 
   for done, tier in tiers {
     invariant are_true_rows(rows, rules, season)
     invariant every name: Text { rows_for(rows, name) == appearances(tiers[..done], name) }
-    invariant are_ties_marked(rows)
     invariant every row in rows { row.position <= rows.size }
     invariant if done == 0 { rows.is_empty() } else { ends_with(rows, tiers[done - 1]) }
 

@@ -2,7 +2,7 @@
 
 import /eligibility { are_outsiders_apart }
 import /places { Entrant }
-import /promises { are_clubs, are_shown, are_upside_down, club_at, has_true_places, rows_for }
+import /promises { are_clubs, are_shown, are_upside_down, has_true_places, rows_for }
 import /rules { Rules }
 import /runs { have_own_cups }
 import /season { Season }
@@ -18,17 +18,6 @@ pub proof fn cups_are_own(entrants: [Entrant], rows: [Row], season: Season) {
   claim have_own_cups(entrants)
 
   prove every row in rows { season.teams.has(row.team) } by { prove rows_for(rows, row.team) > 0 }
-  prove every later in 0..rows.size {
-    every earlier in 0..later { rows[earlier].team != rows[later].team }
-  } by {
-    prove rows_for(rows, rows[later].team) <= 1
-  }
-
-  prove every one in 0..entrants.size {
-    every other in 0..entrants.size {
-      one == other or club_at(one, rows, season) != club_at(other, rows, season)
-    }
-  }
 }
 
 pub proof fn shows_true_places(

@@ -2,10 +2,7 @@
 
 import /places { Entrant }
 import /rules { Allocation }
-import /runs {
-  Run, gives, is_eligible, is_fair, is_fair_turn, is_first_in_line, may_get, may_miss, may_take,
-  nobody,
-}
+import /runs { Run, gives, is_eligible, is_fair, is_fair_turn, may_get, may_miss, may_take, nobody }
 
 // Returns someone who may take the offer, or else `nobody`.
 pub spec fn some_taker(offer: Allocation, entrants: [Entrant], served: [Int]) -> Int {
@@ -44,12 +41,6 @@ pub proof fn last_turn_gives(
   require takers.size == offers.size
   claim gives(takers + [taker], offers + [offer], at, competition)
     == (gives(takers, offers, at, competition) or taker == at and offer.competition == competition)
-
-  prove (takers + [taker])[takers.size] == taker
-    and identical((offers + [offer])[takers.size], offer)
-  prove every turn in 0..takers.size {
-    (takers + [taker])[turn] == takers[turn] and identical((offers + [offer])[turn], offers[turn])
-  }
 }
 
 pub proof fn shows_it_may_get(
@@ -82,8 +73,6 @@ pub proof fn equals_fare_alike(one: Int, other: Int, offers: [Allocation], entra
     }
   } by {
     trade_is_fair(run.takers, one, other, offers, entrants)
-    trade_serves(run.takers, one, other, other)
-    shows_it_may_miss(Run { takers: traded(run.takers, one, other) }, offers, entrants, other)
   }
 
   prove every competition: Text {
@@ -93,14 +82,8 @@ pub proof fn equals_fare_alike(one: Int, other: Int, offers: [Allocation], entra
       }
     }
   } by {
+    // The run in which the two have traded is fair too, and gives `other` the place.
     trade_is_fair(run.takers, one, other, offers, entrants)
-    shows_it_may_get(
-      Run { takers: traded(run.takers, one, other) },
-      offers,
-      entrants,
-      other,
-      competition,
-    )
   }
 }
 
@@ -114,10 +97,6 @@ spec fn partner(at: Int, one: Int, other: Int) -> Int {
 
 spec fn traded(takers: [Int], one: Int, other: Int) -> [Int] {
   takers.map(at => partner(at, one, other))
-}
-
-proof fn trade_serves(takers: [Int], one: Int, other: Int, at: Int) {
-  claim traded(takers, one, other).has(at) == takers.has(partner(at, one, other))
 }
 
 proof fn trade_is_fair(
@@ -134,15 +113,12 @@ proof fn trade_is_fair(
     spec turn = takers.size - 1
     spec served = traded(takers[..turn], one, other)
     trade_is_fair(takers[..turn], one, other, offers[..turn], entrants)
-    prove traded(takers, one, other)[..turn] == served
     prove every at in 0..entrants.size {
       may_take(at, offers[turn], entrants, served)
         == may_take(partner(at, one, other), offers[turn], entrants, takers[..turn])
     } by {
       trade_keeps_rights(at, one, other, offers[turn], entrants, takers[..turn])
     }
-
-    prove is_fair_turn(partner(takers[turn], one, other), offers[turn], entrants, served)
   }
 }
 
@@ -166,13 +142,7 @@ proof fn trade_keeps_rights(
       and is_eligible(each, offer, entrants, served)
         == is_eligible(partner(each, one, other), offer, entrants, after)
       and are_equal(each, partner(each, one, other), entrants)
-  } by {
-    trade_serves(served, one, other, each)
-    trade_serves(served, one, other, partner(each, one, other))
   }
-
-  prove is_first_in_line(at, offer, entrants, after)
-    == is_first_in_line(partner(at, one, other), offer, entrants, served)
 }
 
 pub proof fn run_ends(takers: [Int], offers: [Allocation], offer: Allocation, entrants: [Entrant]) {

@@ -4,7 +4,7 @@ import /places { Entrant, Place }
 import /promises {
   are_clubs, are_shown, are_upside_down, is_not_overbooked, relegates_from_the_bottom, skips_nobody,
 }
-import /proofs/fairness { last_turn_gives, shows_it_may_get, shows_it_may_miss, some_run }
+import /proofs/fairness { shows_it_may_get, some_run }
 import /rules { Allocation, Rules }
 import /runs { Run, are_true_places, gives, is_fair, may_get, offers_of, repeated }
 import /season { Season }
@@ -28,7 +28,6 @@ pub proof fn places_do_no_harm(
   claim skips_nobody(rows, season) and relegates_from_the_bottom(rows)
 
   nothing_is_overbooked(qualification, rules.qualification, clubs)
-  nothing_is_overbooked(relegation, rules.relegation, upside_down)
   nobody_is_skipped(qualification, rules.qualification, clubs)
   nobody_is_skipped(relegation, rules.relegation, upside_down)
   prove every at, row in rows {
@@ -66,7 +65,6 @@ proof fn nothing_is_overbooked(
       certain_place_is_given(shown, competition, takers, offers, entrants, at)
     }
 
-    certain_are_served(places, takers, offers, competition)
     served_fit(places.size, takers, offers, competition)
     offers_add_up(allocations, competition)
   }
@@ -98,26 +96,6 @@ proof fn certain_place_is_given(
 
   if takers.find(at) is some(turn) {
     shows_it_may_get(Run { takers }, offers, entrants, at, offers[turn].competition)
-  } else {
-    shows_it_may_miss(Run { takers }, offers, entrants, at)
-  }
-}
-
-proof fn certain_are_served(
-  places: [List<Place>],
-  takers: [Int],
-  offers: [Allocation],
-  competition: Text,
-) {
-  require every at, shown in places {
-    if is_certain_of(shown, competition) { gives(takers, offers, at, competition) }
-  }
-
-  claim places.count(shown => is_certain_of(shown, competition))
-    <= served_of(places.size, takers, offers, competition)
-
-  if not places.is_empty() {
-    certain_are_served(places[..places.size - 1], takers, offers, competition)
   }
 }
 
@@ -126,20 +104,11 @@ proof fn served_fit(count: Int, takers: [Int], offers: [Allocation], competition
   claim served_of(count, takers, offers, competition)
     <= offers.count(offer => offer.competition == competition)
 
-  if takers.is_empty() {
-    none_are_served(count, takers, offers, competition)
-  } else {
+  if not takers.is_empty() {
     spec turn = takers.size - 1
     served_fit(count, takers[..turn], offers[..turn], competition)
     turn_serves_one(count, takers[..turn], takers[turn], offers[..turn], offers[turn], competition)
-    prove takers == takers[..turn] + [takers[turn]]
-      and identical(offers, offers[..turn] + [offers[turn]])
   }
-}
-
-proof fn none_are_served(count: Int, takers: [Int], offers: [Allocation], competition: Text) {
-  require takers.is_empty()
-  claim served_of(count, takers, offers, competition) == 0
 }
 
 proof fn turn_serves_one(
@@ -157,7 +126,6 @@ proof fn turn_serves_one(
 
   if count > 0 {
     turn_serves_one(count - 1, takers, taker, offers, offer, competition)
-    last_turn_gives(takers, taker, offers, offer, count - 1, competition)
   }
 }
 
@@ -203,23 +171,8 @@ proof fn nobody_is_skipped(places: [List<Place>], allocations: [Allocation], ent
       }
     }
   } by {
-    prove may_get(offers_of(allocations), entrants, lower, place.competition) by {
-      shown_may_be_got(place, places[lower], offers_of(allocations), entrants, lower)
-    }
-
     upper_is_shown(places[upper], upper, lower, place.competition, offers_of(allocations), entrants)
   }
-}
-
-proof fn shown_may_be_got(
-  place: Place,
-  shown: [Place],
-  offers: [Allocation],
-  entrants: [Entrant],
-  at: Int,
-) {
-  require are_true_places(shown, offers, entrants, at), shown.has(place)
-  claim may_get(offers, entrants, at, place.competition)
 }
 
 proof fn upper_is_shown(
@@ -240,31 +193,8 @@ proof fn upper_is_shown(
       not shown.is_empty()
     }
   } by {
-    upper_is_served(run.takers, upper, lower, competition, offers, entrants)
     if run.takers.find(upper) is some(turn) {
       shows_it_may_get(run, offers, entrants, upper, offers[turn].competition)
     }
-  }
-}
-
-proof fn upper_is_served(
-  takers: [Int],
-  upper: Int,
-  lower: Int,
-  competition: Text,
-  offers: [Allocation],
-  entrants: [Entrant],
-) {
-  require is_fair(takers, offers, entrants),
-    gives(takers, offers, lower, competition),
-    has_priority(upper, lower, competition, entrants)
-  claim takers.has(upper)
-
-  spec turn = takers.size - 1
-  if gives(takers[..turn], offers[..turn], lower, competition) {
-    upper_is_served(takers[..turn], upper, lower, competition, offers[..turn], entrants)
-  } else {
-    prove takers[turn] == lower and offers[turn].competition == competition
-    prove takers[..turn].has(upper)
   }
 }

@@ -26,24 +26,6 @@ proof fn tables_agree(rows: [Row], others: [Row], rules: Rules, season: Season, 
       )
     }
   }
-
-  positions_agree(rows, others, rules, season, shuffled)
-}
-
-proof fn positions_agree(
-  rows: [Row],
-  others: [Row],
-  rules: Rules,
-  season: Season,
-  shuffled: Season,
-) {
-  require is_true_table(rows, rules, season), is_true_table(others, rules, shuffled)
-  require rows.size == others.size,
-    every at in 0..rows.size { (rows[at].reason is none) == (others[at].reason is none) }
-  claim every at in 0..rows.size { rows[at].position == others[at].position }
-  claim every at in 0..rows.size { rows[at].is_tied == others[at].is_tied }
-
-  prove every at in 0..rows.size { rows[at].position == others[at].position }
 }
 
 proof fn teams_agree(rows: [Row], others: [Row], rules: Rules, season: Season, shuffled: Season) {
@@ -54,9 +36,7 @@ proof fn teams_agree(rows: [Row], others: [Row], rules: Rules, season: Season, s
 
   spec names = rows.map(row => row.team)
   spec other_names = others.map(row => row.team)
-  prove every name: Text { names.has(name) == other_names.has(name) } by {
-    prove rows_for(rows, name) == rows_for(others, name)
-  }
+  prove every name: Text { names.has(name) == other_names.has(name) }
 
   prove every one: Text {
     every other: Text {
@@ -70,7 +50,6 @@ proof fn teams_agree(rows: [Row], others: [Row], rules: Rules, season: Season, s
   }
 
   same_members_sorted(names, other_names, (one, other) => comes_before(rules, season, one, other))
-  prove every at in 0..rows.size { names[at] == other_names[at] }
 }
 
 proof fn records_agree(
@@ -128,7 +107,6 @@ proof fn verdicts_agree(rules: Rules, season: Season, shuffled: Season, one: Tex
   steps_agree(first_step(season), rules, season, shuffled, one, other)
   if deciding_step(rules, season, one, other) is some(step) {
     scores_agree(step, rules, season, shuffled, one)
-    scores_agree(step, rules, season, shuffled, other)
   }
 }
 
@@ -149,11 +127,8 @@ proof fn steps_agree(
 
   if rules.comparisons.get(step.next) is some(made) {
     scores_agree(step, rules, season, shuffled, one)
-    scores_agree(step, rules, season, shuffled, other)
     prove every name in step.tied {
       step.score(rules, season, name) == step.score(rules, shuffled, name)
-    } by {
-      scores_agree(step, rules, season, shuffled, name)
     }
 
     spec value = step.score(rules, season, one)
@@ -174,16 +149,11 @@ proof fn scores_agree(step: Step, rules: Rules, season: Season, shuffled: Season
   claim step.score(rules, season, name) == step.score(rules, shuffled, name)
 
   if rules.comparisons.get(step.next) is some(made) {
-    prove every one in step.tied { has_lot(season.lots, one) == has_lot(shuffled.lots, one) }
     prove every one in step.tied {
       every other in step.tied {
         meetings_of(season.results, one, other) == meetings_of(shuffled.results, one, other)
       }
     }
-
-    prove is_skipped(made, step.tied, season) == is_skipped(made, step.tied, shuffled)
-    totals_agree(season, shuffled, rules.points, name, made.measure, none)
-    totals_agree(season, shuffled, rules.points, name, made.measure, step.rivals)
   }
 }
 

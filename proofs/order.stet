@@ -1,8 +1,8 @@
 // Shows that the rules order teams consistently, so that a table whose neighbors are right is right
 // all through.
 
-import /procedure { Step, are_tied, deciding_step, first_step, is_above }
-import /promises { are_ties_marked, are_true_rows, comes_before, is_in_order, is_true_table }
+import /procedure { Step, are_tied, first_step, is_above }
+import /promises { are_ties_marked, are_true_rows, is_in_order, is_true_table }
 import /rules { Rules }
 import /season { Season }
 import /tiebreak { Row }
@@ -68,8 +68,6 @@ proof fn neighbors_are_right(rows: [Row], rules: Rules, season: Season) {
   require are_true_rows(rows, rules, season)
   claim are_numbered(rows)
   claim every at in 1..rows.size { are_placed(rows[at - 1], rows[at], rules, season) }
-
-  prove every at in 0..rows.size { 1 <= rows[at].position <= at + 1 }
 }
 
 proof fn pair_is_right(rows: [Row], upper: Int, lower: Int, rules: Rules, season: Season) {
@@ -99,12 +97,7 @@ proof fn position_counts_those_above(rows: [Row], at: Int) {
   claim rows[at].position == 1 + rows.count(other => other.position < rows[at].position)
 
   spec position = rows[at].position
-  if position <= at {
-    position_counts_those_above(rows, at - 1)
-  } else {
-    prove rows[..at].count(other => other.position < position) == at
-    prove rows[at..].count(other => other.position < position) == 0
-  }
+  if position <= at { position_counts_those_above(rows, at - 1) }
 }
 
 proof fn mark_is_right(rows: [Row], at: Int, rules: Rules, season: Season) {

@@ -20,22 +20,6 @@ spec fn left_of(kind: Entrant, entrants: [Entrant], served: [Int]) -> Int {
   left_of(kind, entrants[..at], served) + if last == kind and not served.has(at) { 1 } else { 0 }
 }
 
-proof fn all_are_left(kind: Entrant, entrants: [Entrant]) {
-  claim left_of(kind, entrants, []) == entrants.count(entrant => entrant == kind)
-
-  if not entrants.is_empty() { all_are_left(kind, entrants[..entrants.size - 1]) }
-}
-
-proof fn one_is_served(kind: Entrant, entrants: [Entrant], served: [Int], taker: Int) {
-  spec is_of_kind = 0 <= taker < entrants.size and entrants[taker] == kind and not served.has(taker)
-  claim left_of(kind, entrants, served + [taker])
-    == left_of(kind, entrants, served) - if is_of_kind { 1 } else { 0 }
-
-  if not entrants.is_empty() {
-    one_is_served(kind, entrants[..entrants.size - 1], served, taker)
-  }
-}
-
 spec fn is_tally(waiting: [Size], kinds: [Entrant], entrants: [Entrant], served: [Int]) -> Bool {
   opaque
 
@@ -81,17 +65,6 @@ proof fn offer_is_fair(
   prove every each in 0..kinds.size {
     is_free(offer.competition, kinds, waiting, each) == any one, entrant in entrants {
       entrant == kinds[each] and runs.is_eligible(one, offer, entrants, served)
-    }
-  }
-
-  prove is_first_in_line(at, offer, entrants, served) == is_best_placed(kind, offer, kinds, waiting)
-
-  if offer.cup is some(cup) {
-    if kinds.find_where(entrant => entrant.cups.has(cup.name)) is some(winner) {
-      prove every entrant in entrants { entrant.cups.has(cup.name) == (entrant == kinds[winner]) }
-      prove any entrant in entrants { entrant.cups.has(cup.name) }
-    } else {
-      prove every entrant in entrants { not entrant.cups.has(cup.name) }
     }
   }
 }
@@ -237,17 +210,6 @@ spec fn are_possible(
   }
 }
 
-proof fn shows_reachable(
-  run: Run,
-  waiting: [Size],
-  offers: [Allocation],
-  kinds: [Entrant],
-  entrants: [Entrant],
-) {
-  require is_fair(run.takers, offers, entrants), is_tally(waiting, kinds, entrants, run.takers)
-  claim is_reachable(waiting, offers, kinds, entrants)
-}
-
 proof fn nothing_is_given(
   everyone: Waiting,
   scenarios: Set<Waiting>,
@@ -264,12 +226,6 @@ proof fn nothing_is_given(
   require possible.size == kinds.size, every competitions in possible { competitions.is_empty() }
   claim are_scenarios(scenarios, [], kinds, entrants)
     and are_possible(possible, [], kinds, entrants)
-
-  prove every kind in 0..kinds.size { everyone[kind] == left_of(kinds[kind], entrants, []) } by {
-    all_are_left(kinds[kind], entrants)
-  }
-
-  shows_reachable(Run { takers: [] }, everyone, [], kinds, entrants)
 }
 
 // Returns an entrant that a choice of this kind could mean.
@@ -325,9 +281,7 @@ proof fn turn_is_a_choice(
     is_of_kind(taker, kind, kinds, entrants, served)
   claim is_fair_turn(taker, offer, entrants, served) == is_choice(kind, offer, kinds, waiting)
 
-  if taker != nobody {
-    offer_is_fair(taker, kind, offer, kinds, waiting, entrants, served)
-  } else {
+  if taker == nobody {
     prove every at in 0..entrants.size {
       if may_take(at, offer, entrants, served) {
         is_offered(kind_of(at, kinds, entrants), offer, kinds, waiting)
@@ -369,12 +323,6 @@ proof fn turn_is_tallied(
     is_of_kind(taker, kind, kinds, entrants, served)
   require leads_to(rest, kind, offer, kinds, waiting)
   claim is_tally(rest, kinds, entrants, served + [taker])
-
-  prove every each in 0..kinds.size {
-    rest[each] == left_of(kinds[each], entrants, served + [taker])
-  } by {
-    one_is_served(kinds[each], entrants, served, taker)
-  }
 }
 
 // Any choice from a scenario can be made by a fair run that leads to that scenario.
@@ -397,7 +345,6 @@ proof fn choice_has_a_run(
     and is_fair(takers + [taker], offers + [offer], entrants)
 
   turn_is_a_choice(taker, kind, offer, kinds, waiting, entrants, takers)
-  run_goes_on(takers, taker, offers, offer, entrants)
 }
 
 // The last turn of any fair run is a choice from the scenario before it.
@@ -419,7 +366,6 @@ proof fn run_makes_a_choice(
 
   claim is_of_kind(taker, kind, kinds, entrants, served) and is_choice(kind, offer, kinds, waiting)
 
-  run_ends(takers, offers, offer, entrants)
   turn_is_a_choice(taker, kind, offer, kinds, waiting, entrants, served)
 }
 
@@ -448,7 +394,6 @@ proof fn outcome_is_reachable(
     spec taker = taker_for(kind, kinds, entrants, run.takers)
     choice_has_a_run(run.takers, kind, offers, offer, kinds, waiting, entrants)
     turn_is_tallied(taker, kind, rest, offer, kinds, waiting, entrants, run.takers)
-    shows_reachable(Run { takers: run.takers + [taker] }, rest, offers + [offer], kinds, entrants)
   }
 }
 
@@ -480,13 +425,10 @@ proof fn run_has_an_outcome(
   spec served = takers[..offers.size]
   spec taker = takers[offers.size]
   spec kind = kind_of(taker, kinds, entrants)
-  run_ends(takers, offers, offer, entrants)
-  run_has_a_scenario(Run { takers: served }, scenarios, offers, kinds, entrants)
   prove every waiting in scenarios {
     if is_tally(waiting, kinds, entrants, served) { has_run(outcomes, takers, kinds, entrants) }
   } by {
     run_makes_a_choice(takers, offers, offer, kinds, waiting, entrants)
-    prove has_choice(outcomes, kind, offer, kinds, waiting)
     prove every rest in outcomes {
       if leads_to(rest, kind, offer, kinds, waiting) { is_tally(rest, kinds, entrants, takers) }
     } by {
@@ -545,16 +487,7 @@ proof fn offer_may_be_got(
       kind_may_get(kinds[kind], offer.competition, offers + [offer], entrants)
     }
   } by {
-    spec taker = taker_for(kind, kinds, entrants, run.takers)
     choice_has_a_run(run.takers, kind, offers, offer, kinds, waiting, entrants)
-    last_turn_gives(run.takers, taker, offers, offer, taker, offer.competition)
-    shows_it_may_get(
-      Run { takers: run.takers + [taker] },
-      offers + [offer],
-      entrants,
-      taker,
-      offer.competition,
-    )
   }
 }
 
@@ -691,17 +624,7 @@ proof fn waiting_means_missing(
     }
   } by {
     spec other = taker_for(kind, kinds, entrants, run.takers)
-    shows_it_may_miss(run, offers, entrants, other)
     equals_fare_alike(other, at, offers, entrants)
-  }
-
-  prove every run: Run {
-    if is_fair(run.takers, offers, entrants) and not run.takers.has(at) {
-      any waiting in scenarios { waiting.get(kind) != 0 }
-    }
-  } by {
-    run_has_a_scenario(run, scenarios, offers, kinds, entrants)
-    prove left_of(kinds[kind], entrants, run.takers) > 0
   }
 }
 

@@ -34,8 +34,6 @@ proof fn same_names(some_names: [Text], others: [Text]) {
   require are_ascending(some_names), are_ascending(others)
   require every name: Text { some_names.has(name) == others.has(name) }
   claim some_names == others
-
-  same_members_sorted(some_names, others, (a, b) => a < b)
 }
 
 proof fn everyone_is_reached(tie: Tie, rules: Rules, season: Season) {
@@ -51,7 +49,6 @@ proof fn everyone_is_reached(tie: Tie, rules: Rules, season: Season) {
   claim is_reached(step, rules, season)
 
   same_names(names_of(tie.tier.teams), season.teams.sorted())
-  prove identical(step, first_step(season))
 }
 
 proof fn ends_tied(tie: Tie, rules: Rules, season: Season) {
@@ -70,7 +67,6 @@ proof fn level_is_reached(step: Step, value: Int, rules: Rules, season: Season) 
   claim is_reached(step.then(rules.comparisons[step.next], rules, level), rules, season)
 
   spec following = step.then(rules.comparisons[step.next], rules, level)
-  prove following.tied == level
   prove every one in level {
     every other in level {
       identical(
@@ -111,8 +107,6 @@ proof fn skipped_is_level(tie: Tie, rules: Rules, season: Season) {
   require tie.tier.teams.size > 0, tie.next < rules.comparisons.size
   require is_skipped(rules.comparisons[tie.next], names_of(tie.tier.teams), season)
   claim is_one_level(tie.tier.teams, tie, rules, season)
-
-  filter_all(tie.step().tied, name => tie.step().score(rules, season, name) == 0)
 }
 
 spec fn are_by_name(scores: [Score]) -> Bool {
@@ -126,28 +120,6 @@ spec fn are_scores_of(scores: [Score], tie: Tie, rules: Rules, season: Season) -
     score.team.name == tie.tier.teams[at].name
       and score.value == tie.step().score(rules, season, score.team.name)
   }
-}
-
-proof fn scores_are_right(
-  scores: [Score],
-  tie: Tie,
-  among: List<Text>?,
-  rules: Rules,
-  season: Season,
-) {
-  require is_reached(tie.step(), rules, season), tie.next < rules.comparisons.size
-
-  spec made = rules.comparisons[tie.next]
-
-  require not is_skipped(made, names_of(tie.tier.teams), season)
-  require is_scope_of(among, tie, made)
-  require scores.size == tie.tier.teams.size,
-    every at, score in scores {
-      score.team.name == tie.tier.teams[at].name
-        and score.value == total(season, rules.points, score.team.name, made.measure, among)
-    }
-
-  claim are_scores_of(scores, tie, rules, season)
 }
 
 spec fn is_scope_of(among: List<Text>?, tie: Tie, made: Comparison) -> Bool {
@@ -183,10 +155,6 @@ proof fn level_is_whole(level: Level, scores: [Score], tie: Tie, rules: Rules, s
   prove are_ascending(step.tied)
   prove every team in level.teams {
     step.score(rules, season, team.name) == level.value and step.tied.has(team.name)
-  }
-
-  prove every at, name in step.tied {
-    scores[at].team.name == name and scores[at].value == step.score(rules, season, name)
   }
 
   same_names(names_of(level.teams), step.level_on(level.value, rules, season))
