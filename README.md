@@ -111,8 +111,8 @@ certain when the team gets it however the ties are settled, as the results stand
 ### A limit on ties with many different bans
 Working out uncertain places takes exponential time and memory when tied teams differ in their cups
 and bans. Each tied team with a mix of its own can double the work or more, a mix that n tied teams
-share can multiply it by n + 1, and separate ties can multiply each other's. Nothing caps this, and a
-call can't be canceled, so limit the bans in any season that comes from someone you don't trust.
+share can multiply it by n + 1, and separate ties can multiply each other's. Nothing caps this, and
+a call can't be canceled, so limit the bans in any season that comes from someone you don't trust.
 
 These leagues are all tied. One line has places for half of the teams, five `top 1` lines for other
 competitions follow, and the teams are banned from different sets of those five. To measure them,
@@ -130,31 +130,54 @@ run `go test -bench MixedBans`.
 | 24 | 24 | 40 to 70 s, and 1.2 GB |
 
 ## What's proved
-For every table that the Stet library returns:
-- Each team is in it once, with the points, wins and goals that its results and penalties give it.
-- Each reason is true. It names a comparison from the rules, its two numbers are the teams' real
-  totals, the upper team's is better, and no `overall` measure on an earlier line (lots aside)
-  differs between the two.
-- The numbers in a head-to-head reason count only matches among the teams that it names, and those
-  include both teams.
-- Neighbors with no reason between them share a position, are marked as tied, and are level on every
-  `overall` measure but lots. Otherwise a team's position is its row's number.
-- No team is shown in a competition that it's banned from.
+These hold for every call of the Stet library that doesn't fail a run-time check (see below), with
+the rules as they were compiled.
 
-Two single steps are proved too. When a tie moves on to a new line or restarts, its small table has
-just the teams that are still tied. And given who has a place so far, the next place goes to the
-cup's winner or the best-placed eligible team, as the table above says.
+**Input**
+- A season is refused if it makes no sense, and otherwise it's accepted. What makes no sense is a
+  blank or repeated name, a team that plays itself, a number outside 0 to 65,535, a team with two
+  lots, a cup that's given twice, or a club, cup or competition that's unknown.
+- Compiling the rules and making a table both come to an end, however the rules restart. That says
+  nothing of [how long they take](#a-limit-on-ties-with-many-different-bans).
+
+**Ranking**
+- Each team is in the table once, with the whole record that its results and penalties give it.
+- Every two teams stand in the order of the first comparison that separates them, with restarts,
+  options and lots. A team's position is one more than the number of teams above it.
+- Each reason names that first comparison, and its two numbers are the teams' real totals.
+- A head-to-head comparison counts only the matches among the teams that were tied when its line
+  began or last restarted, and its reason names just those teams.
+- Two teams share a position just if no rule separates them, and are then listed by name. A team is
+  marked as tied just if it shares its position.
+- The order of the input changes no row's team, position, mark for a tie, record or reason.
+
+**Places**
+- Each place goes to the cup's winner or the next eligible team, as the table of places above says,
+  from the top of the table and from its bottom. Where tied teams are next, it may go to any of
+  them.
+- A row shows just the places that its team could get in that way, and shows one as certain just if
+  the team gets it whichever tied teams are chosen.
+- At neither end of the table does a competition have more teams certain of it than it has places.
+- No team is left with nothing while a lower team that won no cup is shown in a competition that
+  both could enter. No team is shown as going down while a lower one is safe.
+- No team is shown as qualifying for a competition that it's banned from.
+
+The proofs begin at the compiled rules, and end at the rows that Stet returns. They hold the code to
+procedure.stet and runs.stet, which restate this page's rules, so the tests also compare it with
+plain models that share no code with them.
 
 ## What's only tested
-- The whole order of comparisons, with restarts, options and lots, against a plain model on 3,000
-  random leagues. That includes which teams stay tied, and that ranking comes to an end.
-- That the order of the input changes nothing.
-- The whole run of places, and which are certain, against a model that tries every way of settling
-  the ties, on 2,000 random leagues.
-- Reading the rules, which input is accepted or refused, the counts of matches played, drawn and
-  lost, the points shown as deducted, the sentences, and all of the Go code.
+- That the rules' text compiles to the comparisons, restarts and places that it describes, and which
+  text is refused. The models' leagues all go through it: 3,000 for ranking, and 2,000 for places.
+- That choosing among tied teams one place at a time gives the same places as settling each tie
+  first. The model for places tries every way of settling them.
+- That the order of the input changes no places, and that a row lists its places in the rules'
+  order.
+- The sentences that explain rows, and the wording of refusals.
+- All of the Go code, including the copying of seasons and rows.
 
-Indexes and sums are checked at run time. A failed check would be an error from that one call.
+Indexes and sums are checked at run time, as is that teams have lots when those are compared. A
+failed check would be an error from that one call. Time and memory are only measured.
 
 ## Where things are
 | File | What it has |
@@ -163,5 +186,9 @@ Indexes and sums are checked at run time. A failed check would be an error from 
 | rules.stet | Compiles the rules |
 | season.stet, eligibility.stet | Check the caller's input |
 | measure.stet, ranking.stet, places.stet | Total, order and award |
-| totals.stet, promises.stet, proofs/ | What the claims mean, and their proofs |
+| promises.stet, totals.stet | What the claims on a table mean |
+| procedure.stet, runs.stet | For those claims, which comparison decides, and who may get a place |
+| proved.stet | The claim about the order of the input |
+| proofs/ | The proofs' lemmas |
+| model.tests, place_model.tests | The plain models |
 | hosts/go/ | The Go package, a small caller in cmd/table, and their tests |
