@@ -34,6 +34,9 @@ proof fn same_names(some_names: [Text], others: [Text]) {
   require are_ascending(some_names), are_ascending(others)
   require every name: Text { some_names.has(name) == others.has(name) }
   claim some_names == others
+
+  // The prover can find this by itself, but only after a long search.
+  same_members_sorted(some_names, others, (a, b) => a < b)
 }
 
 proof fn everyone_is_reached(tie: Tie, rules: Rules, season: Season) {
