@@ -51,7 +51,7 @@ func compileIn(heap *C.tiebreak_Heap, source string) (*C.tiebreak_Rules, error) 
 	}
 	if result.kind != C.tiebreak_RulesOrRulesError_ok {
 		failure := (*C.tiebreak_RulesError)(unsafe.Pointer(&result.anon0))
-		return nil, &RulesError{Line: int(failure.line), Message: goString(failure.message)}
+		return nil, &RulesError{Line: int(failure.line), Message: goString(&failure.message)}
 	}
 	handle := *(*C.tiebreak_Rules)(unsafe.Pointer(&result.anon0))
 	return &handle, nil
@@ -84,7 +84,7 @@ func (r *Rules) Table(season Season) ([]Row, error) {
 	}
 	if result.kind != C.tiebreak_RowListOrSeasonError_ok {
 		failure := (*C.tiebreak_SeasonError)(unsafe.Pointer(&result.anon0))
-		return nil, &SeasonError{Message: goString(failure.message)}
+		return nil, &SeasonError{Message: goString(&failure.message)}
 	}
 	rows := (*C.tiebreak_RowList)(unsafe.Pointer(&result.anon0))
 	return goSlice(rows.data, rows.size, goRow), nil
@@ -179,10 +179,12 @@ func lendSlice[From, To any](l *loan, items []From, convert func(From) To) (*To,
 
 func stringData(text string) *C.char { return (*C.char)(unsafe.Pointer(unsafe.StringData(text))) }
 
-func goRow(row C.tiebreak_Row) Row {
+// The library's values are read where they lie. An optional that's none has junk in its pointers,
+// which would crash the garbage collector if it were copied to Go's memory.
+func goRow(row *C.tiebreak_Row) Row {
 	return Row{
 		Position: int(row.position),
-		Team:     goString(row.team),
+		Team:     goString(&row.team),
 		Tied:     bool(row.is_tied),
 		Record: Record{
 			Played:        int(row.record.played),
@@ -194,18 +196,18 @@ func goRow(row C.tiebreak_Row) Row {
 			Deducted:      int(row.record.deducted),
 			Points:        int(row.record.points),
 		},
-		Reason:        goReason(row.reason),
-		Explanation:   goString(row.explanation),
+		Reason:        goReason(&row.reason),
+		Explanation:   goString(&row.explanation),
 		Qualification: goSlice(row.qualification.data, row.qualification.size, goPlace),
 		Relegation:    goSlice(row.relegation.data, row.relegation.size, goPlace),
 	}
 }
 
-func goReason(optional C.tiebreak_ReasonOrNone) *Reason {
+func goReason(optional *C.tiebreak_ReasonOrNone) *Reason {
 	if !optional.is_some {
 		return nil
 	}
-	reason := optional.value
+	reason := &optional.value
 	title := C.tiebreak_measure_title(reason.measure)
 	var among []string
 	if reason.among.is_some {
@@ -220,18 +222,19 @@ func goReason(optional C.tiebreak_ReasonOrNone) *Reason {
 	}
 }
 
-func goPlace(place C.tiebreak_Place) Place {
-	return Place{Competition: goString(place.competition), Certain: bool(place.is_certain)}
+func goPlace(place *C.tiebreak_Place) Place {
+	return Place{Competition: goString(&place.competition), Certain: bool(place.is_certain)}
 }
 
-func goString(text C.tiebreak_Text) string {
+func goString(text *C.tiebreak_Text) string {
 	return strings.Clone(unsafe.String((*byte)(unsafe.Pointer(text.data)), text.size))
 }
 
-func goSlice[From, To any](data *From, size C.size_t, convert func(From) To) []To {
+func goSlice[From, To any](data *From, size C.size_t, convert func(*From) To) []To {
 	var items []To
-	for _, item := range unsafe.Slice(data, size) {
-		items = append(items, convert(item))
+	originals := unsafe.Slice(data, size)
+	for i := range originals {
+		items = append(items, convert(&originals[i]))
 	}
 	return items
 }
