@@ -115,6 +115,18 @@ test "a ban can make a tied team's place certain" {
   expect places_of("top 1: CL", season) == "B:CL"
 }
 
+test "a ban that's listed many times costs no more than one" {
+  // All of these are tied, and have the same ban, which each has listed a different number of
+  // times.
+  var season = season_of("ABCDEFGHIJKLMNOPQRSTUVWXYZ")
+  for repeats, team in season.teams {
+    for _ in 0..=repeats { season.bans.push(Ban { team, competition: "EL" }) }
+  }
+
+  expect places_of("top 13: CL\ntop 1: EL", season)
+    == season.teams.map(team => "{team}:CL?").join(" ")
+}
+
 test "a cup, a competition or a club that's unknown is refused" {
   var season = with_winners("A B", "X", "A")
   expect table_of(europe, season) fails SeasonError {
