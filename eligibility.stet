@@ -2,7 +2,7 @@
 
 import ./places { Entrant }
 import ./rules { Rules }
-import ./season { Ban, CupWinner, Season, SeasonError, are_good_names }
+import ./season { Ban, CupWinner, Season, SeasonError, are_ascending, are_good_names }
 
 // A misspelled name would silently give a place to the wrong team, so every name has to be known.
 pub fn check(rules: Rules, season: Season) fails SeasonError {
@@ -63,6 +63,9 @@ pub fn entrant_for(club: Text, position: Int?, season: Season) -> Entrant {
   claim every competition: Text {
     result.bans.has(competition) == season.bans.has(Ban { team: club, competition })
   }
+
+  // There's just one such list for a set of bans, however the season lists them.
+  claim are_ascending(result.bans)
 
   claim every cup: Text {
     result.cups.has(cup) == season.cup_winners.has(CupWinner { cup, team: club })
