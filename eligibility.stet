@@ -57,7 +57,7 @@ fn check_club(name: Str, clubs: Set<Text>) {
   }
 }
 
-// The lists are sorted, so that clubs with the same history make equal entrants.
+// Clubs with the same history make equal entrants, which are much cheaper to give places to.
 pub fn entrant_for(club: Text, position: Int?, season: Season) -> Entrant {
   claim result.position == position
   claim every competition: Text {
@@ -71,13 +71,15 @@ pub fn entrant_for(club: Text, position: Int?, season: Season) -> Entrant {
     result.cups.has(cup) == season.cup_winners.has(CupWinner { cup, team: club })
   }
 
+  var bans = season.bans.filter(ban => ban.team == club).map(ban => ban.competition).sorted()
+  bans.dedup()
   Entrant {
     position,
     cups: season.cup_winners
       .filter(winner => winner.team == club)
       .map(winner => winner.cup)
       .sorted(),
-    bans: season.bans.filter(ban => ban.team == club).map(ban => ban.competition).sorted(),
+    bans,
   }
 }
 
