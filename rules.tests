@@ -24,6 +24,12 @@ test "comments, spacing and Windows line ends don't matter" {
   expect rules.comparisons.map(comparison => comparison.measure) == [Measure.goal_difference]
 }
 
+test "a rule after a stray carriage return isn't lost in the line before" {
+  message = "a line has to end with LF or CR LF, and this one has another kind of line break"
+  expect mistake_in("# Tiebreakers\rhead-to-head: points\noverall: wins") == message
+  expect mistake_in("top 1: CL\rtop 1: EL\noverall: wins") == message
+}
+
 test "a byte order mark is ignored" {
   expect compile("\u{feff}{three_for_a_win}overall: points").points.win == 3
 }
