@@ -30,6 +30,29 @@ test "a rule after a stray carriage return isn't lost in the line before" {
   expect mistake_in("top 1: CL\rtop 1: EL\noverall: wins") == message
 }
 
+test "whatever ends a line, the rules are read in full or refused at that line" {
+  lines: List<Text> = [
+    "points: win 3, draw 1, loss 0",
+    "# Tiebreakers",
+    "overall: points # first",
+    "head-to-head: wins; restart at once",
+    "top 1: CL",
+    "winner of Cup: EL",
+    "bottom 1: Down",
+    "overall: lots",
+  ]
+
+  // These are all that Unicode counts as ending a line.
+  ending = each("\n", "\r\n", "\r", "\u{b}", "\u{c}", "\u{85}", "\u{2028}", "\u{2029}")
+  line = each(1..8)
+  source = lines[..line].join("\n") + ending + lines[line..].join("\n")
+  if ending.ends_with("\n") {
+    expect compile(source) == compile(lines.join("\n"))
+  } else {
+    expect compile(source) fails RulesError { line: found, .. } and found == line
+  }
+}
+
 test "a byte order mark is ignored" {
   expect compile("\u{feff}{three_for_a_win}overall: points").points.win == 3
 }
