@@ -26,6 +26,8 @@
 - Names of teams, cups and competitions are matched exactly, including case. In the rules, a run of
   spaces counts as one, a name can't contain `#`, a competition's can't contain `;`, and a cup's
   can't contain `:`.
+- A line of the rules ends with LF or CR LF. Any other line break inside one is refused, even in a
+  comment.
 - Goals, penalties, lots and the numbers in the rules are whole numbers up to 65,535, and never
   negative. A penalty that's overturned is left out of the season, and not given back.
 - A team's points may go below zero.

@@ -68,9 +68,16 @@ export fn compile(source: Str) -> Rules fails RulesError {
   for index, text in source.trim_prefix(byte_order_mark).lines() {
     invariant are_well_formed_up_to(draft.comparisons, index)
 
+    line = index + 1
+    if has_line_break(text.trim()) {
+      fail RulesError {
+        line,
+        message: "a line has to end with LF or CR LF, and this one has another kind of line break",
+      }
+    }
+
     (rule, _comment) = text.cut('#')
     if rule.is_blank() { continue }
-    line = index + 1
     draft.add_rule(rule, line) catch mistake { fail RulesError { line, message: mistake.message } }
   }
 
@@ -85,6 +92,11 @@ export fn compile(source: Str) -> Rules fails RulesError {
     qualification: draft.qualification,
     relegation: draft.relegation,
   }
+}
+
+// An editor may show what follows one of these as a rule, when it's part of a comment or a name.
+fn has_line_break(text: Str) -> Bool {
+  text.chars.any(c => c is '\r' | '\u{b}' | '\u{c}' | '\u{85}' | '\u{2028}' | '\u{2029}')
 }
 
 fn Draft.add_rule(edit self, rule: Str, line: Int) {
