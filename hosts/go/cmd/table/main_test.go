@@ -40,3 +40,21 @@ func TestBadSeasonPrintsNoTable(t *testing.T) {
 		}
 	}
 }
+
+func TestSeasonIsNotGuessedAt(t *testing.T) {
+	for season, want := range map[string]string{
+		`{"Results": [{"Home": "A", "Away": "B"}]}`:                                    "A v B: a result needs HomeGoals and AwayGoals",
+		`{"Results": [{"Home": "A", "Away": "B", "HomeGoals": 1, "AwayGoals": null}]}`: "A v B: a result needs HomeGoals and AwayGoals",
+
+		`{"Lots": [{"Team": "A"}]}`:      "lot for A: a lot needs a Number",
+		`{"Penalties": [{"Team": "A"}]}`: "penalty for A: a penalty needs Points or FairPlayPoints",
+
+		`{"Penalties": [{"Team": "A", "Points": 6}], "Penalties": [{"Team": "B"}]}`: `"Penalties" is given twice`,
+
+		"{\"Teams\": [\"Malm\xf6\"]}": "\"Malm\ufffd\" isn't valid UTF-8",
+	} {
+		if _, err := parseSeason([]byte(season)); err == nil || err.Error() != want {
+			t.Errorf("%s: got %v, want %s", season, err, want)
+		}
+	}
+}
