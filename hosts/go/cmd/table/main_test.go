@@ -1,10 +1,15 @@
 package main
 
 import (
+	"encoding/json"
 	"os"
 	"path/filepath"
+	"reflect"
+	"regexp"
 	"strings"
 	"testing"
+
+	"tiebreak"
 )
 
 const sampleRules = "../../sample/rules.txt"
@@ -55,6 +60,61 @@ func TestSeasonIsNotGuessedAt(t *testing.T) {
 	} {
 		if _, err := parseSeason([]byte(season)); err == nil || err.Error() != want {
 			t.Errorf("%s: got %v, want %s", season, err, want)
+		}
+	}
+}
+
+// Each number here is one that its entry can't do without.
+const fullSeason = `{
+	"Teams": ["A", "B"],
+	"Results": [{"Home": "A", "Away": "B", "HomeGoals": 0, "AwayGoals": 0}],
+	"Penalties": [{"Team": "A", "Points": 3}, {"Team": "B", "FairPlayPoints": 1}],
+	"Lots": [{"Team": "A", "Number": 0}],
+	"Bans": [{"Team": "A", "Competition": "Europe"}],
+	"CupWinners": [{"Cup": "Cup", "Team": "Malmö"}],
+	"Outsiders": ["Malmö"]
+}`
+
+func TestDamageAnywhereInASeasonIsRefused(t *testing.T) {
+	if _, err := parseSeason([]byte(fullSeason)); err != nil {
+		t.Fatal(err)
+	}
+	for _, damage := range []struct {
+		pattern string
+		change  func(string) string
+	}{
+		{`, "\w+": \d+`, func(string) string { return "" }},
+		{`\d+`, func(string) string { return "null" }},
+		{`"\w+":`, func(key string) string { return key + "null," + key }},
+		{`"\w+":`, func(key string) string { return strings.ToUpper(key) + "null," + key }},
+		{`\pL"`, func(end string) string { return "\xf6" + end }},
+		{`\pL"`, func(end string) string { return `\udcf6` + end }},
+	} {
+		for _, at := range regexp.MustCompile(damage.pattern).FindAllStringIndex(fullSeason, -1) {
+			damaged := fullSeason[:at[0]] + damage.change(fullSeason[at[0]:at[1]]) + fullSeason[at[1]:]
+			if !json.Valid([]byte(damaged)) {
+				t.Fatalf("this isn't JSON: %s", damaged)
+			}
+			if _, err := parseSeason([]byte(damaged)); err == nil {
+				t.Errorf("accepted %s", damaged)
+			}
+		}
+	}
+}
+
+// Go writes an empty list as null, and both of a penalty's numbers.
+func TestSeasonThatGoWroteIsReadBack(t *testing.T) {
+	full, err := parseSeason([]byte(fullSeason))
+	if err != nil {
+		t.Fatal(err)
+	}
+	for _, want := range []tiebreak.Season{full, {Teams: []string{"A"}}, {}} {
+		data, err := json.Marshal(want)
+		if err != nil {
+			t.Fatal(err)
+		}
+		if got, err := parseSeason(data); err != nil || !reflect.DeepEqual(got, want) {
+			t.Errorf("got %v, %v for %s", got, err, data)
 		}
 	}
 }
