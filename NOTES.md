@@ -39,3 +39,6 @@
   and has no row.
 - A cup or a competition that the rules don't mention is refused, as a likely misspelling.
 - Tied teams, and the teams in a head-to-head reason, are listed by the bytes of their names.
+- In the `table` command's JSON, a result needs both scores, a lot needs its number, and a penalty
+  needs at least one of its two. A null counts as missing. A field that's unknown or repeated is
+  refused, and so is a name that isn't UTF-8 or has the replacement character, U+FFFD.

@@ -2,9 +2,6 @@
 package main
 
 import (
-	"bytes"
-	"encoding/json"
-	"errors"
 	"fmt"
 	"io"
 	"os"
@@ -48,19 +45,6 @@ func run(out io.Writer, rulesPath, seasonPath string) error {
 	}
 	_, err = io.WriteString(out, format(rows))
 	return err
-}
-
-func parseSeason(data []byte) (season tiebreak.Season, err error) {
-	decoder := json.NewDecoder(bytes.NewReader(data))
-	// Otherwise a misspelled field would silently be no goals, or no penalty.
-	decoder.DisallowUnknownFields()
-	if err := decoder.Decode(&season); err != nil {
-		return season, err
-	}
-	if _, err := decoder.Token(); err != io.EOF {
-		return season, errors.New("there's more after the season")
-	}
-	return season, nil
 }
 
 func format(rows []tiebreak.Row) string {
