@@ -143,7 +143,8 @@ the rules as they were compiled.
 **Ranking**
 - Each team is in the table once, with the whole record that its results and penalties give it.
 - Every two teams stand in the order of the first comparison that separates them, with restarts,
-  options and lots. A team's position is one more than the number of teams above it.
+  options and lots. Fewer is better for just goals conceded, fair play points and lots. A team's
+  position is one more than the number of teams above it.
 - Each reason names that first comparison, and its two numbers are the teams' real totals.
 - A head-to-head comparison counts only the matches among the teams that were tied when its line
   began or last restarted, and its reason names just those teams.

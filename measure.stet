@@ -16,6 +16,11 @@ pub table Measure | title: Str         | is_more_better: Bool | is_from_matches:
   lots            | "lots"             | false                | false
 }
 
+// The ranking and its claims both read this column, so they'd agree on a slip in it.
+claim every measure: Measure {
+  measure.is_more_better == (measure is not :goals_conceded | :fair_play | :lots)
+}
+
 // What a match is worth.
 pub data PointsSystem { win: u16, draw: u16, loss: u16 }
 
