@@ -48,6 +48,12 @@ test "a tie across a line is left open, and the teams around it aren't" {
   expect places_of("top 2: CL", season_ending("A BC D")) == "A:CL B:CL? C:CL?"
 }
 
+test "a row lists its places in the order of the rules, and not of their names" {
+  end = each("top", "bottom")
+  rules = ["M", "Z", "M", "A"].map(name => "{end} 1: {name}").join("\n")
+  expect places_of(rules, season_ending("WXYZ")) == "W:M?Z?A? X:M?Z?A? Y:M?Z?A? Z:M?Z?A?"
+}
+
 test "there may be more places than teams" {
   expect places_of("top 65535: CL\ntop 1: EL", season_ending("A BC")) == "A:CL B:CL C:CL"
   expect places_of(ladder, season_ending("")) == ""
