@@ -1,6 +1,14 @@
 # Notes
 
 ## Open questions
+- **Should one table's time or memory be capped?** Neither is, and a call can't be canceled. Ties
+  among teams with many different bans take exponential work (README.md has figures), so one such
+  season could use up the service's memory. The alternative is a limit that the caller sets, past
+  which a valid season gets an error and no table. It's needed if bans can come from an untrusted
+  source, or if many teams may each have a different set of them.
+- **Should the rules declare their competitions?** They don't, so a name that's spelled two ways, if
+  only by its case or a no-break space, is two competitions. A ban from one then doesn't keep a team
+  out of the other. The alternative is a line that lists them, and refusing any other name.
 - **What is a "step" of a head-to-head comparison?** It's taken to be one line of the rules. A line
   with several measures reads them all from one small table, of the teams that were tied when the
   line began, as UEFA's rules do. A league that wants a new small table for each measure writes a
@@ -21,6 +29,8 @@
    is skipped, nobody gets two, and a banned team gets none that it's banned from.
 6. A place is shown as certain only if the team gets it however the remaining ties are settled.
 7. Rules or results that make no sense are refused, with what's wrong, and never guessed at.
+8. Go reads the library's rows through pointers, and never copies one. An optional that's none holds
+   junk, which would crash Go's garbage collector.
 
 ## Other rules that a user would notice
 - Names of teams, cups and competitions are matched exactly, including case. In the rules, a run of
@@ -35,6 +45,7 @@
   A match in progress counts as a meeting, and a forfeit is given as its awarded score.
 - Teams with the same lot number stay tied.
 - A banned team keeps its position, and can still qualify for another competition or be relegated.
+  A ban that's listed twice counts once.
 - A cup's winner from another league has to be listed as an outsider. It uses up the cup's place,
   and has no row.
 - A cup or a competition that the rules don't mention is refused, as a likely misspelling.

@@ -175,7 +175,7 @@ plain models that share no code with them.
 - That the order of the input changes no places, and that a row lists its places in the rules'
   order.
 - The sentences that explain rows, and the wording of refusals.
-- All of the Go code, including the copying of seasons and rows.
+- All of the Go code, including the copying of seasons and rows, and the command's reading of JSON.
 
 Indexes and sums are checked at run time, as is that teams have lots when those are compared. A
 failed check would be an error from that one call. Time and memory are only measured.
