@@ -9,8 +9,11 @@ pub type Rules {
   // These go out in order, from the top of the table and from its bottom.
   pub readonly qualification: List<Allocation>,
   pub readonly relegation: List<Allocation>,
+  // These are from the top of the table down. A league that doesn't split has none.
+  pub readonly groups: List<Group>,
 }
   claim are_well_formed(@comparisons)
+  claim are_consecutive(@groups)
 
 // One measure from one line of the rules.
 pub data Comparison {
@@ -37,6 +40,11 @@ pub data Allocation { competition: Text, count: u16, cup: Cup? = none }
 // The cup whose winner is offered a place. If the winner can't take it, it passes down or lapses.
 pub data Cup { name: Text, passes_down: Bool }
 
+// The teams that are in positions `first` to `last` when the season splits.
+pub data Group { name: Text, line: Int, first: Int, last: Int, halving: Halving? }
+
+pub type Halving = rounded_up | rounded_down
+
 // When a head-to-head line starts again with a new small table, for the teams that are still tied.
 type Restart = at_once | after_table
 
@@ -52,6 +60,7 @@ type Draft {
   comparisons: List<Comparison> = [],
   qualification: List<Allocation> = [],
   relegation: List<Allocation> = [],
+  groups: List<Group> = [],
 }
 
 // What's wrong with the line that's being read.
@@ -67,6 +76,7 @@ export fn compile(source: Str) -> Rules fails RulesError {
   var draft = Draft {}
   for index, text in source.trim_prefix(byte_order_mark).lines() {
     invariant are_well_formed_up_to(draft.comparisons, index)
+    invariant are_consecutive(draft.groups)
 
     line = index + 1
     if has_line_break(text.trim()) {
@@ -86,11 +96,16 @@ export fn compile(source: Str) -> Rules fails RulesError {
     fail RulesError { line: 0, message: "the rules have nothing to rank teams by" }
   }
 
+  if draft.groups is [lone] {
+    fail RulesError { line: lone.line, message: "a season can't split into just one group" }
+  }
+
   Rules {
     points,
     comparisons: draft.comparisons,
     qualification: draft.qualification,
     relegation: draft.relegation,
+    groups: draft.groups,
   }
 }
 
@@ -103,6 +118,8 @@ fn Draft.add_rule(edit self, rule: Str, line: Int) {
   claim if are_well_formed_up_to(old @comparisons, line) {
     are_well_formed_up_to(@comparisons, line)
   }
+
+  claim if are_consecutive(old @groups) { are_consecutive(@groups) }
 
   (head, rest) = rule.cut(':')
   body = rest else fail Mistake { message: "a rule needs a colon, as in \"overall: points\"" }
@@ -117,6 +134,7 @@ fn Draft.add_rule(edit self, rule: Str, line: Int) {
     ["top", count] => @qualification.push(parse_table_places(count, body))
     ["bottom", count] => @relegation.push(parse_table_places(count, body))
     ["winner", "of", _, ..] => @qualification.push(parse_cup_place(words[2..].join(" "), body))
+    ["group", "of", size] => @add_group(size, body, line)
     else => fail Mistake { message: "\"{head.trim()}\" isn't a kind of rule" }
   }
 }
@@ -154,6 +172,31 @@ fn Draft.add_head_to_head(edit self, body: Str, line: Int) {
       restarts,
       conditions: options.conditions,
     })
+  }
+}
+
+fn Draft.add_group(edit self, size: Str, body: Str, line: Int) {
+  (title, option) = body.cut(';')
+  name = title.words().list().join(" ")
+  if name.is_empty() {
+    fail Mistake { message: "the group needs a name, after the colon" }
+  }
+
+  if @groups.any(group => group.name == name) {
+    fail Mistake { message: "there's already a group called \"{name}\"" }
+  }
+
+  above = @groups.last()?.last else 0
+  last = above + parse_number(size, 1)
+  halving = option.map(text => parse_halving(text))
+  @groups.push(Group { name, line, first: above + 1, last, halving })
+}
+
+fn parse_halving(text: Str) -> Halving {
+  match text.replace(",", " , ").words().list() {
+    ["points", "halved", ",", "rounded", "up"] => :rounded_up
+    ["points", "halved", ",", "rounded", "down"] => :rounded_down
+    else => fail Mistake { message: "\"{text.trim()}\" isn't an option of a group" }
   }
 }
 
@@ -241,4 +284,13 @@ pub spec fn are_well_formed(comparisons: [Comparison]) -> Bool {
 
 spec fn are_well_formed_up_to(comparisons: [Comparison], line: Int) -> Bool {
   are_well_formed(comparisons) and every comparison in comparisons { comparison.line <= line }
+}
+
+// The groups take the positions in turn, from the first, and none is empty.
+pub spec fn are_consecutive(groups: [Group]) -> Bool {
+  every at, group in groups {
+    group.first == (if at == 0 { 1 } else { groups[at - 1].last + 1 })
+      and 1 <= group.first <= group.last
+      and every earlier in 0..at { groups[earlier].last < group.first }
+  }
 }

@@ -112,6 +112,38 @@ test "a place that makes no sense is refused" {
   expect mistake_in("top 1: Cup; restart at once") == "this kind of place has no options"
 }
 
+test "each group takes the next positions, wherever its line is" {
+  rules = compile("""
+    group of 6: Title  Race; points halved ,rounded up
+    {three_for_a_win}group of 1: Middle
+    overall: points
+    group of 4: Drop; points halved, rounded down
+    """)
+  expect rules.groups == [
+    Group { name: "Title Race", line: 1, first: 1, last: 6, halving: :rounded_up },
+    Group { name: "Middle", line: 3, first: 7, last: 7, halving: none },
+    Group { name: "Drop", line: 5, first: 8, last: 11, halving: :rounded_down },
+  ]
+}
+
+test "a group that makes no sense is refused" {
+  expect mistake_in("group of 2: Upper\noverall: points")
+    == "a season can't split into just one group"
+  expect mistake_in("group of 0: Lower") == "\"0\" isn't a whole number from 1 to 65535"
+  expect mistake_in("group of 2: ; points halved, rounded up")
+    == "the group needs a name, after the colon"
+
+  option = each("", "points halved", "points halved, rounded up; points halved, rounded down")
+  expect mistake_in("group of 2: Upper; {option}") == "\"{option}\" isn't an option of a group"
+}
+
+test "groups need names of their own" {
+  expect compile("group of 2: Top Six\ngroup of 2: Rest\ngroup of 2: Top  Six") fails RulesError {
+    line: 3,
+    message: "there's already a group called \"Top Six\"",
+  }
+}
+
 test "any text is compiled or refused" (head: Text, body: Text) {
   _ = compile("{three_for_a_win}{head}:{body}") catch error { expect not error.message.is_empty() }
 }
