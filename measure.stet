@@ -1,6 +1,6 @@
 // The things that teams can be compared on.
 
-import ./season { Game, Season, Team }
+import ./season { Game, Stage, Team }
 import ./totals { games_add_up, total, worth }
 
 // `title` is the measure's name in the rules and in explanations.
@@ -26,10 +26,10 @@ pub data PointsSystem { win: u16, draw: u16, loss: u16 }
 
 // Returns the team's total for the whole season, with its penalties.
 pub fn Measure.overall(self, team: Team, points: PointsSystem) -> Int {
-  claim every season: Season {
-    if team.is_from(season) { result == total(season, points, team.name, self, none) }
+  claim every stage: Stage {
+    if team.is_from(stage) { result == total(stage, points, team.name, self, none) }
   } by {
-    games_add_up(season.results, points, team.name, self, none)
+    games_add_up(stage.results, points, team.name, self, none)
   }
 
   earned = team.games.sum(game => @earned_in(game, points))
@@ -43,12 +43,12 @@ pub fn Measure.overall(self, team: Team, points: PointsSystem) -> Int {
 
 // Returns the team's total from just its matches against `rivals`. Penalties don't count there.
 pub fn Measure.head_to_head(self, team: Team, points: PointsSystem, rivals: Set<Text>) -> Int {
-  claim every season: Season {
-    if team.is_from(season) {
-      result == total(season, points, team.name, self, rivals.keys())
+  claim every stage: Stage {
+    if team.is_from(stage) {
+      result == total(stage, points, team.name, self, rivals.keys())
     }
   } by {
-    games_add_up(season.results, points, team.name, self, rivals.keys())
+    games_add_up(stage.results, points, team.name, self, rivals.keys())
   }
 
   team.games.sum(game => if rivals.has(game.opponent) { @earned_in(game, points) } else { 0 })

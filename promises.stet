@@ -6,7 +6,7 @@ import ./procedure { are_tied, deciding_step, is_above }
 import ./ranking { Reason }
 import ./rules { Allocation, Comparison, Rules }
 import ./runs { are_true_places, offers_of }
-import ./season { Season, deducted_from }
+import ./season { Season, Stage, deducted_from }
 import ./tiebreak { Record, Row }
 import ./totals { draws_of, losses_of, total }
 
@@ -14,13 +14,13 @@ import ./totals { draws_of, losses_of, total }
 pub spec fn is_true_reason(
   reason: Reason,
   rules: Rules,
-  season: Season,
+  stage: Stage,
   upper: Text,
   lower: Text,
 ) -> Bool {
   Reason { line, measure, among, value, next_value } = reason
-  value == total(season, rules.points, upper, measure, among)
-    and next_value == total(season, rules.points, lower, measure, among)
+  value == total(stage, rules.points, upper, measure, among)
+    and next_value == total(stage, rules.points, lower, measure, among)
     and (if measure.is_more_better { value > next_value } else { value < next_value })
     and (among is not some(names) or names.has(upper) and names.has(lower))
     and (any comparison in rules.comparisons {
@@ -29,7 +29,7 @@ pub spec fn is_true_reason(
         and comparison.is_head_to_head == (among is not none)
     })
     and every comparison in rules.comparisons {
-      comparison.line >= line or is_level(comparison, rules, season, upper, lower)
+      comparison.line >= line or is_level(comparison, rules, stage, upper, lower)
     }
 }
 
@@ -38,13 +38,13 @@ pub spec fn is_true_reason(
 pub spec fn is_first_reason(
   reason: Reason,
   rules: Rules,
-  season: Season,
+  stage: Stage,
   upper: Text,
   lower: Text,
 ) -> Bool {
   opaque
 
-  step = deciding_step(rules, season, upper, lower) else return false
+  step = deciding_step(rules, stage, upper, lower) else return false
   comparison = rules.comparisons.get(step.next) else return false
   reason.line == comparison.line and reason.measure == comparison.measure and match reason.among {
     some(names) => comparison.is_head_to_head and names == step.rivals
@@ -53,9 +53,9 @@ pub spec fn is_first_reason(
 }
 
 // True if none of the rules' first `count` comparisons separates the two teams overall.
-pub spec fn are_level(count: Int, rules: Rules, season: Season, one: Text, other: Text) -> Bool {
+pub spec fn are_level(count: Int, rules: Rules, stage: Stage, one: Text, other: Text) -> Bool {
   every at, comparison in rules.comparisons {
-    at >= count or is_level(comparison, rules, season, one, other)
+    at >= count or is_level(comparison, rules, stage, one, other)
   }
 }
 
@@ -63,46 +63,46 @@ pub spec fn are_level(count: Int, rules: Rules, season: Season, one: Text, other
 spec fn is_level(
   comparison: Comparison,
   rules: Rules,
-  season: Season,
+  stage: Stage,
   one: Text,
   other: Text,
 ) -> Bool {
   comparison.is_head_to_head
     or comparison.measure is :lots
-    or total(season, rules.points, one, comparison.measure, none)
-      == total(season, rules.points, other, comparison.measure, none)
+    or total(stage, rules.points, one, comparison.measure, none)
+      == total(stage, rules.points, other, comparison.measure, none)
 }
 
 // True if each team has one row, with its true totals, and each row rightly follows the one above.
-pub spec fn is_true_table(rows: [Row], rules: Rules, season: Season) -> Bool {
+pub spec fn is_true_table(rows: [Row], rules: Rules, stage: Stage) -> Bool {
   (every name: Text {
-    rows_for(rows, name) == if season.teams.has(name) { 1 } else { 0 }
+    rows_for(rows, name) == if stage.teams.has(name) { 1 } else { 0 }
   })
-    and are_true_rows(rows, rules, season)
+    and are_true_rows(rows, rules, stage)
     and are_ties_marked(rows)
     and (rows.last() is not some(bottom) or bottom.reason is none)
 }
 
 // True if every two rows, and not just neighbors, stand as the rules put them, and the positions
 // and the marks for ties follow from that.
-pub spec fn is_in_order(rows: [Row], rules: Rules, season: Season) -> Bool {
+pub spec fn is_in_order(rows: [Row], rules: Rules, stage: Stage) -> Bool {
   opaque
 
   (every lower in 0..rows.size {
     every upper in 0..lower {
-      comes_before(rules, season, rows[upper].team, rows[lower].team)
+      comes_before(rules, stage, rows[upper].team, rows[lower].team)
     }
   })
     and every row in rows {
-      row.position == 1 + rows.count(other => is_above(rules, season, other.team, row.team))
+      row.position == 1 + rows.count(other => is_above(rules, stage, other.team, row.team))
         and row.is_tied == any other in rows {
-          other.team != row.team and are_tied(rules, season, other.team, row.team)
+          other.team != row.team and are_tied(rules, stage, other.team, row.team)
         }
     }
 }
 
-pub spec fn comes_before(rules: Rules, season: Season, one: Text, other: Text) -> Bool {
-  is_above(rules, season, one, other) or are_tied(rules, season, one, other) and one < other
+pub spec fn comes_before(rules: Rules, stage: Stage, one: Text, other: Text) -> Bool {
+  is_above(rules, stage, one, other) or are_tied(rules, stage, one, other) and one < other
 }
 
 // True if just those rows are marked as tied that share their position with a neighbor.
@@ -118,44 +118,39 @@ pub spec fn rows_for(rows: [Row], name: Text) -> Int {
   rows.map(row => row.team).count(team => team == name)
 }
 
-pub spec fn are_true_rows(rows: [Row], rules: Rules, season: Season) -> Bool {
+pub spec fn are_true_rows(rows: [Row], rules: Rules, stage: Stage) -> Bool {
   every at, row in rows {
-    is_true_record(row.record, row.team, rules.points, season)
-      and if at == 0 { row.position == 1 } else { follows(row, at, rows[at - 1], rules, season) }
+    is_true_record(row.record, row.team, rules.points, stage)
+      and if at == 0 { row.position == 1 } else { follows(row, at, rows[at - 1], rules, stage) }
   }
 }
 
-pub spec fn is_true_record(
-  record: Record,
-  name: Text,
-  points: PointsSystem,
-  season: Season,
-) -> Bool {
+pub spec fn is_true_record(record: Record, name: Text, points: PointsSystem, stage: Stage) -> Bool {
   opaque
 
-  record.points == total(season, points, name, :points, none)
-    and record.won == total(season, points, name, :wins, none)
-    and record.goals_scored == total(season, points, name, :goals_scored, none)
-    and record.goals_conceded == total(season, points, name, :goals_conceded, none)
-    and record.drawn == draws_of(season.results, name)
-    and record.lost == losses_of(season.results, name)
+  record.points == total(stage, points, name, :points, none)
+    and record.won == total(stage, points, name, :wins, none)
+    and record.goals_scored == total(stage, points, name, :goals_scored, none)
+    and record.goals_conceded == total(stage, points, name, :goals_conceded, none)
+    and record.drawn == draws_of(stage.results, name)
+    and record.lost == losses_of(stage.results, name)
     and record.played == record.won + record.drawn + record.lost
-    and record.deducted == deducted_from(season.penalties, name)
+    and record.deducted == deducted_from(stage.penalties, name)
 }
 
 // True if `row`, which has `at` rows before it, is rightly below `above` or tied with it.
-spec fn follows(row: Row, at: Int, above: Row, rules: Rules, season: Season) -> Bool {
+spec fn follows(row: Row, at: Int, above: Row, rules: Rules, stage: Stage) -> Bool {
   if above.reason is some(reason) {
     row.position == at + 1
-      and is_true_reason(reason, rules, season, above.team, row.team)
-      and is_first_reason(reason, rules, season, above.team, row.team)
+      and is_true_reason(reason, rules, stage, above.team, row.team)
+      and is_first_reason(reason, rules, stage, above.team, row.team)
   } else {
     row.position == above.position
       and row.is_tied
       and above.is_tied
       and above.team < row.team
-      and are_tied(rules, season, above.team, row.team)
-      and are_level(rules.comparisons.size, rules, season, above.team, row.team)
+      and are_tied(rules, stage, above.team, row.team)
+      and are_level(rules.comparisons.size, rules, stage, above.team, row.team)
   }
 }
 

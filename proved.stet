@@ -10,26 +10,32 @@ import ./promises {
 import ./proofs/order { has_one_verdict }
 import ./ranking { Reason }
 import ./rules { Rules }
-import ./season { Season }
+import ./season { Season, Stage }
 import ./tiebreak { Row, standings }
 import ./totals { meetings_of, total }
 
 // The order of the input changes no row's team, position, tie, record or reason. Nor do the bans,
 // cup winners and outsiders, which may be different altogether.
 pub proof fn input_order_is_ignored(rules: Rules, season: Season, shuffled: Season) {
-  require is_shuffled(season, shuffled)
+  require is_shuffled(season.as_stage(), shuffled.as_stage())
   claim if standings(rules, season) succeeds and standings(rules, shuffled) succeeds {
     are_ranked_alike(standings(rules, season), standings(rules, shuffled))
   } by {
-    tables_agree(standings(rules, season), standings(rules, shuffled), rules, season, shuffled)
+    tables_agree(
+      standings(rules, season),
+      standings(rules, shuffled),
+      rules,
+      season.as_stage(),
+      shuffled.as_stage(),
+    )
   }
 }
 
-spec fn is_shuffled(season: Season, shuffled: Season) -> Bool {
-  is_permutation(season.teams, shuffled.teams)
-    and is_permutation(season.results, shuffled.results)
-    and is_permutation(season.penalties, shuffled.penalties)
-    and is_permutation(season.lots, shuffled.lots)
+spec fn is_shuffled(stage: Stage, shuffled: Stage) -> Bool {
+  is_permutation(stage.teams, shuffled.teams)
+    and is_permutation(stage.results, shuffled.results)
+    and is_permutation(stage.penalties, shuffled.penalties)
+    and is_permutation(stage.lots, shuffled.lots)
 }
 
 spec fn are_ranked_alike(rows: [Row], others: [Row]) -> Bool {

@@ -6,7 +6,7 @@ import ./measure { Measure, PointsSystem }
 import ./procedure { Step, are_tied, deciding_step, is_skipped }
 import ./promises { are_level, is_first_reason, is_true_reason }
 import ./rules { Comparison, Rules }
-import ./season { Season, SeasonError, Team, are_ascending, games_of }
+import ./season { Stage, Team, are_ascending, are_teams_of, games_of }
 import ./totals { meetings_add_up, meetings_of, total }
 
 // Teams that share a position, and why they stand above the next tier, if there is one.
@@ -35,12 +35,12 @@ type Score { team: Frozen<Team>, value: Int }
 type Level { value: Int, teams: List<Frozen<Team>> }
 
 // Returns the tiers, best first. Within a tier, teams are in order of name.
-pub fn rank(rules: Rules, season: Season) -> List<Tier> fails SeasonError {
-  claim if succeeds { is_ranking(result, rules, season) }
-  claim succeeds == season.makes_sense()
+pub fn rank(rules: Rules, teams: [Team], stage: ProofOnly<Stage>) -> List<Tier> {
+  proved require are_teams_of(teams, stage)
+
+  claim is_ranking(result, rules, stage)
   claim terminates
 
-  teams = season.gather_teams()
   if teams.is_empty() { return [] }
 
   // The best tie is last, so that tiers are finished in order.
@@ -51,7 +51,7 @@ pub fn rank(rules: Rules, season: Season) -> List<Tier> fails SeasonError {
     pending[0].step().tied.count(each => each == name) == teams.count(team => team.name == name)
   }
 
-  proof everyone_is_reached(pending[0], rules, season)
+  proof everyone_is_reached(pending[0], rules, stage)
   while pending.pop() is some(tie) {
     // Each pass splits a tie, finishes one, restarts it with a smaller table, or moves it on.
     decreases (
@@ -61,22 +61,22 @@ pub fn rank(rules: Rules, season: Season) -> List<Tier> fails SeasonError {
       rules.comparisons.size - (pending.last()?.next else 0),
     )
 
-    invariant is_under_way(finished, pending, rules, season)
+    invariant is_under_way(finished, pending, rules, stage)
     invariant every name: Text {
       appearances(finished, name) + still_tied(pending, name)
-        == if season.teams.has(name) { 1 } else { 0 }
+        == if stage.teams.has(name) { 1 } else { 0 }
     }
 
     if tie.tier.teams.size == 1 or tie.next == rules.comparisons.size {
-      proof ends_tied(tie, rules, season)
+      proof ends_tied(tie, rules, stage)
       finished.push(tie.tier)
       continue
     }
 
-    parts = split(rules, tie, proof_only(season))
+    parts = split(rules, tie, proof_only(stage))
     spec before = pending
     for at, part in reverse parts {
-      invariant is_stacked(pending, before, parts[at..], rules, season)
+      invariant is_stacked(pending, before, parts[at..], rules, stage)
       invariant splits_left(pending)
         == splits_left(before) + team_count(parts[at..]) - (parts.size - at)
       invariant at == parts.size or is_further_on(pending[pending.size - 1], tie)
@@ -85,7 +85,7 @@ pub fn rank(rules: Rules, season: Season) -> List<Tier> fails SeasonError {
       }
 
       advanced = advance(rules, tie, part)
-      proof goes_on(tie, part, advanced, rules, season)
+      proof goes_on(tie, part, advanced, rules, stage)
       pending.push(advanced)
     }
   }
@@ -149,18 +149,18 @@ fn advance(rules: Rules, tie: Tie, take part: Tier) -> Tie {
 }
 
 // Makes the tie's next comparison, and returns a tier for each value, best first.
-fn split(rules: Rules, tie: Tie, season: ProofOnly<Season>) -> List<Tier> {
-  proved require is_sound(tie, rules, season)
+fn split(rules: Rules, tie: Tie, stage: ProofOnly<Stage>) -> List<Tier> {
+  proved require is_sound(tie, rules, stage)
 
-  claim every part in result { is_part(part, tie, rules, season) }
-  claim is_chain(result, rules, season)
+  claim every part in result { is_part(part, tie, rules, stage) }
+  claim is_chain(result, rules, stage)
   claim team_count(result) == tie.tier.teams.size
   claim result.last() is some(bottom) and identical(bottom.reason, tie.tier.reason)
   claim every name: Text { appearances(result, name) == tie.tier.count(name) }
 
   comparison = rules.comparisons[tie.next]
   if not applies(comparison, tie.tier.teams) {
-    proof skipped_is_level(tie, rules, season)
+    proof skipped_is_level(tie, rules, stage)
     return [tie.tier]
   }
 
@@ -171,19 +171,19 @@ fn split(rules: Rules, tie: Tie, season: ProofOnly<Season>) -> List<Tier> {
     value: value_of(team, comparison, rules.points, tie.rivals),
   })
 
-  prove are_scores_of(scores, tie, rules, season) by {
+  prove are_scores_of(scores, tie, rules, stage) by {
     prove every score in scores {
-      score.value == total(season, rules.points, score.team.name, measure, among)
+      score.value == total(stage, rules.points, score.team.name, measure, among)
     }
   }
 
   levels = levels_of(scores, measure.is_more_better)
-  prove every level in levels { is_whole_level(level, tie, rules, season) } by {
-    level_is_whole(level, scores, tie, rules, season)
+  prove every level in levels { is_whole_level(level, tie, rules, stage) } by {
+    level_is_whole(level, scores, tie, rules, stage)
   }
 
-  prove every level in levels { is_level_of(level, tie, among, rules, season) } by {
-    level_has_totals(level, scores, tie, among, rules, season)
+  prove every level in levels { is_level_of(level, tie, among, rules, stage) } by {
+    level_has_totals(level, scores, tie, among, rules, stage)
   }
 
   parts = List.filled_by(levels.size, at => {
@@ -197,11 +197,11 @@ fn split(rules: Rules, tie: Tie, season: ProofOnly<Season>) -> List<Tier> {
     }
   })
 
-  prove every at in 0..parts.size { is_part(parts[at], tie, rules, season) } by {
-    level_is_part(parts[at], levels[at], tie, among, rules, season)
+  prove every at in 0..parts.size { is_part(parts[at], tie, rules, stage) } by {
+    level_is_part(parts[at], levels[at], tie, among, rules, stage)
   }
 
-  prove every at in 1..parts.size { stands_above(parts[at - 1], parts[at], rules, season) } by {
+  prove every at in 1..parts.size { stands_above(parts[at - 1], parts[at], rules, stage) } by {
     levels_are_separated(
       parts[at - 1],
       parts[at],
@@ -210,7 +210,7 @@ fn split(rules: Rules, tie: Tie, season: ProofOnly<Season>) -> List<Tier> {
       tie,
       among,
       rules,
-      season,
+      stage,
     )
   }
 
@@ -276,9 +276,9 @@ fn levels_of(scores: [Score], is_more_better: Bool) -> List<Level> {
 
 // A condition that holds for a tie holds for each part of it, so a line is never left half done.
 fn applies(comparison: Comparison, teams: [Frozen<Team>]) -> Bool {
-  claim every season: Season {
-    if every team in teams { team.is_from(season) } {
-      result == not is_skipped(comparison, names_of(teams), season)
+  claim every stage: Stage {
+    if every team in teams { team.is_from(stage) } {
+      result == not is_skipped(comparison, names_of(teams), stage)
     }
   }
 
@@ -289,18 +289,18 @@ fn applies(comparison: Comparison, teams: [Frozen<Team>]) -> Bool {
 }
 
 fn has_met_all(team: Team, teams: [Frozen<Team>], least: Int) -> Bool {
-  claim every season: Season {
-    if team.is_from(season) {
+  claim every stage: Stage {
+    if team.is_from(stage) {
       result == every other in teams {
-        other.name == team.name or meetings_of(season.results, team.name, other.name) >= least
+        other.name == team.name or meetings_of(stage.results, team.name, other.name) >= least
       }
     }
   } by {
     prove every other in teams {
-      games_of(season.results, team.name).count(game => game.opponent == other.name)
-        == meetings_of(season.results, team.name, other.name)
+      games_of(stage.results, team.name).count(game => game.opponent == other.name)
+        == meetings_of(stage.results, team.name, other.name)
     } by {
-      meetings_add_up(season.results, team.name, other.name)
+      meetings_add_up(stage.results, team.name, other.name)
     }
   }
 
@@ -326,12 +326,12 @@ fn value_of(team: Team, comparison: Comparison, points: PointsSystem, rivals: Se
 
 // True if each team is in one tier, and each tier is level and has a true reason to be above the
 // next.
-pub spec fn is_ranking(tiers: [Tier], rules: Rules, season: Season) -> Bool {
+pub spec fn is_ranking(tiers: [Tier], rules: Rules, stage: Stage) -> Bool {
   (every name: Text {
-    appearances(tiers, name) == if season.teams.has(name) { 1 } else { 0 }
+    appearances(tiers, name) == if stage.teams.has(name) { 1 } else { 0 }
   })
-    and (every tier in tiers { is_final(tier, rules, season) })
-    and is_chain(tiers, rules, season)
+    and (every tier in tiers { is_final(tier, rules, stage) })
+    and is_chain(tiers, rules, stage)
     and (tiers.last() is not some(bottom) or bottom.reason is none)
 }
 
@@ -340,31 +340,31 @@ pub spec fn appearances(tiers: [Tier], name: Text) -> Int { tiers.sum(tier => ti
 pub spec fn Tier.count(self, name: Text) -> Int { @teams.count(team => team.name == name) }
 
 // True if the tier's teams are in order of name, and no rule separates any of them.
-spec fn is_final(tier: Tier, rules: Rules, season: Season) -> Bool {
-  is_tie(tier, rules.comparisons.size, rules, season)
+spec fn is_final(tier: Tier, rules: Rules, stage: Stage) -> Bool {
+  is_tie(tier, rules.comparisons.size, rules, stage)
     and (every at in 1..tier.teams.size { tier.teams[at - 1].name < tier.teams[at].name })
     and every one in tier.teams {
-      every other in tier.teams { are_tied(rules, season, one.name, other.name) }
+      every other in tier.teams { are_tied(rules, stage, one.name, other.name) }
     }
 }
 
 // True if the tier has some of the season's teams, which the first `count` comparisons leave level.
-spec fn is_tie(tier: Tier, count: Int, rules: Rules, season: Season) -> Bool {
+spec fn is_tie(tier: Tier, count: Int, rules: Rules, stage: Stage) -> Bool {
   not tier.teams.is_empty() and every team in tier.teams {
-    team.is_from(season)
-      and every other in tier.teams { are_level(count, rules, season, team.name, other.name) }
+    team.is_from(stage)
+      and every other in tier.teams { are_level(count, rules, stage, team.name, other.name) }
   }
 }
 
-spec fn is_chain(tiers: [Tier], rules: Rules, season: Season) -> Bool {
-  every at in 1..tiers.size { stands_above(tiers[at - 1], tiers[at], rules, season) }
+spec fn is_chain(tiers: [Tier], rules: Rules, stage: Stage) -> Bool {
+  every at in 1..tiers.size { stands_above(tiers[at - 1], tiers[at], rules, stage) }
 }
 
-spec fn stands_above(upper: Tier, lower: Tier, rules: Rules, season: Season) -> Bool {
+spec fn stands_above(upper: Tier, lower: Tier, rules: Rules, stage: Stage) -> Bool {
   upper.reason is some(reason) and every one in upper.teams {
     every other in lower.teams {
-      is_true_reason(reason, rules, season, one.name, other.name)
-        and is_first_reason(reason, rules, season, one.name, other.name)
+      is_true_reason(reason, rules, stage, one.name, other.name)
+        and is_first_reason(reason, rules, stage, one.name, other.name)
     }
   }
 }

@@ -48,16 +48,17 @@ pub data Team {
 // A match, as one of its two teams saw it.
 pub data Game { opponent: Text, scored: Int, conceded: Int, is_away: Bool }
 
+// All that one table is ranked on. Only claims use this.
+pub spec data Stage { teams: [Text], results: [MatchResult], penalties: [Penalty], lots: [Lot] }
+
+pub spec fn Season.as_stage(self) -> Stage {
+  Stage { teams: @teams, results: @results, penalties: @penalties, lots: @lots }
+}
+
 // Returns the teams in order of name, so that nothing later can depend on the caller's order.
 pub fn Season.gather_teams(self) -> List<Team> fails SeasonError {
   claim succeeds == @makes_sense()
-  claim if succeeds {
-    (every team in result { team.is_from(self) }) and every name: Text {
-      result.count(team => team.name == name) == if @teams.has(name) { 1 } else { 0 }
-    }
-  }
-
-  claim if succeeds { are_ascending(result.map(team => team.name)) }
+  claim if succeeds { are_teams_of(result, @as_stage()) }
 
   var teams = Map<Text, Team>()
   for at, name in @teams {
@@ -187,9 +188,19 @@ spec fn are_good_lots(lots: [Lot], teams: [Text]) -> Bool {
 
 spec fn is_amount(amount: Int) -> Bool { 0 <= amount <= 65_535 }
 
-// True if the team holds exactly what the season says about it.
-pub spec fn Team.is_from(self, season: Season) -> Bool {
-  @holds(season.results, season.penalties, season.lots)
+// True if each of the stage's teams is there once, in order of name.
+pub spec fn are_teams_of(teams: [Team], stage: Stage) -> Bool {
+  stage.teams.all_distinct(name => name)
+    and (every team in teams { team.is_from(stage) })
+    and are_ascending(teams.map(team => team.name))
+    and every name: Text {
+      teams.count(team => team.name == name) == if stage.teams.has(name) { 1 } else { 0 }
+    }
+}
+
+// True if the team holds exactly what the stage says about it.
+pub spec fn Team.is_from(self, stage: Stage) -> Bool {
+  @holds(stage.results, stage.penalties, stage.lots)
 }
 
 spec fn Team.holds(self, results: [MatchResult], penalties: [Penalty], lots: [Lot]) -> Bool {

@@ -12,7 +12,7 @@ import ./proofs/harm { places_do_no_harm }
 import ./proofs/order { table_is_in_order }
 import ./ranking { Reason, Tier, appearances, is_ranking }
 import ./rules { Rules }
-import ./season { Ban, Season, SeasonError, Team }
+import ./season { Ban, Season, SeasonError, Stage, Team }
 import ./totals { results_add_up }
 
 // One team's line in the table.
@@ -45,15 +45,17 @@ pub data Record {
 
 // Returns the table as the season stands, best team first. Tied teams are listed by name.
 export fn standings(rules: Rules, season: Season) -> List<Row> fails SeasonError {
+  spec stage = season.as_stage()
+
   // A season is refused just if something in it makes no sense.
   claim succeeds == (season.makes_sense() and are_entries_known(rules, season))
 
   // Each team is there once, with its true totals, and with a true reason or a true tie below it.
-  claim if succeeds { is_true_table(result, rules, season) }
+  claim if succeeds { is_true_table(result, rules, stage) }
 
   // Every two teams stand as the rules put them, and just those that no rule separates are tied.
-  claim if succeeds { is_in_order(result, rules, season) } by {
-    table_is_in_order(result, rules, season)
+  claim if succeeds { is_in_order(result, rules, stage) } by {
+    table_is_in_order(result, rules, stage)
   }
 
   // However the rules restart, the call comes to an end.
@@ -80,9 +82,9 @@ export fn standings(rules: Rules, season: Season) -> List<Row> fails SeasonError
     }
   }
 
-  tiers = ranking.rank(rules, season)
+  tiers = ranking.rank(rules, season.gather_teams(), proof_only(stage))
   eligibility.check(rules, season)
-  var rows = rows_of(tiers, rules, proof_only(season))
+  var rows = rows_of(tiers, rules, proof_only(stage))
   for at in 1..rows.size {
     rows[at - 1].explanation = explain(rows[at - 1], rows[at].team)
   }
@@ -111,13 +113,13 @@ export fn standings(rules: Rules, season: Season) -> List<Row> fails SeasonError
   rows
 }
 
-fn rows_of(tiers: [Tier], rules: Rules, season: ProofOnly<Season>) -> List<Row> {
-  proved require is_ranking(tiers, rules, season)
-  claim is_true_table(result, rules, season)
+fn rows_of(tiers: [Tier], rules: Rules, stage: ProofOnly<Stage>) -> List<Row> {
+  proved require is_ranking(tiers, rules, stage)
+  claim is_true_table(result, rules, stage)
 
   var rows = List<Row>()
   for done, tier in tiers {
-    invariant are_true_rows(rows, rules, season)
+    invariant are_true_rows(rows, rules, stage)
     invariant every name: Text { rows_for(rows, name) == appearances(tiers[..done], name) }
     invariant every row in rows { row.position <= rows.size }
     invariant if done == 0 { rows.is_empty() } else { ends_with(rows, tiers[done - 1]) }
@@ -125,7 +127,7 @@ fn rows_of(tiers: [Tier], rules: Rules, season: ProofOnly<Season>) -> List<Row> 
     spec above = rows
     position = rows.size + 1
     for at, team in tier.teams {
-      invariant are_true_rows(rows, rules, season) and rows.size == above.size + at
+      invariant are_true_rows(rows, rules, stage) and rows.size == above.size + at
       invariant every name: Text {
         rows_for(rows, name)
           == rows_for(above, name) + tier.teams[..at].count(each => each.name == name)
@@ -162,10 +164,10 @@ fn rows_of(tiers: [Tier], rules: Rules, season: ProofOnly<Season>) -> List<Row> 
 }
 
 fn record_of(team: Team, points: PointsSystem) -> Record {
-  claim every season: Season {
-    if team.is_from(season) { is_true_record(result, team.name, points, season) }
+  claim every stage: Stage {
+    if team.is_from(stage) { is_true_record(result, team.name, points, stage) }
   } by {
-    results_add_up(season.results, points, team.name)
+    results_add_up(stage.results, points, team.name)
   }
 
   Record {

@@ -1,22 +1,22 @@
 // Defines a team's totals straight from the caller's results and penalties. Only claims use this.
 
 import ./measure { Measure, PointsSystem }
-import ./season { Game, MatchResult, Season, deducted_from, fair_play_points_of, games_of, lot_of }
+import ./season { Game, MatchResult, Stage, deducted_from, fair_play_points_of, games_of, lot_of }
 
 // With `among`, a match counts only if the opponent is one of those teams, and no penalty counts.
 pub spec fn total(
-  season: Season,
+  stage: Stage,
   points: PointsSystem,
   name: Text,
   measure: Measure,
   among: List<Text>?,
 ) -> Int {
-  from_matches = earned(season.results, points, name, measure, among)
+  from_matches = earned(stage.results, points, name, measure, among)
   if among is not none { return from_matches }
   match measure {
-    :points => from_matches - deducted_from(season.penalties, name)
-    :fair_play => fair_play_points_of(season.penalties, name)
-    :lots => lot_of(season.lots, name)
+    :points => from_matches - deducted_from(stage.penalties, name)
+    :fair_play => fair_play_points_of(stage.penalties, name)
+    :lots => lot_of(stage.lots, name)
     else => from_matches
   }
 }

@@ -2,15 +2,15 @@
 
 part of proved
 
-proof fn tables_agree(rows: [Row], others: [Row], rules: Rules, season: Season, shuffled: Season) {
-  require is_shuffled(season, shuffled)
-  require is_true_table(rows, rules, season), is_in_order(rows, rules, season)
+proof fn tables_agree(rows: [Row], others: [Row], rules: Rules, stage: Stage, shuffled: Stage) {
+  require is_shuffled(stage, shuffled)
+  require is_true_table(rows, rules, stage), is_in_order(rows, rules, stage)
   require is_true_table(others, rules, shuffled), is_in_order(others, rules, shuffled)
   claim are_ranked_alike(rows, others)
 
-  teams_agree(rows, others, rules, season, shuffled)
+  teams_agree(rows, others, rules, stage, shuffled)
   prove every at in 0..rows.size { rows[at].record == others[at].record } by {
-    records_agree(rows[at], others[at], rules.points, season, shuffled)
+    records_agree(rows[at], others[at], rules.points, stage, shuffled)
   }
 
   prove every at in 0..rows.size { rows[at].reason == others[at].reason } by {
@@ -19,7 +19,7 @@ proof fn tables_agree(rows: [Row], others: [Row], rules: Rules, season: Season, 
         rows[at].reason,
         others[at].reason,
         rules,
-        season,
+        stage,
         shuffled,
         rows[at].team,
         rows[at + 1].team,
@@ -28,9 +28,9 @@ proof fn tables_agree(rows: [Row], others: [Row], rules: Rules, season: Season, 
   }
 }
 
-proof fn teams_agree(rows: [Row], others: [Row], rules: Rules, season: Season, shuffled: Season) {
-  require is_shuffled(season, shuffled)
-  require is_true_table(rows, rules, season), is_in_order(rows, rules, season)
+proof fn teams_agree(rows: [Row], others: [Row], rules: Rules, stage: Stage, shuffled: Stage) {
+  require is_shuffled(stage, shuffled)
+  require is_true_table(rows, rules, stage), is_in_order(rows, rules, stage)
   require is_true_table(others, rules, shuffled), is_in_order(others, rules, shuffled)
   claim rows.size == others.size and every at in 0..rows.size { rows[at].team == others[at].team }
 
@@ -40,36 +40,29 @@ proof fn teams_agree(rows: [Row], others: [Row], rules: Rules, season: Season, s
 
   prove every one: Text {
     every other: Text {
-      comes_before(rules, season, one, other) == comes_before(rules, shuffled, one, other)
-        and not (comes_before(rules, season, one, other)
-          and comes_before(rules, season, other, one))
+      comes_before(rules, stage, one, other) == comes_before(rules, shuffled, one, other)
+        and not (comes_before(rules, stage, one, other) and comes_before(rules, stage, other, one))
     }
   } by {
-    verdicts_agree(rules, season, shuffled, one, other)
-    has_one_verdict(first_step(season), rules, season, one, other)
+    verdicts_agree(rules, stage, shuffled, one, other)
+    has_one_verdict(first_step(stage), rules, stage, one, other)
   }
 
-  same_members_sorted(names, other_names, (one, other) => comes_before(rules, season, one, other))
+  same_members_sorted(names, other_names, (one, other) => comes_before(rules, stage, one, other))
 }
 
-proof fn records_agree(
-  row: Row,
-  other: Row,
-  points: PointsSystem,
-  season: Season,
-  shuffled: Season,
-) {
-  require is_shuffled(season, shuffled), row.team == other.team
-  require is_true_record(row.record, row.team, points, season),
+proof fn records_agree(row: Row, other: Row, points: PointsSystem, stage: Stage, shuffled: Stage) {
+  require is_shuffled(stage, shuffled), row.team == other.team
+  require is_true_record(row.record, row.team, points, stage),
     is_true_record(other.record, other.team, points, shuffled)
   claim row.record == other.record
 }
 
-spec fn is_right(reason: Reason?, rules: Rules, season: Season, upper: Text, lower: Text) -> Bool {
+spec fn is_right(reason: Reason?, rules: Rules, stage: Stage, upper: Text, lower: Text) -> Bool {
   match reason {
-    some(given) => is_true_reason(given, rules, season, upper, lower)
-      and is_first_reason(given, rules, season, upper, lower)
-    none => are_tied(rules, season, upper, lower)
+    some(given) => is_true_reason(given, rules, stage, upper, lower)
+      and is_first_reason(given, rules, stage, upper, lower)
+    none => are_tied(rules, stage, upper, lower)
   }
 }
 
@@ -77,66 +70,66 @@ proof fn reasons_agree(
   reason: Reason?,
   other: Reason?,
   rules: Rules,
-  season: Season,
-  shuffled: Season,
+  stage: Stage,
+  shuffled: Stage,
   upper: Text,
   lower: Text,
 ) {
-  require is_shuffled(season, shuffled)
-  require is_right(reason, rules, season, upper, lower),
+  require is_shuffled(stage, shuffled)
+  require is_right(reason, rules, stage, upper, lower),
     is_right(other, rules, shuffled, upper, lower)
   claim reason == other
 
-  verdicts_agree(rules, season, shuffled, upper, lower)
+  verdicts_agree(rules, stage, shuffled, upper, lower)
   if reason is some(given) {
-    totals_agree(season, shuffled, rules.points, upper, given.measure, given.among)
-    totals_agree(season, shuffled, rules.points, lower, given.measure, given.among)
+    totals_agree(stage, shuffled, rules.points, upper, given.measure, given.among)
+    totals_agree(stage, shuffled, rules.points, lower, given.measure, given.among)
   }
 }
 
-proof fn verdicts_agree(rules: Rules, season: Season, shuffled: Season, one: Text, other: Text) {
-  require is_shuffled(season, shuffled)
+proof fn verdicts_agree(rules: Rules, stage: Stage, shuffled: Stage, one: Text, other: Text) {
+  require is_shuffled(stage, shuffled)
   claim identical(
-    deciding_step(rules, season, one, other),
+    deciding_step(rules, stage, one, other),
     deciding_step(rules, shuffled, one, other),
   )
-  claim is_above(rules, season, one, other) == is_above(rules, shuffled, one, other)
+  claim is_above(rules, stage, one, other) == is_above(rules, shuffled, one, other)
 
-  prove season.teams.sorted() == shuffled.teams.sorted()
+  prove stage.teams.sorted() == shuffled.teams.sorted()
 
-  steps_agree(first_step(season), rules, season, shuffled, one, other)
-  if deciding_step(rules, season, one, other) is some(step) {
-    scores_agree(step, rules, season, shuffled, one)
+  steps_agree(first_step(stage), rules, stage, shuffled, one, other)
+  if deciding_step(rules, stage, one, other) is some(step) {
+    scores_agree(step, rules, stage, shuffled, one)
   }
 }
 
 proof fn steps_agree(
   step: Step,
   rules: Rules,
-  season: Season,
-  shuffled: Season,
+  stage: Stage,
+  shuffled: Stage,
   one: Text,
   other: Text,
 ) {
   decreases (max(step.tied.size, step.rivals.size), max(rules.comparisons.size - step.next, 0))
-  require is_shuffled(season, shuffled)
+  require is_shuffled(stage, shuffled)
   claim identical(
-    step.first_to_separate(rules, season, one, other),
+    step.first_to_separate(rules, stage, one, other),
     step.first_to_separate(rules, shuffled, one, other),
   )
 
   if rules.comparisons.get(step.next) is some(made) {
-    scores_agree(step, rules, season, shuffled, one)
+    scores_agree(step, rules, stage, shuffled, one)
     prove every name in step.tied {
-      step.score(rules, season, name) == step.score(rules, shuffled, name)
+      step.score(rules, stage, name) == step.score(rules, shuffled, name)
     }
 
-    spec value = step.score(rules, season, one)
-    prove identical(step.level_on(value, rules, season), step.level_on(value, rules, shuffled))
+    spec value = step.score(rules, stage, one)
+    prove identical(step.level_on(value, rules, stage), step.level_on(value, rules, shuffled))
     steps_agree(
-      step.then(made, rules, step.level_on(value, rules, season)),
+      step.then(made, rules, step.level_on(value, rules, stage)),
       rules,
-      season,
+      stage,
       shuffled,
       one,
       other,
@@ -144,27 +137,27 @@ proof fn steps_agree(
   }
 }
 
-proof fn scores_agree(step: Step, rules: Rules, season: Season, shuffled: Season, name: Text) {
-  require is_shuffled(season, shuffled)
-  claim step.score(rules, season, name) == step.score(rules, shuffled, name)
+proof fn scores_agree(step: Step, rules: Rules, stage: Stage, shuffled: Stage, name: Text) {
+  require is_shuffled(stage, shuffled)
+  claim step.score(rules, stage, name) == step.score(rules, shuffled, name)
 
   if rules.comparisons.get(step.next) is some(made) {
     prove every one in step.tied {
       every other in step.tied {
-        meetings_of(season.results, one, other) == meetings_of(shuffled.results, one, other)
+        meetings_of(stage.results, one, other) == meetings_of(shuffled.results, one, other)
       }
     }
   }
 }
 
 proof fn totals_agree(
-  season: Season,
-  shuffled: Season,
+  stage: Stage,
+  shuffled: Stage,
   points: PointsSystem,
   name: Text,
   measure: Measure,
   among: List<Text>?,
 ) {
-  require is_shuffled(season, shuffled)
-  claim total(season, points, name, measure, among) == total(shuffled, points, name, measure, among)
+  require is_shuffled(stage, shuffled)
+  claim total(stage, points, name, measure, among) == total(shuffled, points, name, measure, among)
 }

@@ -4,57 +4,57 @@
 import /procedure { Step, are_tied, first_step, is_above }
 import /promises { are_ties_marked, are_true_rows, is_in_order, is_true_table }
 import /rules { Rules }
-import /season { Season }
+import /season { Stage }
 import /tiebreak { Row }
 
-pub proof fn table_is_in_order(rows: [Row], rules: Rules, season: Season) {
-  require is_true_table(rows, rules, season)
-  claim is_in_order(rows, rules, season)
+pub proof fn table_is_in_order(rows: [Row], rules: Rules, stage: Stage) {
+  require is_true_table(rows, rules, stage)
+  claim is_in_order(rows, rules, stage)
 
-  neighbors_are_right(rows, rules, season)
+  neighbors_are_right(rows, rules, stage)
   prove every lower in 0..rows.size {
-    every upper in 0..lower { are_placed(rows[upper], rows[lower], rules, season) }
+    every upper in 0..lower { are_placed(rows[upper], rows[lower], rules, stage) }
   } by {
-    pair_is_right(rows, upper, lower, rules, season)
+    pair_is_right(rows, upper, lower, rules, stage)
   }
 
   prove every one in rows {
-    every other in rows { agree(one, other, rules, season) }
+    every other in rows { agree(one, other, rules, stage) }
   } by {
-    has_one_verdict(first_step(season), rules, season, one.team, other.team)
+    has_one_verdict(first_step(stage), rules, stage, one.team, other.team)
   }
 
   prove every at, row in rows {
-    row.position == 1 + rows.count(other => is_above(rules, season, other.team, row.team))
+    row.position == 1 + rows.count(other => is_above(rules, stage, other.team, row.team))
   } by {
     position_counts_those_above(rows, at)
     count_same(
       rows,
-      other => is_above(rules, season, other.team, row.team),
+      other => is_above(rules, stage, other.team, row.team),
       other => other.position < row.position,
     )
   }
 
   prove every at, row in rows {
     row.is_tied == any other in rows {
-      other.team != row.team and are_tied(rules, season, other.team, row.team)
+      other.team != row.team and are_tied(rules, stage, other.team, row.team)
     }
   } by {
-    mark_is_right(rows, at, rules, season)
+    mark_is_right(rows, at, rules, stage)
   }
 }
 
-spec fn are_placed(upper: Row, lower: Row, rules: Rules, season: Season) -> Bool {
+spec fn are_placed(upper: Row, lower: Row, rules: Rules, stage: Stage) -> Bool {
   if upper.position == lower.position {
-    are_tied(rules, season, upper.team, lower.team) and upper.team < lower.team
+    are_tied(rules, stage, upper.team, lower.team) and upper.team < lower.team
   } else {
-    upper.position < lower.position and is_above(rules, season, upper.team, lower.team)
+    upper.position < lower.position and is_above(rules, stage, upper.team, lower.team)
   }
 }
 
-spec fn agree(one: Row, other: Row, rules: Rules, season: Season) -> Bool {
-  is_above(rules, season, one.team, other.team) == (one.position < other.position)
-    and are_tied(rules, season, one.team, other.team) == (one.position == other.position)
+spec fn agree(one: Row, other: Row, rules: Rules, stage: Stage) -> Bool {
+  is_above(rules, stage, one.team, other.team) == (one.position < other.position)
+    and are_tied(rules, stage, one.team, other.team) == (one.position == other.position)
 }
 
 spec fn are_numbered(rows: [Row]) -> Bool {
@@ -64,23 +64,23 @@ spec fn are_numbered(rows: [Row]) -> Bool {
   }
 }
 
-proof fn neighbors_are_right(rows: [Row], rules: Rules, season: Season) {
-  require are_true_rows(rows, rules, season)
+proof fn neighbors_are_right(rows: [Row], rules: Rules, stage: Stage) {
+  require are_true_rows(rows, rules, stage)
   claim are_numbered(rows)
-  claim every at in 1..rows.size { are_placed(rows[at - 1], rows[at], rules, season) }
+  claim every at in 1..rows.size { are_placed(rows[at - 1], rows[at], rules, stage) }
 }
 
-proof fn pair_is_right(rows: [Row], upper: Int, lower: Int, rules: Rules, season: Season) {
+proof fn pair_is_right(rows: [Row], upper: Int, lower: Int, rules: Rules, stage: Stage) {
   require 0 <= upper < lower < rows.size
-  require every at in 1..rows.size { are_placed(rows[at - 1], rows[at], rules, season) }
-  claim are_placed(rows[upper], rows[lower], rules, season)
+  require every at in 1..rows.size { are_placed(rows[at - 1], rows[at], rules, stage) }
+  claim are_placed(rows[upper], rows[lower], rules, stage)
 
   if upper + 1 < lower {
-    pair_is_right(rows, upper, lower - 1, rules, season)
+    pair_is_right(rows, upper, lower - 1, rules, stage)
     is_transitive(
-      first_step(season),
+      first_step(stage),
       rules,
-      season,
+      stage,
       rows[upper].team,
       rows[lower - 1].team,
       rows[lower].team,
@@ -100,61 +100,54 @@ proof fn position_counts_those_above(rows: [Row], at: Int) {
   if position <= at { position_counts_those_above(rows, at - 1) }
 }
 
-proof fn mark_is_right(rows: [Row], at: Int, rules: Rules, season: Season) {
+proof fn mark_is_right(rows: [Row], at: Int, rules: Rules, stage: Stage) {
   require 0 <= at < rows.size, are_ties_marked(rows)
   require every lower in 0..rows.size {
-    every upper in 0..lower { are_placed(rows[upper], rows[lower], rules, season) }
+    every upper in 0..lower { are_placed(rows[upper], rows[lower], rules, stage) }
   }
 
-  require every other in rows { agree(other, rows[at], rules, season) }
+  require every other in rows { agree(other, rows[at], rules, stage) }
   claim rows[at].is_tied == any other in rows {
-    other.team != rows[at].team and are_tied(rules, season, other.team, rows[at].team)
+    other.team != rows[at].team and are_tied(rules, stage, other.team, rows[at].team)
   }
 }
 
 // Of two teams, one is above the other or they're tied, whichever is named first.
-pub proof fn has_one_verdict(step: Step, rules: Rules, season: Season, one: Text, other: Text) {
+pub proof fn has_one_verdict(step: Step, rules: Rules, stage: Stage, one: Text, other: Text) {
   decreases (max(step.tied.size, step.rivals.size), max(rules.comparisons.size - step.next, 0))
   claim identical(
-    step.first_to_separate(rules, season, one, other),
-    step.first_to_separate(rules, season, other, one),
+    step.first_to_separate(rules, stage, one, other),
+    step.first_to_separate(rules, stage, other, one),
   )
-  claim not (step.puts_above(rules, season, one, other)
-    and step.puts_above(rules, season, other, one))
+  claim not (step.puts_above(rules, stage, one, other)
+    and step.puts_above(rules, stage, other, one))
 
   if rules.comparisons.get(step.next) is some(made) {
-    spec level = step.level_on(step.score(rules, season, one), rules, season)
-    has_one_verdict(step.then(made, rules, level), rules, season, one, other)
+    spec level = step.level_on(step.score(rules, stage, one), rules, stage)
+    has_one_verdict(step.then(made, rules, level), rules, stage, one, other)
   }
 }
 
 // Head-to-head results can go round in a circle, but the order that the rules give can't.
-proof fn is_transitive(step: Step, rules: Rules, season: Season, a: Text, b: Text, c: Text) {
+proof fn is_transitive(step: Step, rules: Rules, stage: Stage, a: Text, b: Text, c: Text) {
   decreases (max(step.tied.size, step.rivals.size), max(rules.comparisons.size - step.next, 0))
 
-  spec first_tied = step.first_to_separate(rules, season, a, b) is none
-  spec second_tied = step.first_to_separate(rules, season, b, c) is none
+  spec first_tied = step.first_to_separate(rules, stage, a, b) is none
+  spec second_tied = step.first_to_separate(rules, stage, b, c) is none
 
-  require first_tied or step.puts_above(rules, season, a, b)
-  require second_tied or step.puts_above(rules, season, b, c)
+  require first_tied or step.puts_above(rules, stage, a, b)
+  require second_tied or step.puts_above(rules, stage, b, c)
 
   claim if first_tied and second_tied {
-    step.first_to_separate(rules, season, a, c) is none
+    step.first_to_separate(rules, stage, a, c) is none
   } else {
-    step.puts_above(rules, season, a, c)
+    step.puts_above(rules, stage, a, c)
   }
 
-  spec value = step.score(rules, season, b)
+  spec value = step.score(rules, stage, b)
   if rules.comparisons.get(step.next) is some(made)
-      and step.score(rules, season, a) == value
-      and step.score(rules, season, c) == value {
-    is_transitive(
-      step.then(made, rules, step.level_on(value, rules, season)),
-      rules,
-      season,
-      a,
-      b,
-      c,
-    )
+      and step.score(rules, stage, a) == value
+      and step.score(rules, stage, c) == value {
+    is_transitive(step.then(made, rules, step.level_on(value, rules, stage)), rules, stage, a, b, c)
   }
 }

@@ -2,10 +2,10 @@
 
 part of ranking
 
-spec fn is_sound(tie: Tie, rules: Rules, season: Season) -> Bool {
+spec fn is_sound(tie: Tie, rules: Rules, stage: Stage) -> Bool {
   tie.next <= rules.comparisons.size
-    and is_tie(tie.tier, tie.next, rules, season)
-    and is_reached(tie.step(), rules, season)
+    and is_tie(tie.tier, tie.next, rules, stage)
+    and is_reached(tie.step(), rules, stage)
     and tie.tier.teams.size <= tie.rivals.size
     and every team in tie.tier.teams { tie.rivals.has(team.name) }
 }
@@ -17,14 +17,14 @@ spec fn Tie.step(self) -> Step {
 }
 
 // True if no comparison before this step separates any of its teams.
-spec fn is_reached(step: Step, rules: Rules, season: Season) -> Bool {
+spec fn is_reached(step: Step, rules: Rules, stage: Stage) -> Bool {
   opaque
 
   are_ascending(step.tied) and every one in step.tied {
     every other in step.tied {
       identical(
-        deciding_step(rules, season, one, other),
-        step.first_to_separate(rules, season, one, other),
+        deciding_step(rules, stage, one, other),
+        step.first_to_separate(rules, stage, one, other),
       )
     }
   }
@@ -39,51 +39,51 @@ proof fn same_names(some_names: [Text], others: [Text]) {
   same_members_sorted(some_names, others, (a, b) => a < b)
 }
 
-proof fn everyone_is_reached(tie: Tie, rules: Rules, season: Season) {
+proof fn everyone_is_reached(tie: Tie, rules: Rules, stage: Stage) {
   spec step = tie.step()
 
-  require season.teams.all_distinct(name => name), are_ascending(step.tied)
+  require stage.teams.all_distinct(name => name), are_ascending(step.tied)
   require every name: Text {
-    step.tied.count(each => each == name) == if season.teams.has(name) { 1 } else { 0 }
+    step.tied.count(each => each == name) == if stage.teams.has(name) { 1 } else { 0 }
   }
 
   require step.rivals == step.tied, step.next == 0
 
-  claim is_reached(step, rules, season)
+  claim is_reached(step, rules, stage)
 
-  same_names(names_of(tie.tier.teams), season.teams.sorted())
+  same_names(names_of(tie.tier.teams), stage.teams.sorted())
 }
 
-proof fn ends_tied(tie: Tie, rules: Rules, season: Season) {
-  require is_sound(tie, rules, season),
+proof fn ends_tied(tie: Tie, rules: Rules, stage: Stage) {
+  require is_sound(tie, rules, stage),
     tie.tier.teams.size == 1 or tie.next == rules.comparisons.size
-  claim is_final(tie.tier, rules, season)
+  claim is_final(tie.tier, rules, stage)
 
   prove every one in tie.tier.teams { tie.step().tied.has(one.name) }
 }
 
-proof fn level_is_reached(step: Step, value: Int, rules: Rules, season: Season) {
-  require is_reached(step, rules, season), 0 <= step.next < rules.comparisons.size
+proof fn level_is_reached(step: Step, value: Int, rules: Rules, stage: Stage) {
+  require is_reached(step, rules, stage), 0 <= step.next < rules.comparisons.size
 
-  spec level = step.level_on(value, rules, season)
+  spec level = step.level_on(value, rules, stage)
   claim are_ascending(level)
-  claim is_reached(step.then(rules.comparisons[step.next], rules, level), rules, season)
+  claim is_reached(step.then(rules.comparisons[step.next], rules, level), rules, stage)
 
   spec following = step.then(rules.comparisons[step.next], rules, level)
   prove every one in level {
     every other in level {
       identical(
-        step.first_to_separate(rules, season, one, other),
-        following.first_to_separate(rules, season, one, other),
+        step.first_to_separate(rules, stage, one, other),
+        following.first_to_separate(rules, stage, one, other),
       )
     }
   }
 }
 
-proof fn goes_on(tie: Tie, part: Tier, advanced: Tie, rules: Rules, season: Season) {
-  require is_reached(tie.step(), rules, season),
+proof fn goes_on(tie: Tie, part: Tier, advanced: Tie, rules: Rules, stage: Stage) {
+  require is_reached(tie.step(), rules, stage),
     tie.next < rules.comparisons.size,
-    is_one_level(part.teams, tie, rules, season)
+    is_one_level(part.teams, tie, rules, stage)
   require if are_ascending(names_of(part.teams)) {
     identical(
       advanced.step(),
@@ -91,25 +91,25 @@ proof fn goes_on(tie: Tie, part: Tier, advanced: Tie, rules: Rules, season: Seas
     )
   }
 
-  claim is_reached(advanced.step(), rules, season)
+  claim is_reached(advanced.step(), rules, stage)
   claim part.teams.size <= tie.tier.teams.size
 
-  level_is_reached(tie.step(), tie.step().score(rules, season, part.teams[0].name), rules, season)
+  level_is_reached(tie.step(), tie.step().score(rules, stage, part.teams[0].name), rules, stage)
 }
 
 // True if `teams` are all those of the tie that have some one score in its next comparison.
-spec fn is_one_level(teams: [Frozen<Team>], tie: Tie, rules: Rules, season: Season) -> Bool {
+spec fn is_one_level(teams: [Frozen<Team>], tie: Tie, rules: Rules, stage: Stage) -> Bool {
   opaque
 
   teams.size > 0
     and names_of(teams)
-      == tie.step().level_on(tie.step().score(rules, season, teams[0].name), rules, season)
+      == tie.step().level_on(tie.step().score(rules, stage, teams[0].name), rules, stage)
 }
 
-proof fn skipped_is_level(tie: Tie, rules: Rules, season: Season) {
+proof fn skipped_is_level(tie: Tie, rules: Rules, stage: Stage) {
   require tie.tier.teams.size > 0, tie.next < rules.comparisons.size
-  require is_skipped(rules.comparisons[tie.next], names_of(tie.tier.teams), season)
-  claim is_one_level(tie.tier.teams, tie, rules, season)
+  require is_skipped(rules.comparisons[tie.next], names_of(tie.tier.teams), stage)
+  claim is_one_level(tie.tier.teams, tie, rules, stage)
 }
 
 spec fn are_by_name(scores: [Score]) -> Bool {
@@ -118,10 +118,10 @@ spec fn are_by_name(scores: [Score]) -> Bool {
   }
 }
 
-spec fn are_scores_of(scores: [Score], tie: Tie, rules: Rules, season: Season) -> Bool {
+spec fn are_scores_of(scores: [Score], tie: Tie, rules: Rules, stage: Stage) -> Bool {
   are_by_name(scores) and scores.size == tie.tier.teams.size and every at, score in scores {
     score.team.name == tie.tier.teams[at].name
-      and score.value == tie.step().score(rules, season, score.team.name)
+      and score.value == tie.step().score(rules, stage, score.team.name)
   }
 }
 
@@ -144,28 +144,28 @@ spec fn Level.has_all_of(self, scores: [Score]) -> Bool {
   }
 }
 
-spec fn is_whole_level(level: Level, tie: Tie, rules: Rules, season: Season) -> Bool {
-  is_one_level(level.teams, tie, rules, season)
-    and every team in level.teams { tie.step().score(rules, season, team.name) == level.value }
+spec fn is_whole_level(level: Level, tie: Tie, rules: Rules, stage: Stage) -> Bool {
+  is_one_level(level.teams, tie, rules, stage)
+    and every team in level.teams { tie.step().score(rules, stage, team.name) == level.value }
 }
 
-proof fn level_is_whole(level: Level, scores: [Score], tie: Tie, rules: Rules, season: Season) {
-  require are_scores_of(scores, tie, rules, season)
+proof fn level_is_whole(level: Level, scores: [Score], tie: Tie, rules: Rules, stage: Stage) {
+  require are_scores_of(scores, tie, rules, stage)
   require level.is_from(scores), level.has_all_of(scores), level.is_by_name()
-  claim is_whole_level(level, tie, rules, season)
+  claim is_whole_level(level, tie, rules, stage)
 
   spec step = tie.step()
   prove are_ascending(step.tied)
   prove every team in level.teams {
-    step.score(rules, season, team.name) == level.value and step.tied.has(team.name)
+    step.score(rules, stage, team.name) == level.value and step.tied.has(team.name)
   }
 
-  same_names(names_of(level.teams), step.level_on(level.value, rules, season))
+  same_names(names_of(level.teams), step.level_on(level.value, rules, stage))
 }
 
-spec fn is_part(part: Tier, tie: Tie, rules: Rules, season: Season) -> Bool {
-  is_tie(part, tie.next + 1, rules, season)
-    and is_one_level(part.teams, tie, rules, season)
+spec fn is_part(part: Tier, tie: Tie, rules: Rules, stage: Stage) -> Bool {
+  is_tie(part, tie.next + 1, rules, stage)
+    and is_one_level(part.teams, tie, rules, stage)
     and every team in part.teams { tie.tier.teams.has(team) }
 }
 
@@ -194,16 +194,16 @@ spec fn is_level_of(
   tie: Tie,
   among: List<Text>?,
   rules: Rules,
-  season: Season,
+  stage: Stage,
 ) -> Bool {
   comparison = rules.comparisons.get(tie.next) else return false
   not level.teams.is_empty()
     and is_scope_of(among, tie, comparison)
-    and is_whole_level(level, tie, rules, season)
+    and is_whole_level(level, tie, rules, stage)
     and every team in level.teams {
       tie.tier.teams.has(team)
         and (among is not some(names) or names.has(team.name))
-        and total(season, rules.points, team.name, comparison.measure, among) == level.value
+        and total(stage, rules.points, team.name, comparison.measure, among) == level.value
     }
 }
 
@@ -213,21 +213,21 @@ proof fn level_has_totals(
   tie: Tie,
   among: List<Text>?,
   rules: Rules,
-  season: Season,
+  stage: Stage,
 ) {
   require tie.next < rules.comparisons.size,
     level.is_from(scores),
-    is_whole_level(level, tie, rules, season)
+    is_whole_level(level, tie, rules, stage)
 
   spec made = rules.comparisons[tie.next]
 
   require is_scope_of(among, tie, made), every team in tie.tier.teams { tie.rivals.has(team.name) }
   require every score in scores {
     tie.tier.teams.has(score.team)
-      and score.value == total(season, rules.points, score.team.name, made.measure, among)
+      and score.value == total(stage, rules.points, score.team.name, made.measure, among)
   }
 
-  claim is_level_of(level, tie, among, rules, season)
+  claim is_level_of(level, tie, among, rules, stage)
 }
 
 proof fn level_is_part(
@@ -236,12 +236,12 @@ proof fn level_is_part(
   tie: Tie,
   among: List<Text>?,
   rules: Rules,
-  season: Season,
+  stage: Stage,
 ) {
-  require is_sound(tie, rules, season),
-    is_level_of(level, tie, among, rules, season),
+  require is_sound(tie, rules, stage),
+    is_level_of(level, tie, among, rules, stage),
     identical(part.teams, level.teams)
-  claim is_part(part, tie, rules, season)
+  claim is_part(part, tie, rules, stage)
 }
 
 proof fn levels_are_separated(
@@ -252,11 +252,11 @@ proof fn levels_are_separated(
   tie: Tie,
   among: List<Text>?,
   rules: Rules,
-  season: Season,
+  stage: Stage,
 ) {
-  require is_sound(tie, rules, season),
-    is_level_of(high, tie, among, rules, season),
-    is_level_of(low, tie, among, rules, season)
+  require is_sound(tie, rules, stage),
+    is_level_of(high, tie, among, rules, stage),
+    is_level_of(low, tie, among, rules, stage)
   require identical(upper.teams, high.teams), identical(lower.teams, low.teams)
   require tie.next < rules.comparisons.size
 
@@ -270,28 +270,28 @@ proof fn levels_are_separated(
     and reason.value == high.value
     and reason.next_value == low.value
 
-  claim stands_above(upper, lower, rules, season)
+  claim stands_above(upper, lower, rules, stage)
 
   prove every one in tie.tier.teams { tie.step().tied.has(one.name) }
   prove every one in upper.teams {
     every other in lower.teams {
-      deciding_step(rules, season, one.name, other.name) is some(step)
+      deciding_step(rules, stage, one.name, other.name) is some(step)
         and identical(step, tie.step())
     }
   }
 }
 
 // True if the finished tiers, followed by the pending ones from last to first, are rightly ordered.
-spec fn is_under_way(finished: [Tier], pending: [Tie], rules: Rules, season: Season) -> Bool {
-  (every tier in finished { is_final(tier, rules, season) })
-    and (every tie in pending { is_sound(tie, rules, season) })
-    and is_chain(finished, rules, season)
+spec fn is_under_way(finished: [Tier], pending: [Tie], rules: Rules, stage: Stage) -> Bool {
+  (every tier in finished { is_final(tier, rules, stage) })
+    and (every tie in pending { is_sound(tie, rules, stage) })
+    and is_chain(finished, rules, stage)
     and (every at in 1..pending.size {
-      stands_above(pending[at].tier, pending[at - 1].tier, rules, season)
+      stands_above(pending[at].tier, pending[at - 1].tier, rules, stage)
     })
     and (finished.is_empty()
       or pending.is_empty()
-      or stands_above(finished[finished.size - 1], pending[pending.size - 1].tier, rules, season))
+      or stands_above(finished[finished.size - 1], pending[pending.size - 1].tier, rules, stage))
     and if pending.is_empty() {
       finished.last() is some(bottom) and bottom.reason is none
     } else {
@@ -305,13 +305,13 @@ spec fn is_stacked(
   before: [Tie],
   parts: [Tier],
   rules: Rules,
-  season: Season,
+  stage: Stage,
 ) -> Bool {
   pending.size == before.size + parts.size
     and identical(pending[..before.size], before)
     and every at in before.size..pending.size {
       identical(pending[at].tier, parts[pending.size - 1 - at])
-        and is_sound(pending[at], rules, season)
+        and is_sound(pending[at], rules, stage)
     }
 }
 
