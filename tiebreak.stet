@@ -1,6 +1,7 @@
 // Ranks a league's teams by its own rules, and explains the order.
 
 import ./eligibility { are_entries_known, entrant_for }
+import ./groups
 import ./measure { Measure, PointsSystem }
 import ./places { Entrant, Place }
 import ./promises {
@@ -27,6 +28,7 @@ pub data Row {
   // The reason as a sentence, or that the two are tied. It's empty in the last row.
   explanation: Text = "",
   // Each of these has either one certain place, or every place that a tie leaves possible.
+  groups: List<Place> = [],
   qualification: List<Place> = [],
   relegation: List<Place> = [],
 }
@@ -82,6 +84,7 @@ export fn standings(rules: Rules, season: Season) -> List<Row> fails SeasonError
     }
   }
 
+  groups.check(rules, season)
   tiers = ranking.rank(rules, season.gather_teams(), proof_only(stage))
   eligibility.check(rules, season)
   var rows = rows_of(tiers, rules, proof_only(stage))
@@ -89,6 +92,7 @@ export fn standings(rules: Rules, season: Season) -> List<Row> fails SeasonError
     rows[at - 1].explanation = explain(rows[at - 1], rows[at].team)
   }
 
+  shown_groups = rows.map(row => groups.shown_for(row, rows, rules))
   entrants = rows.map(row => entrant_for(row.team, row.position, season))
     + season.outsiders.map(club => entrant_for(club, none, season))
   prove are_clubs(entrants, rows, season)
@@ -100,10 +104,12 @@ export fn standings(rules: Rules, season: Season) -> List<Row> fails SeasonError
   relegation = places.award(rules.relegation, upside_down)
   for at, edit row in rows {
     invariant every done in 0..at {
-      identical(rows[done].qualification, qualification[done])
+      identical(rows[done].groups, shown_groups[done])
+        and identical(rows[done].qualification, qualification[done])
         and identical(rows[done].relegation, relegation[done])
     }
 
+    row.groups = shown_groups[at]
     row.qualification = qualification[at]
     row.relegation = relegation[at]
   }
