@@ -1,5 +1,7 @@
 import ./helpers { season_of }
+import ./ranking { Reason }
 import ./rules { compile }
+import ./season { Ban, Lot, MatchResult, Penalty }
 import ./tiebreak { standings }
 
 const six_lines = """
@@ -13,6 +15,17 @@ const six_lines = """
 
 // A has 7 points, B 6, C 3 and D 1.
 const first_half = "A 1-0 B, A 2-0 C, A 0-0 D, B 1-0 C, B 1-0 D, C 1-0 D"
+
+// Returns a season of A, B, C and D that has split between the two lists of scores.
+fn split_season(before: Str, after: Str = "") -> Season {
+  var season = season_of("ABCD", before)
+  season.has_split = true
+  for played in season_of("", after).results {
+    season.results.push(MatchResult { ..played, is_after_split: true })
+  }
+
+  season
+}
 
 fn table_of(season: Season, source: Str = six_lines) -> List<Row> {
   standings(compile(source), season)
@@ -59,6 +72,87 @@ test "rules without groups show none" {
 
 test "the groups have to hold just the season's teams" {
   teams = each("", "ABC", "ABCDE")
-  expect refusal_of(season_of(teams))
+  expect refusal_of(Season { ..season_of(teams), has_split: each(false, true) })
     == "the groups are for 4 teams, but the season has {teams.size}"
+}
+
+test "after the split, nobody leaves their group" {
+  var season = split_season(first_half, "C 1-0 D, D 1-0 C, D 1-0 C, D 1-0 C, D 1-0 C")
+  season.penalties = [Penalty { team: "A", points: 20, is_after_split: true }]
+  expect groups_of(table_of(season)) == "1B:Upper 2A:Upper 3D:Lower 4C:Lower"
+}
+
+test "a group's last team is above the next for being in that group" {
+  rows = table_of(split_season(first_half, "C 1-0 D"))
+  expect rows[1].reason == Reason { line: 3, measure: :group, value: 1, next_value: 2 }
+  expect rows[1].explanation == "B is above C after the split: B is in Upper, and C is in Lower."
+}
+
+test "places go out across the groups" {
+  var season = split_season(first_half, "C 1-0 D")
+  expect places_of(table_of(season)) == ["Europe", "", "", "Down"]
+  season.bans = [Ban { team: "A", competition: "Europe" }, Ban { team: "B", competition: "Europe" }]
+  expect places_of(table_of(season)) == ["", "", "Europe", "Down"]
+}
+
+fn places_of(rows: [Row]) -> List<Text> {
+  rows.map(row => words_for(row.qualification + row.relegation))
+}
+
+test "a season can't split until each tie across a boundary is settled" {
+  var season = split_season("A 1-0 D")
+  message = "a tie at the split crosses a group's boundary: B, C"
+  expect refusal_of(season) == message
+
+  season.lots = [lot_since_split("C", 1), lot_since_split("B", 2)]
+  expect refusal_of(season) == message
+
+  season.lots = [Lot { team: "C", number: 1 }, Lot { team: "B", number: 2 }]
+  expect groups_of(table_of(season)) == "1A:Upper 2C:Upper 3B:Lower 4D:Lower"
+}
+
+fn lot_since_split(team: Text, number: Int) -> Lot { Lot { team, number, is_after_split: true } }
+
+test "each tie that crosses a boundary is named" {
+  three = six_lines
+    .replace("group of 2: Upper", "group of 1: Top\ngroup of 2: Upper")
+    .replace("group of 2: Lower", "group of 1: Lower")
+  expect refusal_of(split_season("C 1-0 A, D 1-0 B"), three)
+    == "a tie at the split crosses a group's boundary: C, D; A, B"
+}
+
+test "only the lots drawn since the split count within the groups" {
+  var season = split_season("")
+  for at, team in season.teams { season.lots.push(Lot { team, number: at + 1 }) }
+  rows = table_of(season)
+  expect groups_of(rows) == "1A:Upper 1B:Upper 3C:Lower 3D:Lower"
+  expect places_of(rows) == ["Europe?", "Europe?", "Down?", "Down?"]
+
+  season.lots += [lot_since_split("A", 2), lot_since_split("B", 1)]
+  expect table_of(season)[0].explanation == "B is above A on lots: 1 to 2."
+
+  season.lots.push(Lot { team: "A", number: 9, is_after_split: each(false, true) })
+  expect refusal_of(season) == "lot for A: the team already has one"
+}
+
+test "teams of different groups can't meet after the split" {
+  expect refusal_of(split_season(first_half, "B 1-0 C"))
+    == "B v C: the teams are in different groups after the split"
+  expect refusal_of(split_season(first_half, "B 1-0 X"))
+    == "B v X: \"X\" isn't one of the season's teams"
+}
+
+test "nothing can be marked until the split" {
+  problem = "it's from after the split, but the season hasn't split"
+  season = season_of("ABCD", first_half)
+  expect refusal_of(Season { ..split_season(first_half, "A 1-0 B"), has_split: false })
+    == "A v B: {problem}"
+  expect refusal_of(Season { ..season, penalties: [Penalty { team: "C", is_after_split: true }] })
+    == "penalty for C: {problem}"
+  expect refusal_of(Season { ..season, lots: [lot_since_split("D", 1)] }) == "lot for D: {problem}"
+}
+
+test "a season can't split under rules with no groups" {
+  expect refusal_of(split_season(first_half), "points: win 3, draw 1, loss 0\noverall: points")
+    == "the season has split, but the rules have no groups"
 }

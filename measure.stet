@@ -1,6 +1,6 @@
 // The things that teams can be compared on.
 
-import ./season { Game, Stage, Team }
+import ./season { Game, Stage, Start, Team }
 import ./totals { games_add_up, total, worth }
 
 // `title` is the measure's name in the rules and in explanations.
@@ -14,12 +14,16 @@ pub table Measure | title: Str         | is_more_better: Bool | is_from_matches:
   away_goals      | "away goals"       | true                 | true
   fair_play       | "fair play points" | false                | false
   lots            | "lots"             | false                | false
+  group           | "group"            | false                | false
 }
 
 // The ranking and its claims both read this column, so they'd agree on a slip in it.
 claim every measure: Measure {
-  measure.is_more_better == (measure is not :goals_conceded | :fair_play | :lots)
+  measure.is_more_better == (measure is not :goals_conceded | :fair_play | :lots | :group)
 }
+
+// These measures are skipped until the split.
+pub fn Measure.needs_split(self) -> Bool { self is :group }
 
 // What a match is worth.
 pub data PointsSystem { win: u16, draw: u16, loss: u16 }
@@ -37,8 +41,13 @@ pub fn Measure.overall(self, team: Team, points: PointsSystem) -> Int {
     :points => earned - team.deducted
     :fair_play => team.fair_play_points
     :lots => team.lot else panic("lots are only compared among teams that all have one")
+    :group => start_of(team).group
     else => earned
   }
+}
+
+fn start_of(team: Team) -> Start {
+  team.start else panic("this measure is only compared after the split")
 }
 
 // Returns the team's total from just its matches against `rivals`. Penalties don't count there.
@@ -67,7 +76,7 @@ fn Measure.earned_in(self, game: Game, points: PointsSystem) -> Int {
     :wins => if is_win { 1 } else { 0 }
     :away_wins => if is_win and game.is_away { 1 } else { 0 }
     :away_goals => if game.is_away { game.scored } else { 0 }
-    :fair_play | :lots => 0
+    :fair_play | :lots | :group => 0
   }
 }
 

@@ -89,10 +89,15 @@ pub spec fn Step.score(self, rules: Rules, stage: Stage, name: Text) -> Int {
 
 pub spec fn is_skipped(comparison: Comparison, tied: [Text], stage: Stage) -> Bool {
   (comparison.measure is :lots and any name in tied { not has_lot(stage.lots, name) })
+    or waits_for_split(comparison, stage)
     or (comparison.conditions.max_teams is some(most) and tied.size > most)
     or comparison.conditions.min_meetings is some(least) and any one in tied {
       any other in tied {
         one != other and meetings_of(stage.results, one, other) < least
       }
     }
+}
+
+pub spec fn waits_for_split(comparison: Comparison, stage: Stage) -> Bool {
+  comparison.measure is :group and not stage.has_split
 }

@@ -2,7 +2,7 @@
 
 import ./measure { PointsSystem }
 import ./places { Entrant, Place }
-import ./procedure { are_tied, deciding_step, is_above }
+import ./procedure { are_tied, deciding_step, is_above, waits_for_split }
 import ./ranking { Reason }
 import ./rules { Allocation, Comparison, Rules }
 import ./runs { are_true_places, offers_of }
@@ -24,13 +24,22 @@ pub spec fn is_true_reason(
     and (if measure.is_more_better { value > next_value } else { value < next_value })
     and (among is not some(names) or names.has(upper) and names.has(lower))
     and (any comparison in rules.comparisons {
-      comparison.line == line
+      cited_line(comparison, value, rules) == line
         and comparison.measure == measure
         and comparison.is_head_to_head == (among is not none)
     })
-    and every comparison in rules.comparisons {
+    and (measure is :group or every comparison in rules.comparisons {
       comparison.line >= line or is_level(comparison, rules, stage, upper, lower)
-    }
+    })
+}
+
+// Returns the line that a reason gives, where `value` is the upper team's.
+pub spec fn cited_line(comparison: Comparison, value: Int, rules: Rules) -> Int {
+  if comparison.measure is :group {
+    rules.groups.get(value - 1)?.line else 0
+  } else {
+    comparison.line
+  }
 }
 
 // True if `reason` names the first comparison that separates the two teams, and if that's
@@ -46,10 +55,12 @@ pub spec fn is_first_reason(
 
   step = deciding_step(rules, stage, upper, lower) else return false
   comparison = rules.comparisons.get(step.next) else return false
-  reason.line == comparison.line and reason.measure == comparison.measure and match reason.among {
-    some(names) => comparison.is_head_to_head and names == step.rivals
-    none => not comparison.is_head_to_head
-  }
+  reason.line == cited_line(comparison, reason.value, rules)
+    and reason.measure == comparison.measure
+    and match reason.among {
+      some(names) => comparison.is_head_to_head and names == step.rivals
+      none => not comparison.is_head_to_head
+    }
 }
 
 // True if none of the rules' first `count` comparisons separates the two teams overall.
@@ -69,6 +80,7 @@ spec fn is_level(
 ) -> Bool {
   comparison.is_head_to_head
     or comparison.measure is :lots
+    or waits_for_split(comparison, stage)
     or total(stage, rules.points, one, comparison.measure, none)
       == total(stage, rules.points, other, comparison.measure, none)
 }

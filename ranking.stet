@@ -4,7 +4,7 @@ part proofs/ranking
 
 import ./measure { Measure, PointsSystem }
 import ./procedure { Step, are_tied, deciding_step, is_skipped }
-import ./promises { are_level, is_first_reason, is_true_reason }
+import ./promises { are_level, cited_line, is_first_reason, is_true_reason }
 import ./rules { Comparison, Rules }
 import ./season { Stage, Team, are_ascending, are_teams_of, games_of }
 import ./totals { meetings_add_up, meetings_of, total }
@@ -14,7 +14,7 @@ pub data Tier { teams: List<Frozen<Team>>, reason: Reason? }
 
 // The comparison that put a team above the next one.
 pub data Reason {
-  // The line of the rules that asked for it.
+  // The line of the rules that asked for it. Between two groups, it's the upper one's.
   line: Int,
   measure: Measure,
   // The teams whose matches with each other were counted, or none if the whole season was.
@@ -164,7 +164,7 @@ fn split(rules: Rules, tie: Tie, stage: ProofOnly<Stage>) -> List<Tier> {
     return [tie.tier]
   }
 
-  Comparison { line, measure, .. } = comparison
+  measure = comparison.measure
   among = if comparison.is_head_to_head { some(tie.rivals.keys()) } else { none }
   scores = tie.tier.teams.map(team => Score {
     team,
@@ -191,6 +191,7 @@ fn split(rules: Rules, tie: Tie, stage: ProofOnly<Stage>) -> List<Tier> {
 
     // The last part stands above whatever the whole tie stood above, for the same reason.
     next = levels.get(at + 1) else return Tier { teams: level.teams, reason: tie.tier.reason }
+    line = if measure is :group { rules.groups[level.value - 1].line } else { comparison.line }
     Tier {
       teams: level.teams,
       reason: Reason { line, measure, among, value: level.value, next_value: next.value },
@@ -282,6 +283,7 @@ fn applies(comparison: Comparison, teams: [Frozen<Team>]) -> Bool {
     }
   }
 
+  if comparison.measure.needs_split() and teams[0].start is none { return false }
   if comparison.measure is :lots and teams.any(team => team.lot is none) { return false }
   if comparison.conditions.max_teams is some(most) and teams.size > most { return false }
   least = comparison.conditions.min_meetings else return true

@@ -4,7 +4,7 @@ import ./measure { Measure, PointsSystem }
 
 pub type Rules {
   pub readonly points: PointsSystem,
-  // Tied teams go through these in order.
+  // Tied teams go through these in order. If there are groups, the first compares those.
   pub readonly comparisons: List<Comparison>,
   // These go out in order, from the top of the table and from its bottom.
   pub readonly qualification: List<Allocation>,
@@ -14,6 +14,7 @@ pub type Rules {
 }
   claim are_well_formed(@comparisons)
   claim are_consecutive(@groups)
+  claim @groups.is_empty() or @comparisons.first() == by_group
 
 // One measure from one line of the rules.
 pub data Comparison {
@@ -66,6 +67,9 @@ type Draft {
 // What's wrong with the line that's being read.
 type Mistake { message: Text }
 
+// This has no line of its own, and comes before those that do.
+pub const by_group = Comparison { line: 0, measure: :group, line_start: 0 }
+
 // Some editors put this at the start of a file.
 const byte_order_mark = "\u{feff}"
 
@@ -102,11 +106,20 @@ export fn compile(source: Str) -> Rules fails RulesError {
 
   Rules {
     points,
-    comparisons: draft.comparisons,
+    comparisons: if draft.groups.is_empty() {
+      draft.comparisons
+    } else {
+      within_groups(draft.comparisons)
+    },
     qualification: draft.qualification,
     relegation: draft.relegation,
     groups: draft.groups,
   }
+}
+
+// Once the groups have been compared, the ranking lines order each group by itself.
+fn within_groups(comparisons: [Comparison]) -> List<Comparison> {
+  [by_group] + comparisons.map(each => Comparison { ..each, line_start: each.line_start + 1 })
 }
 
 // An editor may show what follows one of these as a rule, when it's part of a comment or a name.
@@ -261,8 +274,9 @@ fn parse_measures(text: Str) -> List<Measure> { text.split(',').map(name => pars
 
 fn parse_measure(text: Str) -> Measure {
   title = text.words().list().join(" ")
-  Measure.all.first_where(measure => measure.title == title) else {
-    known = Measure.all.map(measure => measure.title).join(", ")
+  choices = Measure.all.filter(measure => measure is not :group)
+  choices.first_where(measure => measure.title == title) else {
+    known = choices.map(measure => measure.title).join(", ")
     fail Mistake { message: "\"{title}\" isn't a measure (choose from {known})" }
   }
 }

@@ -137,6 +137,11 @@ test "a group that makes no sense is refused" {
   expect mistake_in("group of 2: Upper; {option}") == "\"{option}\" isn't an option of a group"
 }
 
+test "no line can rank by group" {
+  expect mistake_in("overall: group").starts_with("\"group\" isn't a measure")
+  expect not mistake_in("overall: corners").contains("group")
+}
+
 test "groups need names of their own" {
   expect compile("group of 2: Top Six\ngroup of 2: Rest\ngroup of 2: Top  Six") fails RulesError {
     line: 3,

@@ -11,10 +11,18 @@ pub data Season {
   cup_winners: List<CupWinner> = [],
   // Clubs from outside this league that `cup_winners` or `bans` name.
   outsiders: List<Text> = [],
+  // Once this is true, results, penalties and lots may be marked with `is_after_split`.
+  has_split: Bool = false,
 }
 
 // The final score of a match, or the score so far of one that's being played.
-pub data MatchResult { home: Text, away: Text, home_goals: Int, away_goals: Int }
+pub data MatchResult {
+  home: Text,
+  away: Text,
+  home_goals: Int,
+  away_goals: Int,
+  is_after_split: Bool = false,
+}
 
 // A team's penalties add up.
 pub data Penalty {
@@ -23,10 +31,11 @@ pub data Penalty {
   points: Int = 0,
   // These are for cards, and count only where the rules rank by them.
   fair_play_points: Int = 0,
+  is_after_split: Bool = false,
 }
 
 // Where a team came in a drawing of lots, or in a play-off. A lower number is better.
-pub data Lot { team: Text, number: Int }
+pub data Lot { team: Text, number: Int, is_after_split: Bool = false }
 
 // The team can't qualify for this competition. It keeps its position in the table.
 pub data Ban { team: Text, competition: Text }
@@ -43,16 +52,57 @@ pub data Team {
   deducted: Int = 0,
   fair_play_points: Int = 0,
   lot: Int? = none,
+  // This is none until the season splits.
+  start: Start? = none,
 }
+
+// How a team came out of the split. Groups count from 1.
+pub data Start { group: Int }
 
 // A match, as one of its two teams saw it.
 pub data Game { opponent: Text, scored: Int, conceded: Int, is_away: Bool }
 
 // All that one table is ranked on. Only claims use this.
-pub spec data Stage { teams: [Text], results: [MatchResult], penalties: [Penalty], lots: [Lot] }
+pub spec data Stage {
+  teams: [Text],
+  results: [MatchResult],
+  penalties: [Penalty],
+  lots: [Lot],
+  has_split: Bool = false,
+  outcomes: [Outcome] = [],
+}
 
+// What a team's Start has to be.
+pub spec data Outcome { team: Text, group: Int = 0 }
+
+// Until the split, every number in this is 0.
+pub spec fn Stage.outcome(self, name: Text) -> Outcome {
+  opaque
+
+  claim if not @has_split { result == Outcome { team: name } }
+
+  if not @has_split { return Outcome { team: name } }
+  @outcomes.first_where(outcome => outcome.team == name) else Outcome { team: name }
+}
+
+// This takes no notice of the split, or of any marks.
 pub spec fn Season.as_stage(self) -> Stage {
   Stage { teams: @teams, results: @results, penalties: @penalties, lots: @lots }
+}
+
+// Returns what the table at the split counts.
+pub fn Season.at_split(self) -> Season {
+  Season {
+    teams: @teams,
+    results: @results.filter(played => not played.is_after_split),
+    penalties: @penalties.filter(penalty => not penalty.is_after_split),
+    lots: @lots.filter(lot => not lot.is_after_split),
+  }
+}
+
+// Returns what counts within the groups: the whole season, but just the lots drawn since the split.
+pub fn Season.within_groups(self) -> Season {
+  Season { ..self, lots: @lots.filter(lot => lot.is_after_split) }
 }
 
 // Returns the teams in order of name, so that nothing later can depend on the caller's order.
@@ -118,7 +168,7 @@ fn sorted_by_name(teams: Map<Text, Team>) -> List<Team> {
 }
 
 fn add_result(edit teams: Map<Text, Team>, played: MatchResult) {
-  MatchResult { home, away, home_goals, away_goals } = played
+  MatchResult { home, away, home_goals, away_goals, .. } = played
   if home == away { fail SeasonError { message: "a team can't play itself" } }
   check_amount(home_goals, "goals")
   check_amount(away_goals, "goals")
@@ -200,8 +250,13 @@ pub spec fn are_teams_of(teams: [Team], stage: Stage) -> Bool {
 
 // True if the team holds exactly what the stage says about it.
 pub spec fn Team.is_from(self, stage: Stage) -> Bool {
-  @holds(stage.results, stage.penalties, stage.lots)
+  @holds(stage.results, stage.penalties, stage.lots) and match @start {
+    some(start) => stage.has_split and start.is_from(stage.outcome(@name))
+    none => not stage.has_split
+  }
 }
+
+pub spec fn Start.is_from(self, outcome: Outcome) -> Bool { @group == outcome.group }
 
 spec fn Team.holds(self, results: [MatchResult], penalties: [Penalty], lots: [Lot]) -> Bool {
   @games == games_of(results, @name)
@@ -218,12 +273,13 @@ spec fn are_gathered(
   penalties: [Penalty],
   lots: [Lot],
 ) -> Bool {
-  (every name: Text { teams.has(name) == names.has(name) })
-    and every name, team in teams { team.name == name and team.holds(results, penalties, lots) }
+  (every name: Text { teams.has(name) == names.has(name) }) and every name, team in teams {
+    team.name == name and team.start is none and team.holds(results, penalties, lots)
+  }
 }
 
 pub spec fn games_of(results: [MatchResult], name: Text) -> List<Game> {
-  MatchResult { home, away, home_goals, away_goals } = results.last() else return []
+  MatchResult { home, away, home_goals, away_goals, .. } = results.last() else return []
   earlier = games_of(results[..results.size - 1], name)
   if home == name {
     earlier + [Game { opponent: away, scored: home_goals, conceded: away_goals, is_away: false }]

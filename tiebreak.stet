@@ -13,7 +13,8 @@ import ./proofs/harm { places_do_no_harm }
 import ./proofs/order { table_is_in_order }
 import ./ranking { Reason, Tier, appearances, is_ranking }
 import ./rules { Rules }
-import ./season { Ban, Season, SeasonError, Stage, Team }
+import ./season { Ban, Season, SeasonError, Stage, Team, are_teams_of }
+import ./splits { current_stage }
 import ./totals { results_add_up }
 
 // One team's line in the table.
@@ -47,7 +48,7 @@ pub data Record {
 
 // Returns the table as the season stands, best team first. Tied teams are listed by name.
 export fn standings(rules: Rules, season: Season) -> List<Row> fails SeasonError {
-  spec stage = season.as_stage()
+  spec stage = current_stage(rules, season)
 
   // A season is refused just if something in it makes no sense.
   claim succeeds == (season.makes_sense() and are_entries_known(rules, season))
@@ -85,11 +86,11 @@ export fn standings(rules: Rules, season: Season) -> List<Row> fails SeasonError
   }
 
   groups.check(rules, season)
-  tiers = ranking.rank(rules, season.gather_teams(), proof_only(stage))
+  teams = if season.has_split { groups.divide(rules, season) } else { season.gather_teams() }
   eligibility.check(rules, season)
-  var rows = rows_of(tiers, rules, proof_only(stage))
+  var rows = rank_rows(rules, teams, proof_only(stage))
   for at in 1..rows.size {
-    rows[at - 1].explanation = explain(rows[at - 1], rows[at].team)
+    rows[at - 1].explanation = explain(rows[at - 1], rows[at].team, rules)
   }
 
   shown_groups = rows.map(row => groups.shown_for(row, rows, rules))
@@ -117,6 +118,15 @@ export fn standings(rules: Rules, season: Season) -> List<Row> fails SeasonError
   proof shows_true_places(rows, entrants, upside_down, rules, season)
   proof places_do_no_harm(rows, entrants, upside_down, rules, season)
   rows
+}
+
+// Returns the rows in order, with no sentences, groups or places yet.
+pub fn rank_rows(rules: Rules, teams: [Team], stage: ProofOnly<Stage>) -> List<Row> {
+  proved require are_teams_of(teams, stage)
+
+  claim is_true_table(result, rules, stage)
+
+  rows_of(ranking.rank(rules, teams, proof_only(stage)), rules, proof_only(stage))
 }
 
 fn rows_of(tiers: [Tier], rules: Rules, stage: ProofOnly<Stage>) -> List<Row> {
@@ -188,8 +198,14 @@ fn record_of(team: Team, points: PointsSystem) -> Record {
   }
 }
 
-fn explain(row: Row, next_team: Str) -> Text {
+fn explain(row: Row, next_team: Str, rules: Rules) -> Text {
   reason = row.reason else return "{row.team} is tied with {next_team}: no rule separates them."
+  if reason.measure is :group {
+    upper = "{row.team} is in {rules.groups[reason.value - 1].name}"
+    lower = "{next_team} is in {rules.groups[reason.next_value - 1].name}"
+    return "{row.team} is above {next_team} after the split: {upper}, and {lower}."
+  }
+
   title = reason.measure.title
   comparison = match reason.among {
     some([_, _]) => "head-to-head {title}"

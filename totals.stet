@@ -17,6 +17,7 @@ pub spec fn total(
     :points => from_matches - deducted_from(stage.penalties, name)
     :fair_play => fair_play_points_of(stage.penalties, name)
     :lots => lot_of(stage.lots, name)
+    :group => stage.outcome(name).group
     else => from_matches
   }
 }

@@ -264,7 +264,7 @@ proof fn levels_are_separated(
 
   require are_in_order([high, low], made.measure.is_more_better)
   require upper.reason is some(reason)
-    and reason.line == made.line
+    and reason.line == cited_line(made, high.value, rules)
     and reason.measure == made.measure
     and identical(reason.among, among)
     and reason.value == high.value

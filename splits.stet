@@ -1,0 +1,40 @@
+// Defines what a split does to a season, from the order that procedure.stet gives. Only claims use
+// this.
+
+import ./procedure { is_above }
+import ./rules { Rules }
+import ./season { Outcome, Season, Stage }
+
+// Returns what the season's table is ranked on.
+pub spec fn current_stage(rules: Rules, season: Season) -> Stage {
+  if not season.has_split { return season.as_stage() }
+  Stage {
+    teams: season.teams,
+    results: season.results,
+    penalties: season.penalties,
+    lots: season.lots.filter(lot => lot.is_after_split),
+    has_split: true,
+    outcomes: season.teams.sorted().map(name => outcome_of(rules, first_stage(season), name)),
+  }
+}
+
+// Returns what the table at the split is ranked on.
+pub spec fn first_stage(season: Season) -> Stage {
+  Stage {
+    teams: season.teams,
+    results: season.results.filter(played => not played.is_after_split),
+    penalties: season.penalties.filter(penalty => not penalty.is_after_split),
+    lots: season.lots.filter(lot => not lot.is_after_split),
+  }
+}
+
+// Returns how the team comes out of a split at the end of `stage`.
+pub spec fn outcome_of(rules: Rules, stage: Stage, name: Text) -> Outcome {
+  position = position_of(rules, stage, name)
+  at = rules.groups.find_where(group => position <= group.last) else return Outcome { team: name }
+  Outcome { team: name, group: at + 1 }
+}
+
+pub spec fn position_of(rules: Rules, stage: Stage, name: Text) -> Int {
+  1 + stage.teams.count(other => is_above(rules, stage, other, name))
+}
