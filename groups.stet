@@ -71,7 +71,14 @@ fn crosses_a_boundary(row: Row, rows: [Row], rules: Rules) -> Bool {
 fn start_for(row: Row, rules: Rules) -> Start {
   at = rules.groups.find_where(group => row.position <= group.last)
     else panic("the groups hold every position")
-  Start { group: at + 1 }
+  points = row.record.points
+  carried = match rules.groups[at].halving {
+    some(:rounded_up) => points.ceil_div(2)
+    some(:rounded_down) => points.floor_div(2)
+    none => points
+  }
+
+  Start { group: at + 1, lost_to_halving: points - carried }
 }
 
 // Returns the groups that the row's position is in. A tie across a boundary has more than one.

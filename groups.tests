@@ -156,3 +156,38 @@ test "a season can't split under rules with no groups" {
   expect refusal_of(split_season(first_half), "points: win 3, draw 1, loss 0\noverall: points")
     == "the season has split, but the rules have no groups"
 }
+
+// Returns each team's points, and what halving took.
+fn points_of(rows: [Row]) -> Text {
+  rows.map(row => "{row.team} {row.record.points} ({row.record.lost_to_halving})").join(", ")
+}
+
+test "a halved group's teams carry half of their points" {
+  season = split_season(first_half)
+  expect points_of(table_of(season)) == "A 4 (3), B 3 (3), C 2 (1), D 1 (0)"
+  expect points_of(table_of(season, six_lines.replace("Lower; points halved, rounded up", "Lower")))
+    == "A 4 (3), B 3 (3), C 3 (0), D 1 (0)"
+}
+
+test "a later result counts in full, and lifts nobody above an earlier group" {
+  rows = table_of(split_season(first_half, "C 1-0 D"))
+  expect points_of(rows) == "A 4 (3), B 3 (3), C 5 (1), D 1 (0)"
+  expect rows.map(row => row.position) == [1, 2, 3, 4]
+}
+
+test "up means toward the higher number, also below zero" {
+  var season = split_season(first_half)
+  season.penalties = [Penalty { team: "D", points: 4 }]
+  expect points_of(table_of(season)[3..]) == "D -1 (-2)"
+
+  down = six_lines.replace("Lower; points halved, rounded up", "Lower; points halved, rounded down")
+  expect points_of(table_of(season, down)[3..]) == "D -2 (-1)"
+}
+
+test "a deduction from before the split is halved with the points" {
+  var season = split_season(first_half)
+  season.penalties = [Penalty { team: "A", points: 1 }]
+  rows = table_of(season)
+  expect points_of(rows[..2]) == "A 3 (3), B 3 (3)"
+  expect rows[0].explanation == "A is above B on goal difference: 3 to 1."
+}

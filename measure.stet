@@ -28,7 +28,7 @@ pub fn Measure.needs_split(self) -> Bool { self is :group }
 // What a match is worth.
 pub data PointsSystem { win: u16, draw: u16, loss: u16 }
 
-// Returns the team's total for the whole season, with its penalties.
+// Returns the team's total for the whole season, with its penalties and any halving.
 pub fn Measure.overall(self, team: Team, points: PointsSystem) -> Int {
   claim every stage: Stage {
     if team.is_from(stage) { result == total(stage, points, team.name, self, none) }
@@ -38,7 +38,7 @@ pub fn Measure.overall(self, team: Team, points: PointsSystem) -> Int {
 
   earned = team.games.sum(game => @earned_in(game, points))
   match self {
-    :points => earned - team.deducted
+    :points => earned - team.deducted - team.lost_to_halving()
     :fair_play => team.fair_play_points
     :lots => team.lot else panic("lots are only compared among teams that all have one")
     :group => start_of(team).group
@@ -50,7 +50,8 @@ fn start_of(team: Team) -> Start {
   team.start else panic("this measure is only compared after the split")
 }
 
-// Returns the team's total from just its matches against `rivals`. Penalties don't count there.
+// Returns the team's total from just its matches against `rivals`. Penalties and halving don't
+// count there.
 pub fn Measure.head_to_head(self, team: Team, points: PointsSystem, rivals: Set<Text>) -> Int {
   claim every stage: Stage {
     if team.is_from(stage) {

@@ -148,6 +148,7 @@ pub spec fn is_true_record(record: Record, name: Text, points: PointsSystem, sta
     and record.lost == losses_of(stage.results, name)
     and record.played == record.won + record.drawn + record.lost
     and record.deducted == deducted_from(stage.penalties, name)
+    and record.lost_to_halving == stage.outcome(name).lost_to_halving
 }
 
 // True if `row`, which has `at` rows before it, is rightly below `above` or tied with it.

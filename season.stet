@@ -57,10 +57,12 @@ pub data Team {
 }
 
 // How a team came out of the split. Groups count from 1.
-pub data Start { group: Int }
+pub data Start { group: Int, lost_to_halving: Int }
 
 // A match, as one of its two teams saw it.
 pub data Game { opponent: Text, scored: Int, conceded: Int, is_away: Bool }
+
+pub fn Team.lost_to_halving(self) -> Int { @start?.lost_to_halving else 0 }
 
 // All that one table is ranked on. Only claims use this.
 pub spec data Stage {
@@ -73,7 +75,7 @@ pub spec data Stage {
 }
 
 // What a team's Start has to be.
-pub spec data Outcome { team: Text, group: Int = 0 }
+pub spec data Outcome { team: Text, group: Int = 0, lost_to_halving: Int = 0 }
 
 // Until the split, every number in this is 0.
 pub spec fn Stage.outcome(self, name: Text) -> Outcome {
@@ -256,7 +258,9 @@ pub spec fn Team.is_from(self, stage: Stage) -> Bool {
   }
 }
 
-pub spec fn Start.is_from(self, outcome: Outcome) -> Bool { @group == outcome.group }
+pub spec fn Start.is_from(self, outcome: Outcome) -> Bool {
+  @group == outcome.group and @lost_to_halving == outcome.lost_to_halving
+}
 
 spec fn Team.holds(self, results: [MatchResult], penalties: [Penalty], lots: [Lot]) -> Bool {
   @games == games_of(results, @name)

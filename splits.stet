@@ -2,8 +2,9 @@
 // this.
 
 import ./procedure { is_above }
-import ./rules { Rules }
+import ./rules { Halving, Rules }
 import ./season { Outcome, Season, Stage }
+import ./totals { total }
 
 // Returns what the season's table is ranked on.
 pub spec fn current_stage(rules: Rules, season: Season) -> Stage {
@@ -32,7 +33,21 @@ pub spec fn first_stage(season: Season) -> Stage {
 pub spec fn outcome_of(rules: Rules, stage: Stage, name: Text) -> Outcome {
   position = position_of(rules, stage, name)
   at = rules.groups.find_where(group => position <= group.last) else return Outcome { team: name }
-  Outcome { team: name, group: at + 1 }
+  points = total(stage, rules.points, name, :points, none)
+  Outcome {
+    team: name,
+    group: at + 1,
+    lost_to_halving: points - carried(points, rules.groups[at].halving),
+  }
+}
+
+spec fn carried(points: Int, halving: Halving?) -> Int {
+  odd = if points % 2 == 0 { 0 } else { 1 }
+  match halving {
+    some(:rounded_up) => (points + odd) / 2
+    some(:rounded_down) => (points - odd) / 2
+    none => points
+  }
 }
 
 pub spec fn position_of(rules: Rules, stage: Stage, name: Text) -> Int {

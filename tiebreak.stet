@@ -34,7 +34,8 @@ pub data Row {
   relegation: List<Place> = [],
 }
 
-// A team's whole season. `points` is what's left once `deducted` has been taken off.
+// A team's whole season. `points` is what's left once `deducted` and `lost_to_halving` have been
+// taken off.
 pub data Record {
   played: Int,
   won: Int,
@@ -43,6 +44,8 @@ pub data Record {
   goals_scored: Int,
   goals_conceded: Int,
   deducted: Int,
+  // This is negative if halving raised a total that was below zero.
+  lost_to_halving: Int = 0,
   points: Int,
 }
 
@@ -194,6 +197,7 @@ fn record_of(team: Team, points: PointsSystem) -> Record {
     goals_scored: Measure.goals_scored.overall(team, points),
     goals_conceded: Measure.goals_conceded.overall(team, points),
     deducted: team.deducted,
+    lost_to_halving: team.lost_to_halving(),
     points: Measure.points.overall(team, points),
   }
 }

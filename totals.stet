@@ -3,7 +3,8 @@
 import ./measure { Measure, PointsSystem }
 import ./season { Game, MatchResult, Stage, deducted_from, fair_play_points_of, games_of, lot_of }
 
-// With `among`, a match counts only if the opponent is one of those teams, and no penalty counts.
+// With `among`, a match counts only if the opponent is one of those teams, and no penalty or
+// halving counts.
 pub spec fn total(
   stage: Stage,
   points: PointsSystem,
@@ -14,7 +15,8 @@ pub spec fn total(
   from_matches = earned(stage.results, points, name, measure, among)
   if among is not none { return from_matches }
   match measure {
-    :points => from_matches - deducted_from(stage.penalties, name)
+    :points =>
+      from_matches - deducted_from(stage.penalties, name) - stage.outcome(name).lost_to_halving
     :fair_play => fair_play_points_of(stage.penalties, name)
     :lots => lot_of(stage.lots, name)
     :group => stage.outcome(name).group
