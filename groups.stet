@@ -71,14 +71,15 @@ fn crosses_a_boundary(row: Row, rows: [Row], rules: Rules) -> Bool {
 fn start_for(row: Row, rules: Rules) -> Start {
   at = rules.groups.find_where(group => row.position <= group.last)
     else panic("the groups hold every position")
+  start = Start { group: at + 1, position: row.position }
   points = row.record.points
   carried = match rules.groups[at].halving {
     some(:rounded_up) => points.ceil_div(2)
     some(:rounded_down) => points.floor_div(2)
-    none => points
+    none => return start
   }
 
-  Start { group: at + 1, lost_to_halving: points - carried }
+  Start { ..start, halved_points: points, lost_to_halving: points - carried }
 }
 
 // Returns the groups that the row's position is in. A tie across a boundary has more than one.

@@ -1,12 +1,12 @@
 import ./helpers { season_of }
 import ./ranking { Reason }
-import ./rules { compile }
+import ./rules { RulesError, compile }
 import ./season { Ban, Lot, MatchResult, Penalty }
 import ./tiebreak { standings }
 
 const six_lines = """
   points: win 3, draw 1, loss 0
-  overall: points, goal difference, lots
+  overall: points, unrounded points, goal difference, lots
   group of 2: Upper; points halved, rounded up
   group of 2: Lower; points halved, rounded up
   top 1: Europe
@@ -190,4 +190,54 @@ test "a deduction from before the split is halved with the points" {
   rows = table_of(season)
   expect points_of(rows[..2]) == "A 3 (3), B 3 (3)"
   expect rows[0].explanation == "A is above B on goal difference: 3 to 1."
+}
+
+test "a team whose half was rounded up is below one that has the points in full" {
+  var season = split_season(first_half)
+  season.penalties = [Penalty { team: "A", points: 1, is_after_split: true }]
+  rows = table_of(season)
+  expect points_of(rows[..2]) == "B 3 (3), A 3 (3)"
+  expect rows[0].reason == Reason { line: 2, measure: :unrounded_points, value: 6, next_value: 5 }
+  expect rows[0].explanation == "B is above A on unrounded points: 3 to 2.5."
+}
+
+test "half points below zero keep their sign" {
+  (deducted, values) = each((3, "0 to -0.5"), (4, "-1 to -1.5"))
+  var season = split_season(first_half)
+  season.penalties = [
+    Penalty { team: "A", points: deducted + 1, is_after_split: true },
+    Penalty { team: "B", points: deducted, is_after_split: true },
+  ]
+  expect table_of(season)[0].explanation == "B is above A on unrounded points: {values}."
+}
+
+test "head-to-head points are never halved, and the position at the split can settle a tie" {
+  season = split_season(first_half, "B 0-0 A")
+  source = six_lines
+    .replace("rounded up", "rounded down")
+    .replace(
+      "overall: points, unrounded points, goal difference, lots",
+      "overall: points\nhead-to-head: points\noverall: position at the split",
+    )
+  rows = table_of(season, source)
+  expect points_of(rows[..2]) == "A 4 (4), B 4 (3)"
+  expect rows[0].explanation == "A is above B on head-to-head points: 4 to 1."
+  expect table_of(season, source.replace("head-to-head: points\n", ""))[0].explanation
+    == "A is above B on position at the split: 1 to 2."
+}
+
+test "the split's measures are skipped until the split, and in the table at the split" {
+  source = six_lines.replace(
+    "points, unrounded points, goal difference, lots",
+    "unrounded points, position at the split",
+  )
+  expect table_of(season_of("ABCD", first_half), source).all(row => row.position == 1)
+  expect refusal_of(split_season(first_half), source).ends_with(": A, B, C, D")
+}
+
+test "the six lines are refused with one group, an empty one, or a split's measure head-to-head" {
+  lower = "group of 2: Lower; points halved, rounded up"
+  expect compile(six_lines.replace("{lower}\n", "")) fails RulesError { line: 3, .. }
+  expect compile(six_lines.replace(lower, "group of 0: Lower")) fails RulesError { line: 4, .. }
+  expect compile("{six_lines}\nhead-to-head: unrounded points") fails RulesError { line: 7, .. }
 }

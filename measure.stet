@@ -4,26 +4,29 @@ import ./season { Game, Stage, Start, Team }
 import ./totals { games_add_up, total, worth }
 
 // `title` is the measure's name in the rules and in explanations.
-pub table Measure | title: Str         | is_more_better: Bool | is_from_matches: Bool {
-  points          | "points"           | true                 | true
-  goal_difference | "goal difference"  | true                 | true
-  goals_scored    | "goals scored"     | true                 | true
-  goals_conceded  | "goals conceded"   | false                | true
-  wins            | "wins"             | true                 | true
-  away_wins       | "away wins"        | true                 | true
-  away_goals      | "away goals"       | true                 | true
-  fair_play       | "fair play points" | false                | false
-  lots            | "lots"             | false                | false
-  group           | "group"            | false                | false
+pub table Measure  | title: Str              | is_more_better: Bool | is_from_matches: Bool {
+  points           | "points"                | true                 | true
+  goal_difference  | "goal difference"       | true                 | true
+  goals_scored     | "goals scored"          | true                 | true
+  goals_conceded   | "goals conceded"        | false                | true
+  wins             | "wins"                  | true                 | true
+  away_wins        | "away wins"             | true                 | true
+  away_goals       | "away goals"            | true                 | true
+  fair_play        | "fair play points"      | false                | false
+  lots             | "lots"                  | false                | false
+  unrounded_points | "unrounded points"      | true                 | false
+  split_position   | "position at the split" | false                | false
+  group            | "group"                 | false                | false
 }
 
 // The ranking and its claims both read this column, so they'd agree on a slip in it.
 claim every measure: Measure {
-  measure.is_more_better == (measure is not :goals_conceded | :fair_play | :lots | :group)
+  measure.is_more_better
+    == (measure is not :goals_conceded | :fair_play | :lots | :split_position | :group)
 }
 
 // These measures are skipped until the split.
-pub fn Measure.needs_split(self) -> Bool { self is :group }
+pub fn Measure.needs_split(self) -> Bool { self is :unrounded_points | :split_position | :group }
 
 // What a match is worth.
 pub data PointsSystem { win: u16, draw: u16, loss: u16 }
@@ -41,6 +44,9 @@ pub fn Measure.overall(self, team: Team, points: PointsSystem) -> Int {
     :points => earned - team.deducted - team.lost_to_halving()
     :fair_play => team.fair_play_points
     :lots => team.lot else panic("lots are only compared among teams that all have one")
+    // This counts half points, of which an exact halving takes one for each point that it halves.
+    :unrounded_points => 2 * (earned - team.deducted) - start_of(team).halved_points
+    :split_position => start_of(team).position
     :group => start_of(team).group
     else => earned
   }
@@ -69,15 +75,19 @@ fn Measure.earned_in(self, game: Game, points: PointsSystem) -> Int {
 
   is_win = game.scored > game.conceded
   match self {
-    :points if is_win => points.win
-    :points => if game.scored == game.conceded { points.draw } else { points.loss }
+    :points | :unrounded_points if is_win => points.win
+    :points | :unrounded_points => if game.scored == game.conceded {
+      points.draw
+    } else {
+      points.loss
+    }
     :goal_difference => game.scored - game.conceded
     :goals_scored => game.scored
     :goals_conceded => game.conceded
     :wins => if is_win { 1 } else { 0 }
     :away_wins => if is_win and game.is_away { 1 } else { 0 }
     :away_goals => if game.is_away { game.scored } else { 0 }
-    :fair_play | :lots | :group => 0
+    :fair_play | :lots | :split_position | :group => 0
   }
 }
 

@@ -8,7 +8,7 @@ fn sample_team() -> Team {
   var season = season_of("ABC", "A 4-1 B, B 0-2 A, A 1-0 C, C 3-3 A, C 2-1 A, B 9-0 C")
   season.penalties = [Penalty { team: "A", points: 7, fair_play_points: 12 }]
   season.lots = [Lot { team: "A", number: 2 }]
-  Team { ..season.gather_teams()[0], start: Start { group: 8, lost_to_halving: 0 } }
+  Team { ..season.gather_teams()[0], start: Start { group: 8, position: 9 } }
 }
 
 test "each measure totals the whole season" {
@@ -23,12 +23,16 @@ test "each measure totals the whole season" {
     "away goals 6",
     "fair play points 12",
     "lots 2",
+    "unrounded points 608",
+    "position at the split 9",
     "group 8",
   ]
 }
 
 test "halving takes points from the whole season, and none from a head-to-head total" {
-  team = Team { ..sample_team(), start: Start { group: 1, lost_to_halving: 50 } }
+  start = Start { group: 1, position: 1, halved_points: 101, lost_to_halving: 50 }
+  team = Team { ..sample_team(), start }
+  expect Measure.unrounded_points.overall(team, points) == 507
   expect Measure.points.overall(team, points) == 254
   expect Measure.points.head_to_head(team, points, Set.of(season_of("AC").teams)) == 111
 }

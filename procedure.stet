@@ -99,5 +99,5 @@ pub spec fn is_skipped(comparison: Comparison, tied: [Text], stage: Stage) -> Bo
 }
 
 pub spec fn waits_for_split(comparison: Comparison, stage: Stage) -> Bool {
-  comparison.measure is :group and not stage.has_split
+  comparison.measure is :unrounded_points | :split_position | :group and not stage.has_split
 }

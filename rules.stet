@@ -104,6 +104,14 @@ export fn compile(source: Str) -> Rules fails RulesError {
     fail RulesError { line: lone.line, message: "a season can't split into just one group" }
   }
 
+  if draft.groups.is_empty()
+      and draft.comparisons.first_where(each => each.measure.needs_split()) is some(idle) {
+    fail RulesError {
+      line: idle.line,
+      message: "\"{idle.measure.title}\" is for rules with groups",
+    }
+  }
+
   Rules {
     points,
     comparisons: if draft.groups.is_empty() {

@@ -142,6 +142,15 @@ test "no line can rank by group" {
   expect not mistake_in("overall: corners").contains("group")
 }
 
+test "the split's measures are for overall lines, in rules with groups" {
+  title = each("unrounded points", "position at the split")
+  groups = "group of 2: Upper\ngroup of 2: Lower"
+  expect mistake_in("overall: points, {title}\n{groups}") == "nothing"
+  expect mistake_in("overall: points, {title}") == "\"{title}\" is for rules with groups"
+  expect mistake_in("head-to-head: {title}\n{groups}")
+    == "\"{title}\" can't be compared head-to-head"
+}
+
 test "groups need names of their own" {
   expect compile("group of 2: Top Six\ngroup of 2: Rest\ngroup of 2: Top  Six") fails RulesError {
     line: 3,

@@ -56,8 +56,15 @@ pub data Team {
   start: Start? = none,
 }
 
-// How a team came out of the split. Groups count from 1.
-pub data Start { group: Int, lost_to_halving: Int }
+// How a team came out of the split.
+pub data Start {
+  // Both count from 1.
+  group: Int,
+  position: Int,
+  // The points that were halved, and what that took. Both are 0 in a group that isn't halved.
+  halved_points: Int = 0,
+  lost_to_halving: Int = 0,
+}
 
 // A match, as one of its two teams saw it.
 pub data Game { opponent: Text, scored: Int, conceded: Int, is_away: Bool }
@@ -75,7 +82,13 @@ pub spec data Stage {
 }
 
 // What a team's Start has to be.
-pub spec data Outcome { team: Text, group: Int = 0, lost_to_halving: Int = 0 }
+pub spec data Outcome {
+  team: Text,
+  group: Int = 0,
+  position: Int = 0,
+  halved_points: Int = 0,
+  lost_to_halving: Int = 0,
+}
 
 // Until the split, every number in this is 0.
 pub spec fn Stage.outcome(self, name: Text) -> Outcome {
@@ -259,7 +272,10 @@ pub spec fn Team.is_from(self, stage: Stage) -> Bool {
 }
 
 pub spec fn Start.is_from(self, outcome: Outcome) -> Bool {
-  @group == outcome.group and @lost_to_halving == outcome.lost_to_halving
+  @group == outcome.group
+    and @position == outcome.position
+    and @halved_points == outcome.halved_points
+    and @lost_to_halving == outcome.lost_to_halving
 }
 
 spec fn Team.holds(self, results: [MatchResult], penalties: [Penalty], lots: [Lot]) -> Bool {

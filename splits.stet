@@ -34,10 +34,13 @@ pub spec fn outcome_of(rules: Rules, stage: Stage, name: Text) -> Outcome {
   position = position_of(rules, stage, name)
   at = rules.groups.find_where(group => position <= group.last) else return Outcome { team: name }
   points = total(stage, rules.points, name, :points, none)
+  halving = rules.groups[at].halving
   Outcome {
     team: name,
     group: at + 1,
-    lost_to_halving: points - carried(points, rules.groups[at].halving),
+    position,
+    halved_points: if halving is none { 0 } else { points },
+    lost_to_halving: points - carried(points, halving),
   }
 }
 

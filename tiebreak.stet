@@ -217,7 +217,14 @@ fn explain(row: Row, next_team: Str, rules: Rules) -> Text {
     none => title
   }
 
-  "{row.team} is above {next_team} on {comparison}: {reason.value} to {reason.next_value}."
+  values = [reason.value, reason.next_value].map(value => words_for(value, reason.measure))
+  "{row.team} is above {next_team} on {comparison}: {values.join(" to ")}."
+}
+
+// Unrounded points are counted in halves, and told as points.
+fn words_for(value: Int, measure: Measure) -> Text {
+  if measure is not :unrounded_points { return "{value}" }
+  "{if value < 0 { "-" } else { "" }}{value.abs() / 2}{if value % 2 == 0 { "" } else { ".5" }}"
 }
 
 spec fn ends_with(rows: [Row], tier: Tier) -> Bool {

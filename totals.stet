@@ -19,6 +19,9 @@ pub spec fn total(
       from_matches - deducted_from(stage.penalties, name) - stage.outcome(name).lost_to_halving
     :fair_play => fair_play_points_of(stage.penalties, name)
     :lots => lot_of(stage.lots, name)
+    :unrounded_points =>
+      2 * (from_matches - deducted_from(stage.penalties, name)) - stage.outcome(name).halved_points
+    :split_position => stage.outcome(name).position
     :group => stage.outcome(name).group
     else => from_matches
   }
@@ -56,9 +59,9 @@ pub spec fn worth(
 ) -> Int {
   margin = scored - conceded
   match measure {
-    :points if margin < 0 => points.loss
-    :points if margin == 0 => points.draw
-    :points => points.win
+    :points | :unrounded_points if margin < 0 => points.loss
+    :points | :unrounded_points if margin == 0 => points.draw
+    :points | :unrounded_points => points.win
     :goal_difference => margin
     :goals_scored => scored
     :goals_conceded => conceded
