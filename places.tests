@@ -1,6 +1,6 @@
 import random
 import ./helpers { season_of }
-import ./place_model { add_cups_and_bans, model_places, random_offers, settlements }
+import ./place_model { Offers, add_cups_and_bans, model_places, random_offers, settlements }
 import ./rules { compile }
 import ./season { Ban, CupWinner, Penalty, Season, SeasonError }
 import ./tiebreak { Row, standings }
@@ -185,15 +185,36 @@ test "a team's places are exactly those that it gets in some way of settling the
     var season = season_of("ABCDE")
     season.penalties = season.teams.map(team => Penalty { team, points: rng.below(3) })
     add_cups_and_bans(edit season, offers, edit rng)
+    check_every_settlement(table_of(offers.source(), season), offers, season)
+  }
+}
 
-    rows = table_of(offers.source(), season)
-    orders = settlements(rows)
-    qualified = orders.map(order => model_places(offers.top, order, season))
-    without_bans = Season { teams: season.teams }
-    relegated = orders.map(order => model_places(offers.bottom, order.reversed(), without_bans))
-    for row in rows {
-      expect_places(row.qualification, qualified.map(given => given.get(row.team) else ""))
-      expect_places(row.relegation, relegated.map(given => given.get(row.team) else ""))
-    }
+test "the same goes for a season that has split, whose ties are all inside its groups" {
+  var rng = random.new(each(0..10))
+  for _ in 0..100 {
+    offers = random_offers(edit rng)
+    var season = Season { ..season_ending("A B C D E"), has_split: true }
+    season.penalties += season.teams.map(team => Penalty {
+      team,
+      points: rng.below(4),
+      is_after_split: true,
+    })
+
+    add_cups_and_bans(edit season, offers, edit rng)
+
+    upper = rng.between(1, 4)
+    groups = "group of {upper}: Upper; points halved, rounded up\ngroup of {5 - upper}: Lower\n"
+    check_every_settlement(table_of(groups + offers.source(), season), offers, season)
+  }
+}
+
+fn check_every_settlement(rows: [Row], offers: Offers, season: Season) {
+  orders = settlements(rows)
+  qualified = orders.map(order => model_places(offers.top, order, season))
+  without_bans = Season { teams: season.teams }
+  relegated = orders.map(order => model_places(offers.bottom, order.reversed(), without_bans))
+  for row in rows {
+    expect_places(row.qualification, qualified.map(given => given.get(row.team) else ""))
+    expect_places(row.relegation, relegated.map(given => given.get(row.team) else ""))
   }
 }

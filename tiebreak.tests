@@ -1,6 +1,6 @@
 import random
 import ./helpers { season_of }
-import ./model { random_league }
+import ./model { League, random_league, random_league_with_groups }
 import ./place_model { add_cups_and_bans, random_offers }
 import ./rules { compile }
 import ./season { Lot, Penalty }
@@ -178,21 +178,52 @@ fn verdict_of(row: Row) -> Text {
   "line {reason.line}, {reason.measure.title}, {scope}, {reason.value}, {reason.next_value}"
 }
 
+fn check_against_model(league: League) {
+  rows = standings(compile(league.source()), league.season)
+  teams = league.season.teams
+  expect rows.map(row => row.team).sorted() == teams.sorted()
+  for at, row in rows {
+    expect row.position == league.position(row.team)
+    expect row.is_tied == (teams.count(other => league.compare(row.team, other) == "tied") > 1)
+    expect row.record.points == league.points(row.team)
+    expect row.record.lost_to_halving == league.halving_took(row.team)
+    if rows.get(at + 1) is some(next) {
+      expect verdict_of(row) == league.compare(row.team, next.team)
+    }
+
+    possible = match league.at_split.get(row.team) {
+      some(standing) => [standing.group]
+      none => if league.groups.is_empty() { List<Int>() } else { league.heading_for(row.team) }
+    }
+
+    expect row.groups
+      == possible.map(group => Place { competition: "G{group}", is_certain: possible.size == 1 })
+  }
+}
+
 test "positions and reasons agree with a plain model" {
   var rng = random.new(each(0..20))
-  for _ in 0..150 {
-    league = random_league(edit rng)
-    rows = standings(compile(league.source()), league.season)
-    teams = league.season.teams
-    expect rows.map(row => row.team).sorted() == teams.sorted()
-    for at, row in rows {
-      expect row.position == 1 + teams.count(other => league.compare(row.team, other) == "below")
-      expect row.is_tied == (teams.count(other => league.compare(row.team, other) == "tied") > 1)
-      if rows.get(at + 1) is some(next) {
-        expect verdict_of(row) == league.compare(row.team, next.team)
-      }
+  for _ in 0..150 { check_against_model(random_league(edit rng)) }
+}
+
+test "a league with groups agrees with the model, before its split and after it" {
+  var rng = random.new(each(0..20)), splits = 0
+  for _ in 0..100 {
+    var league = random_league_with_groups(edit rng)
+    check_against_model(league)
+    undecided = league.season.teams.filter(team => league.heading_for(team).size > 1)
+    league.split()
+    if undecided.is_empty() {
+      league.play_on(edit rng)
+      check_against_model(league)
+      splits += 1
+    } else {
+      expect standings(compile(league.source()), league.season) fails SeasonError { message }
+        and league.season.teams.all(team => message.contains(team) == undecided.has(team))
     }
   }
+
+  expect splits >= 50
 }
 
 fn shuffled(take season: Season, edit rng: random.Rng) -> Season {
@@ -219,4 +250,24 @@ test "the order of the input changes nothing" (seed: u32) {
     rules = compile(league.source() + offers.source())
     expect standings(rules, shuffled(league.season, edit rng)) == standings(rules, league.season)
   }
+}
+
+test "the order of the input changes nothing in a season that has split, or in its refusal" (
+  seed: u32,
+) {
+  var rng = random.new(seed)
+  for _ in 0..5 {
+    var league = random_league_with_groups(edit rng)
+    offers = random_offers(edit rng)
+    add_cups_and_bans(edit league.season, offers, edit rng)
+    league.split()
+    if not league.at_split.is_empty() { league.play_on(edit rng) }
+
+    rules = compile(league.source() + offers.source())
+    expect answer_for(rules, shuffled(league.season, edit rng)) == answer_for(rules, league.season)
+  }
+}
+
+fn answer_for(rules: Rules, season: Season) -> (List<Row>, Text) {
+  (standings(rules, season), "") catch error { ([], error.message) }
 }
