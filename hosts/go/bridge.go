@@ -120,35 +120,43 @@ type loan struct {
 }
 
 func (l *loan) season(season Season) (lent C.tiebreak_Season) {
+	after := season.AfterSplit
+	lent.has_split = C.bool(season.HasSplit)
 	lent.teams.data, lent.teams.size = lendSlice(l, season.Teams, l.text)
-	lent.results.data, lent.results.size = lendSlice(l, season.Results, l.result)
-	lent.penalties.data, lent.penalties.size = lendSlice(l, season.Penalties, l.penalty)
-	lent.lots.data, lent.lots.size = lendSlice(l, season.Lots, l.lot)
+	lent.results.data, lent.results.size = lendMarked(l, season.Results, after.Results, l.result)
+	lent.penalties.data, lent.penalties.size = lendMarked(l, season.Penalties, after.Penalties, l.penalty)
+	lent.lots.data, lent.lots.size = lendMarked(l, season.Lots, after.Lots, l.lot)
 	lent.bans.data, lent.bans.size = lendSlice(l, season.Bans, l.ban)
 	lent.cup_winners.data, lent.cup_winners.size = lendSlice(l, season.CupWinners, l.cupWinner)
 	lent.outsiders.data, lent.outsiders.size = lendSlice(l, season.Outsiders, l.text)
 	return lent
 }
 
-func (l *loan) result(result Result) C.tiebreak_MatchResult {
+func (l *loan) result(result Result, isAfterSplit bool) C.tiebreak_MatchResult {
 	return C.tiebreak_MatchResult{
-		home:       l.text(result.Home),
-		away:       l.text(result.Away),
-		home_goals: C.int64_t(result.HomeGoals),
-		away_goals: C.int64_t(result.AwayGoals),
+		home:           l.text(result.Home),
+		away:           l.text(result.Away),
+		home_goals:     C.int64_t(result.HomeGoals),
+		away_goals:     C.int64_t(result.AwayGoals),
+		is_after_split: C.bool(isAfterSplit),
 	}
 }
 
-func (l *loan) penalty(penalty Penalty) C.tiebreak_Penalty {
+func (l *loan) penalty(penalty Penalty, isAfterSplit bool) C.tiebreak_Penalty {
 	return C.tiebreak_Penalty{
 		team:             l.text(penalty.Team),
 		points:           C.int64_t(penalty.Points),
 		fair_play_points: C.int64_t(penalty.FairPlayPoints),
+		is_after_split:   C.bool(isAfterSplit),
 	}
 }
 
-func (l *loan) lot(lot Lot) C.tiebreak_Lot {
-	return C.tiebreak_Lot{team: l.text(lot.Team), number: C.int64_t(lot.Number)}
+func (l *loan) lot(lot Lot, isAfterSplit bool) C.tiebreak_Lot {
+	return C.tiebreak_Lot{
+		team:           l.text(lot.Team),
+		number:         C.int64_t(lot.Number),
+		is_after_split: C.bool(isAfterSplit),
+	}
 }
 
 func (l *loan) ban(ban Ban) C.tiebreak_Ban {
@@ -177,6 +185,20 @@ func lendSlice[From, To any](l *loan, items []From, convert func(From) To) (*To,
 	return unsafe.SliceData(lent), C.size_t(len(lent))
 }
 
+// The library has one list, and marks the entries from after the split. Go has two, since a new
+// field in a Result, a Penalty or a Lot would break callers that write those without field names.
+func lendMarked[From, To any](l *loan, before, after []From, convert func(From, bool) To) (*To, C.size_t) {
+	lent := make([]To, 0, len(before)+len(after))
+	for _, item := range before {
+		lent = append(lent, convert(item, false))
+	}
+	for _, item := range after {
+		lent = append(lent, convert(item, true))
+	}
+	l.Pin(unsafe.SliceData(lent))
+	return unsafe.SliceData(lent), C.size_t(len(lent))
+}
+
 func stringData(text string) *C.char { return (*C.char)(unsafe.Pointer(unsafe.StringData(text))) }
 
 // The library's values are read where they lie. An optional that's none has junk in its pointers,
@@ -195,11 +217,13 @@ func goRow(row *C.tiebreak_Row) Row {
 			GoalsConceded: int(row.record.goals_conceded),
 			Deducted:      int(row.record.deducted),
 			Points:        int(row.record.points),
+			LostToHalving: int(row.record.lost_to_halving),
 		},
 		Reason:        goReason(&row.reason),
 		Explanation:   goString(&row.explanation),
 		Qualification: goSlice(row.qualification.data, row.qualification.size, goPlace),
 		Relegation:    goSlice(row.relegation.data, row.relegation.size, goPlace),
+		Groups:        goSlice(row.groups.data, row.groups.size, goPlace),
 	}
 }
 

@@ -64,6 +64,53 @@ func TestLongChainOfRestarts(t *testing.T) {
 	}
 }
 
+// splitLeague returns a round robin that splits in half, after which each half plays another.
+func splitLeague(t testing.TB, size int) (*Rules, Season) {
+	rules := mustCompile(t, nationalRules+fmt.Sprintf(`
+		overall: unrounded points, position at the split, lots
+		group of %[1]d: Upper; points halved, rounded up
+		group of %[1]d: Lower; points halved, rounded down`, size/2))
+	goals := randomGoals()
+	season := roundRobin(size, goals)
+	for i, team := range season.Teams {
+		season.Lots = append(season.Lots, Lot{team, i})
+	}
+	for group := range slices.Chunk(mustTable(t, rules, season), size/2) {
+		for _, home := range group {
+			for _, away := range group {
+				if home.Team != away.Team {
+					result := Result{home.Team, away.Team, goals(), goals()}
+					season.AfterSplit.Results = append(season.AfterSplit.Results, result)
+				}
+			}
+		}
+	}
+	season.HasSplit = true
+	return rules, season
+}
+
+func TestLargeLeagueThatHasSplit(t *testing.T) {
+	rules, season := splitLeague(t, 300)
+	rows := mustTable(t, rules, season)
+	expectEqual(t, len(rows), 300)
+	for i, row := range rows {
+		expectEqual(t, row.Groups, []Place{{[]string{"Upper", "Lower"}[i/150], true}})
+		expectEqual(t, []int{row.Position, row.Played}, []int{i + 1, 2*299 + 2*149})
+		expectEqual(t, row.Points, 3*row.Won+row.Drawn-row.LostToHalving)
+	}
+}
+
+func BenchmarkSplitTable(b *testing.B) {
+	for _, size := range []int{20, 1000} {
+		b.Run(fmt.Sprint(size, " teams"), func(b *testing.B) {
+			rules, season := splitLeague(b, size)
+			for b.Loop() {
+				mustTable(b, rules, season)
+			}
+		})
+	}
+}
+
 func BenchmarkTable(b *testing.B) {
 	for _, size := range []int{20, 1000} {
 		b.Run(fmt.Sprint(size, " teams"), func(b *testing.B) {

@@ -17,6 +17,18 @@ type Season struct {
 	CupWinners []CupWinner
 	// Outsiders are clubs from outside this league that CupWinners or Bans name.
 	Outsiders []string
+
+	// HasSplit says that the league has split into the groups of its rules. Results, Penalties and
+	// Lots are then those from before the split, which decide the groups.
+	HasSplit   bool
+	AfterSplit AfterSplit
+}
+
+// AfterSplit has what's from after a season's split. It has to be empty until then.
+type AfterSplit struct {
+	Results   []Result
+	Penalties []Penalty
+	Lots      []Lot // Only these lots count within the groups.
 }
 
 // Result is the final score of a match, or the score so far of one that's being played.
@@ -55,16 +67,24 @@ type Row struct {
 
 	// Each of these has either one certain place, or every place that a tie leaves possible.
 	Qualification, Relegation []Place
+	// Groups has the team's group, with its name as the Competition. Until the split, it has the
+	// one that the team is heading for, or every one that a tie leaves possible.
+	Groups []Place
 }
 
-// Record is a team's whole season. Points is what's left once Deducted has been taken off.
+// Record is a team's whole season. Points is what's left once Deducted and LostToHalving have been
+// taken off.
 type Record struct {
 	Played, Won, Drawn, Lost   int
 	GoalsScored, GoalsConceded int
 	Deducted, Points           int
+	LostToHalving              int // LostToHalving is negative if halving raised a total that was below zero.
 }
 
 // Reason is the comparison that put a team above the next one.
+//
+// For "unrounded points", the values count half points. For "group", they're the two groups'
+// numbers, from 1, and Line is the upper group's.
 type Reason struct {
 	Line             int      // Line is the line of the rules that asked for it.
 	Measure          string   // Measure is spelled as in the rules, such as "goal difference".

@@ -87,6 +87,55 @@ func TestPlacePassesFromABannedOutsider(t *testing.T) {
 	expectEqual(t, mustTable(t, rules, season)[0].Qualification, []Place{{"Europe", true}})
 }
 
+const splitRules = `points: win 3, draw 1, loss 0
+overall: points, unrounded points, goal difference, lots
+group of 2: Upper; points halved, rounded up
+group of 2: Lower; points halved, rounded up`
+
+func TestGroupsBeforeTheSplit(t *testing.T) {
+	season := Season{Teams: []string{"A", "B", "C", "D"}, Results: []Result{{"A", "D", 1, 0}}}
+	rows := mustTable(t, mustCompile(t, splitRules), season)
+	expectEqual(t, rows[0].Groups, []Place{{"Upper", true}})
+	expectEqual(t, rows[1].Groups, []Place{{"Upper", false}, {"Lower", false}})
+	expectEqual(t, mustTable(t, mustCompile(t, byPoints), season)[0].Groups, []Place(nil))
+}
+
+func TestResultsAndPenaltiesAfterTheSplit(t *testing.T) {
+	rows := mustTable(t, mustCompile(t, splitRules), Season{
+		Teams: []string{"A", "B", "C", "D"},
+		Results: []Result{
+			{"A", "B", 1, 0}, {"A", "C", 2, 0}, {"A", "D", 0, 0},
+			{"B", "C", 1, 0}, {"B", "D", 1, 0}, {"C", "D", 1, 0},
+		},
+		Penalties:  []Penalty{{"D", 4, 0}},
+		HasSplit:   true,
+		AfterSplit: AfterSplit{Results: []Result{{"C", "D", 1, 0}}, Penalties: []Penalty{{"A", 1, 0}}},
+	})
+	var got [][]any
+	for _, row := range rows {
+		got = append(got, []any{row.Team, row.Points, row.LostToHalving, row.Groups})
+	}
+	upper, lower := []Place{{"Upper", true}}, []Place{{"Lower", true}}
+	expectEqual(t, got, [][]any{{"B", 3, 3, upper}, {"A", 3, 3, upper}, {"C", 5, 1, lower}, {"D", -1, -2, lower}})
+	expectEqual(t, rows[0].Reason, &Reason{Line: 2, Measure: "unrounded points", Value: 6, NextValue: 5})
+	expectEqual(t, rows[1].Reason, &Reason{Line: 3, Measure: "group", Value: 1, NextValue: 2})
+}
+
+func TestLotsAfterTheSplit(t *testing.T) {
+	rules := mustCompile(t, splitRules)
+	season := Season{
+		Teams:      []string{"A", "B", "C", "D"},
+		Lots:       []Lot{{"A", 1}, {"B", 2}, {"C", 3}, {"D", 4}},
+		HasSplit:   true,
+		AfterSplit: AfterSplit{Lots: []Lot{{"A", 2}, {"B", 1}}},
+	}
+	expectEqual(t, mustTable(t, rules, season)[0].Explanation, "B is above A on lots: 1 to 2.")
+
+	season.HasSplit = false
+	_, err := rules.Table(season)
+	expectEqual(t, err, &SeasonError{"lot for A: it's from after the split, but the season hasn't split"})
+}
+
 func TestEmptySeason(t *testing.T) {
 	expectEqual(t, len(mustTable(t, mustCompile(t, byPoints), Season{})), 0)
 }
