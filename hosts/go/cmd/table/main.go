@@ -50,15 +50,24 @@ func run(out io.Writer, rulesPath, seasonPath string) error {
 func format(rows []tiebreak.Row) string {
 	var text strings.Builder
 	columns := tabwriter.NewWriter(&text, 0, 0, 2, ' ', 0)
-	fmt.Fprintln(columns, "Pos\tTeam\tP\tW\tD\tL\tGoals\tPts\tPlaces")
+	fmt.Fprint(columns, "Pos\tTeam\tP\tW\tD\tL\tGoals\tPts\t")
+	hasGroups := len(rows) > 0 && len(rows[0].Groups) > 0
+	if hasGroups {
+		fmt.Fprint(columns, "Group\t")
+	}
+	fmt.Fprintln(columns, "Places")
 	for _, row := range rows {
 		position := fmt.Sprint(row.Position)
 		if row.Tied {
 			position += "="
 		}
-		fmt.Fprintf(columns, "%s\t%s\t%d\t%d\t%d\t%d\t%d-%d\t%d\t%s\n",
+		fmt.Fprintf(columns, "%s\t%s\t%d\t%d\t%d\t%d\t%d-%d\t%d\t",
 			position, row.Team, row.Played, row.Won, row.Drawn, row.Lost,
-			row.GoalsScored, row.GoalsConceded, row.Points, formatPlaces(row))
+			row.GoalsScored, row.GoalsConceded, row.Points)
+		if hasGroups {
+			fmt.Fprintf(columns, "%s\t", formatPlaces(row.Groups))
+		}
+		fmt.Fprintln(columns, formatPlaces(append(row.Qualification, row.Relegation...)))
 	}
 	columns.Flush()
 
@@ -67,6 +76,9 @@ func format(rows []tiebreak.Row) string {
 		if row.Deducted > 0 {
 			fmt.Fprintf(&text, "Points deducted from %s: %d.\n", row.Team, row.Deducted)
 		}
+		if row.LostToHalving != 0 {
+			fmt.Fprintf(&text, "Points that halving took from %s: %d.\n", row.Team, row.LostToHalving)
+		}
 		if row.Explanation != "" {
 			fmt.Fprintln(&text, row.Explanation)
 		}
@@ -74,9 +86,9 @@ func format(rows []tiebreak.Row) string {
 	return text.String()
 }
 
-func formatPlaces(row tiebreak.Row) string {
+func formatPlaces(places []tiebreak.Place) string {
 	var names []string
-	for _, place := range append(row.Qualification, row.Relegation...) {
+	for _, place := range places {
 		if place.Certain {
 			names = append(names, place.Competition)
 		} else {

@@ -15,16 +15,31 @@ import (
 const sampleRules = "../../sample/rules.txt"
 
 func TestSample(t *testing.T) {
-	want, err := os.ReadFile("../../sample/table.txt")
-	if err != nil {
-		t.Fatal(err)
+	for _, sample := range []string{"../../sample/", "../../sample/split-"} {
+		want, err := os.ReadFile(sample + "table.txt")
+		if err != nil {
+			t.Fatal(err)
+		}
+		var got strings.Builder
+		if err := run(&got, sample+"rules.txt", sample+"season.json"); err != nil {
+			t.Fatal(err)
+		}
+		if got.String() != string(want) {
+			t.Errorf("got\n%s\nwant\n%s", got.String(), want)
+		}
 	}
-	var got strings.Builder
-	if err := run(&got, sampleRules, "../../sample/season.json"); err != nil {
-		t.Fatal(err)
-	}
-	if got.String() != string(want) {
-		t.Errorf("got\n%s\nwant\n%s", got.String(), want)
+}
+
+func TestUncertainGroupsAndNegativeHalvingAreShown(t *testing.T) {
+	got := format([]tiebreak.Row{{
+		Team:   "A",
+		Record: tiebreak.Record{LostToHalving: -2},
+		Groups: []tiebreak.Place{{Competition: "Upper"}, {Competition: "Lower"}},
+	}})
+	for _, want := range []string{"Upper?, Lower?", "Points that halving took from A: -2."} {
+		if !strings.Contains(got, want) {
+			t.Errorf("got\n%s\nwant %s", got, want)
+		}
 	}
 }
 
@@ -72,7 +87,13 @@ const fullSeason = `{
 	"Lots": [{"Team": "A", "Number": 0}],
 	"Bans": [{"Team": "A", "Competition": "Europe"}],
 	"CupWinners": [{"Cup": "Cup", "Team": "Malmö"}],
-	"Outsiders": ["Malmö"]
+	"Outsiders": ["Malmö"],
+	"HasSplit": true,
+	"AfterSplit": {
+		"Results": [{"Home": "B", "Away": "A", "HomeGoals": 0, "AwayGoals": 0}],
+		"Penalties": [{"Team": "B", "Points": 3}, {"Team": "A", "FairPlayPoints": 1}],
+		"Lots": [{"Team": "A", "Number": 0}]
+	}
 }`
 
 func TestDamageAnywhereInASeasonIsRefused(t *testing.T) {

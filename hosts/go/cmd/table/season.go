@@ -70,22 +70,35 @@ func checkNothingIsLost(decoder *json.Decoder) error {
 // draw, and a lot that's yet to be drawn would win.
 func checkNumbersAreGiven(data []byte) error {
 	var given struct {
-		Results []struct {
-			Home, Away           string
-			HomeGoals, AwayGoals *int
-		}
-		Penalties []struct {
-			Team                   string
-			Points, FairPlayPoints *int
-		}
-		Lots []struct {
-			Team   string
-			Number *int
-		}
+		entries
+		AfterSplit entries
 	}
 	if err := json.Unmarshal(data, &given); err != nil {
 		return err
 	}
+	if err := given.check(); err != nil {
+		return err
+	}
+	return given.AfterSplit.check()
+}
+
+// entries has nil for each number that isn't given.
+type entries struct {
+	Results []struct {
+		Home, Away           string
+		HomeGoals, AwayGoals *int
+	}
+	Penalties []struct {
+		Team                   string
+		Points, FairPlayPoints *int
+	}
+	Lots []struct {
+		Team   string
+		Number *int
+	}
+}
+
+func (given entries) check() error {
 	for _, result := range given.Results {
 		if result.HomeGoals == nil || result.AwayGoals == nil {
 			return fmt.Errorf("%s v %s: a result needs HomeGoals and AwayGoals", result.Home, result.Away)
