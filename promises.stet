@@ -7,6 +7,7 @@ import ./ranking { Reason }
 import ./rules { Allocation, Comparison, Rules }
 import ./runs { are_true_places, offers_of }
 import ./season { Season, Stage, deducted_from }
+import ./splits { first_stage, groups_between, last_position_of, outcome_of, position_of }
 import ./tiebreak { Record, Row }
 import ./totals { draws_of, losses_of, total }
 
@@ -165,6 +166,57 @@ spec fn follows(row: Row, at: Int, above: Row, rules: Rules, stage: Stage) -> Bo
       and are_tied(rules, stage, above.team, row.team)
       and are_level(rules.comparisons.size, rules, stage, above.team, row.team)
   }
+}
+
+// True if the row's points are those of its matches, less its deductions, less what halving took.
+pub spec fn adds_up(record: Record, points: PointsSystem) -> Bool {
+  record.points
+    == record.won * points.win
+      + record.drawn * points.draw
+      + record.lost * points.loss
+      - record.deducted
+      - record.lost_to_halving
+}
+
+// True if each row shows just the groups that its position could be in, once its tie is settled.
+pub spec fn has_true_groups(rows: [Row], rules: Rules, stage: Stage) -> Bool {
+  every row in rows { are_true_groups(row.groups, row.team, rules, stage) }
+}
+
+pub spec fn are_true_groups(shown: [Place], name: Text, rules: Rules, stage: Stage) -> Bool {
+  opaque
+
+  possible =
+    groups_between(rules, position_of(rules, stage, name), last_position_of(rules, stage, name))
+  shown.size == possible.size and every at, place in shown {
+    place.competition == possible[at].name and place.is_certain == (shown.size == 1)
+  }
+}
+
+// True if each team is in the group that the table at the split gives it, has lost what that
+// group's halving takes, and stands above every team of a later group.
+pub spec fn keeps_to_groups(rows: [Row], rules: Rules, season: Season) -> Bool {
+  opaque
+
+  every row in rows {
+    outcome = outcome_of(rules, first_stage(season), row.team)
+    is_in_group(row, outcome.group, rules)
+      and row.record.lost_to_halving == outcome.lost_to_halving
+      and every other in rows {
+        if outcome.group < outcome_of(rules, first_stage(season), other.team).group {
+          row.position < other.position
+        }
+      }
+  }
+}
+
+// True if the row is certain of the group with this number, and has one of its positions.
+pub spec fn is_in_group(row: Row, number: Int, rules: Rules) -> Bool {
+  rules.groups.get(number - 1) is some(group)
+    and row.groups is [place]
+    and place.competition == group.name
+    and place.is_certain
+    and group.first <= row.position <= group.last
 }
 
 // True if each row shows just the places that the rules could give its team, and which are certain.

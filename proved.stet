@@ -5,29 +5,47 @@ part proofs/input_order
 import ./measure { Measure, PointsSystem }
 import ./procedure { Step, are_tied, deciding_step, first_step, is_above }
 import ./promises {
-  comes_before, is_first_reason, is_in_order, is_true_reason, is_true_record, is_true_table,
+  comes_before, has_true_groups, keeps_to_groups, is_first_reason, is_in_order, is_true_reason,
+  is_true_record, is_true_table,
 }
 import ./proofs/order { has_one_verdict }
 import ./ranking { Reason }
 import ./rules { Rules }
 import ./season { Season, Stage }
+import ./splits { current_stage, first_stage, last_position_of, outcome_of, position_of }
 import ./tiebreak { Row, standings }
 import ./totals { meetings_of, total }
 
-// The order of the input changes no row's team, position, tie, record or reason. Nor do the bans,
-// cup winners and outsiders, which may be different altogether.
+// The order of the input changes no row's team, position, tie, record, reason or groups. Nor do the
+// bans, cup winners and outsiders, which may be different altogether.
 pub proof fn input_order_is_ignored(rules: Rules, season: Season, shuffled: Season) {
-  require is_shuffled(season.as_stage(), shuffled.as_stage())
+  require is_shuffled(season.as_stage(), shuffled.as_stage()),
+    season.has_split == shuffled.has_split
   claim if standings(rules, season) succeeds and standings(rules, shuffled) succeeds {
     are_ranked_alike(standings(rules, season), standings(rules, shuffled))
+      and show_the_same_groups(standings(rules, season), standings(rules, shuffled))
   } by {
-    tables_agree(
-      standings(rules, season),
-      standings(rules, shuffled),
+    spec rows = standings(rules, season)
+    spec others = standings(rules, shuffled)
+    stages_agree(rules, season, shuffled)
+    tables_agree(rows, others, rules, current_stage(rules, season), current_stage(rules, shuffled))
+    headings_agree(
+      rows,
+      others,
       rules,
-      season.as_stage(),
-      shuffled.as_stage(),
+      current_stage(rules, season),
+      current_stage(rules, shuffled),
     )
+  }
+}
+
+// Two seasons that differ only in what's from after the split put each team in the same group.
+pub proof fn groups_are_fixed_at_the_split(rules: Rules, season: Season, later: Season) {
+  require season.has_split, later.has_split, is_shuffled(first_stage(season), first_stage(later))
+  claim if standings(rules, season) succeeds and standings(rules, later) succeeds {
+    show_the_same_groups(standings(rules, season), standings(rules, later))
+  } by {
+    splits_agree(standings(rules, season), standings(rules, later), rules, season, later)
   }
 }
 
@@ -36,6 +54,16 @@ spec fn is_shuffled(stage: Stage, shuffled: Stage) -> Bool {
     and is_permutation(stage.results, shuffled.results)
     and is_permutation(stage.penalties, shuffled.penalties)
     and is_permutation(stage.lots, shuffled.lots)
+    and stage.has_split == shuffled.has_split
+    and identical(stage.outcomes, shuffled.outcomes)
+}
+
+spec fn show_the_same_groups(rows: [Row], others: [Row]) -> Bool {
+  every row in rows {
+    every other in others {
+      if row.team == other.team { row.groups == other.groups }
+    }
+  }
 }
 
 spec fn are_ranked_alike(rows: [Row], others: [Row]) -> Bool {

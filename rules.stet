@@ -127,6 +127,11 @@ export fn compile(source: Str) -> Rules fails RulesError {
 
 // Once the groups have been compared, the ranking lines order each group by itself.
 fn within_groups(comparisons: [Comparison]) -> List<Comparison> {
+  claim result.first() == by_group
+  claim if are_well_formed(comparisons) and every each in comparisons { each.line > 0 } {
+    are_well_formed(result)
+  }
+
   [by_group] + comparisons.map(each => Comparison { ..each, line_start: each.line_start + 1 })
 }
 
@@ -136,7 +141,7 @@ fn has_line_break(text: Str) -> Bool {
 }
 
 fn Draft.add_rule(edit self, rule: Str, line: Int) {
-  claim if are_well_formed_up_to(old @comparisons, line) {
+  claim if line > 0 and are_well_formed_up_to(old @comparisons, line) {
     are_well_formed_up_to(@comparisons, line)
   }
 
@@ -305,7 +310,7 @@ pub spec fn are_well_formed(comparisons: [Comparison]) -> Bool {
 }
 
 spec fn are_well_formed_up_to(comparisons: [Comparison], line: Int) -> Bool {
-  are_well_formed(comparisons) and every comparison in comparisons { comparison.line <= line }
+  are_well_formed(comparisons) and every comparison in comparisons { 0 < comparison.line <= line }
 }
 
 // The groups take the positions in turn, from the first, and none is empty.

@@ -72,13 +72,13 @@ pub data Game { opponent: Text, scored: Int, conceded: Int, is_away: Bool }
 pub fn Team.lost_to_halving(self) -> Int { @start?.lost_to_halving else 0 }
 
 // All that one table is ranked on. Only claims use this.
-pub spec data Stage {
-  teams: [Text],
-  results: [MatchResult],
-  penalties: [Penalty],
-  lots: [Lot],
-  has_split: Bool = false,
-  outcomes: [Outcome] = [],
+pub data Stage {
+  teams: List<Text>,
+  results: List<MatchResult>,
+  penalties: List<Penalty>,
+  lots: List<Lot>,
+  has_split: Bool,
+  outcomes: ProofOnly<List<Outcome>>,
 }
 
 // What a team's Start has to be.
@@ -102,7 +102,14 @@ pub spec fn Stage.outcome(self, name: Text) -> Outcome {
 
 // This takes no notice of the split, or of any marks.
 pub spec fn Season.as_stage(self) -> Stage {
-  Stage { teams: @teams, results: @results, penalties: @penalties, lots: @lots }
+  Stage {
+    teams: @teams,
+    results: @results,
+    penalties: @penalties,
+    lots: @lots,
+    has_split: false,
+    outcomes: proof_only([]),
+  }
 }
 
 // Returns what the table at the split counts.
@@ -122,7 +129,7 @@ pub fn Season.within_groups(self) -> Season {
 
 // Returns the teams in order of name, so that nothing later can depend on the caller's order.
 pub fn Season.gather_teams(self) -> List<Team> fails SeasonError {
-  claim succeeds == @makes_sense()
+  claim succeeds == @as_stage().makes_sense()
   claim if succeeds { are_teams_of(result, @as_stage()) }
 
   var teams = Map<Text, Team>()
@@ -223,7 +230,7 @@ fn unknown_team(name: Str) -> SeasonError {
 }
 
 // True if the teams, results, penalties and lots could be those of a real season.
-pub spec fn Season.makes_sense(self) -> Bool {
+pub spec fn Stage.makes_sense(self) -> Bool {
   are_good_names(@teams)
     and (every played in @results { played.makes_sense(@teams) })
     and (every penalty in @penalties { penalty.makes_sense(@teams) })

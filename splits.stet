@@ -2,7 +2,7 @@
 // this.
 
 import ./procedure { is_above }
-import ./rules { Halving, Rules }
+import ./rules { Group, Halving, Rules }
 import ./season { Outcome, Season, Stage }
 import ./totals { total }
 
@@ -15,7 +15,9 @@ pub spec fn current_stage(rules: Rules, season: Season) -> Stage {
     penalties: season.penalties,
     lots: season.lots.filter(lot => lot.is_after_split),
     has_split: true,
-    outcomes: season.teams.sorted().map(name => outcome_of(rules, first_stage(season), name)),
+    outcomes: proof_only(
+      season.teams.sorted().map(name => outcome_of(rules, first_stage(season), name))
+    ),
   }
 }
 
@@ -26,11 +28,15 @@ pub spec fn first_stage(season: Season) -> Stage {
     results: season.results.filter(played => not played.is_after_split),
     penalties: season.penalties.filter(penalty => not penalty.is_after_split),
     lots: season.lots.filter(lot => not lot.is_after_split),
+    has_split: false,
+    outcomes: proof_only([]),
   }
 }
 
 // Returns how the team comes out of a split at the end of `stage`.
 pub spec fn outcome_of(rules: Rules, stage: Stage, name: Text) -> Outcome {
+  opaque
+
   position = position_of(rules, stage, name)
   at = rules.groups.find_where(group => position <= group.last) else return Outcome { team: name }
   points = total(stage, rules.points, name, :points, none)
@@ -45,6 +51,10 @@ pub spec fn outcome_of(rules: Rules, stage: Stage, name: Text) -> Outcome {
 }
 
 spec fn carried(points: Int, halving: Halving?) -> Int {
+  // Up is toward the higher number, on both sides of zero.
+  claim if halving is some(:rounded_up) { points <= 2 * result <= points + 1 }
+  claim if halving is some(:rounded_down) { points - 1 <= 2 * result <= points }
+
   odd = if points % 2 == 0 { 0 } else { 1 }
   match halving {
     some(:rounded_up) => (points + odd) / 2
@@ -55,4 +65,55 @@ spec fn carried(points: Int, halving: Halving?) -> Int {
 
 pub spec fn position_of(rules: Rules, stage: Stage, name: Text) -> Int {
   1 + stage.teams.count(other => is_above(rules, stage, other, name))
+}
+
+// Returns the lowest position that the team could have, once its tie is settled.
+pub spec fn last_position_of(rules: Rules, stage: Stage, name: Text) -> Int {
+  stage.teams.count(other => not is_above(rules, stage, name, other))
+}
+
+// Returns the groups that have any of the positions from `first` to `last`.
+pub spec fn groups_between(rules: Rules, first: Int, last: Int) -> [Group] {
+  rules.groups.filter(group => group.first <= last and first <= group.last)
+}
+
+pub spec fn crosses_boundary(rules: Rules, stage: Stage, name: Text) -> Bool {
+  any group in rules.groups {
+    position_of(rules, stage, name) <= group.last < last_position_of(rules, stage, name)
+  }
+}
+
+// True if the teams, results, penalties and lots make sense, and so does the split or its absence.
+pub spec fn can_be_ranked(rules: Rules, season: Season) -> Bool {
+  suits_groups(rules, season)
+    and if season.has_split {
+      can_be_divided(rules, season)
+    } else {
+      season.as_stage().makes_sense()
+    }
+}
+
+pub spec fn suits_groups(rules: Rules, season: Season) -> Bool {
+  (rules.groups.is_empty() or rules.groups.last()?.last == season.teams.size)
+    and if season.has_split {
+      not rules.groups.is_empty()
+    } else {
+      (every played in season.results { not played.is_after_split })
+        and (every penalty in season.penalties { not penalty.is_after_split })
+        and every lot in season.lots { not lot.is_after_split }
+    }
+}
+
+pub spec fn can_be_divided(rules: Rules, season: Season) -> Bool {
+  opaque
+
+  first = first_stage(season)
+  first.makes_sense()
+    and current_stage(rules, season).makes_sense()
+    and (every name in season.teams { not crosses_boundary(rules, first, name) })
+    and every played in season.results {
+      if played.is_after_split {
+        outcome_of(rules, first, played.home).group == outcome_of(rules, first, played.away).group
+      }
+    }
 }

@@ -5,16 +5,18 @@ import ./groups
 import ./measure { Measure, PointsSystem }
 import ./places { Entrant, Place }
 import ./promises {
-  are_clubs, are_true_rows, has_true_places, is_in_order, is_not_overbooked, is_true_record,
-  is_true_table, relegates_from_the_bottom, rows_for, skips_nobody,
+  adds_up, are_clubs, are_true_rows, has_true_groups, has_true_places, keeps_to_groups, is_in_order,
+  is_not_overbooked, is_true_record, is_true_table, relegates_from_the_bottom, rows_for,
+  skips_nobody,
 }
 import ./proofs/clubs { cups_are_own, shows_true_places }
+import ./proofs/groups as lemmas { groups_stay_apart, positions_are_true }
 import ./proofs/harm { places_do_no_harm }
-import ./proofs/order { table_is_in_order }
+import ./proofs/order { record_adds_up, table_is_in_order }
 import ./ranking { Reason, Tier, appearances, is_ranking }
 import ./rules { Rules }
 import ./season { Ban, Season, SeasonError, Stage, Team, are_teams_of }
-import ./splits { current_stage }
+import ./splits { can_be_ranked, current_stage }
 import ./totals { results_add_up }
 
 // One team's line in the table.
@@ -54,7 +56,7 @@ export fn standings(rules: Rules, season: Season) -> List<Row> fails SeasonError
   spec stage = current_stage(rules, season)
 
   // A season is refused just if something in it makes no sense.
-  claim succeeds == (season.makes_sense() and are_entries_known(rules, season))
+  claim succeeds == (can_be_ranked(rules, season) and are_entries_known(rules, season))
 
   // Each team is there once, with its true totals, and with a true reason or a true tie below it.
   claim if succeeds { is_true_table(result, rules, stage) }
@@ -62,6 +64,19 @@ export fn standings(rules: Rules, season: Season) -> List<Row> fails SeasonError
   // Every two teams stand as the rules put them, and just those that no rule separates are tied.
   claim if succeeds { is_in_order(result, rules, stage) } by {
     table_is_in_order(result, rules, stage)
+  }
+
+  // A row's points are those of its matches, less its deductions, less what halving took.
+  claim if succeeds {
+    every row in result { adds_up(row.record, rules.points) }
+  } by {
+    record_adds_up(row, rules, stage)
+  }
+
+  // Each row shows the groups that its team could be in. After the split, nobody leaves theirs.
+  claim if succeeds { has_true_groups(result, rules, stage) }
+  claim if succeeds and season.has_split { keeps_to_groups(result, rules, season) } by {
+    groups_stay_apart(result, rules, season)
   }
 
   // However the rules restart, the call comes to an end.
@@ -96,6 +111,7 @@ export fn standings(rules: Rules, season: Season) -> List<Row> fails SeasonError
     rows[at - 1].explanation = explain(rows[at - 1], rows[at].team, rules)
   }
 
+  proof positions_are_true(rows, rules, stage)
   shown_groups = rows.map(row => groups.shown_for(row, rows, rules))
   entrants = rows.map(row => entrant_for(row.team, row.position, season))
     + season.outsiders.map(club => entrant_for(club, none, season))

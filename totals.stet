@@ -140,3 +140,12 @@ pub proof fn results_add_up(results: [MatchResult], points: PointsSystem, name: 
 
   if not results.is_empty() { results_add_up(results[..results.size - 1], points, name) }
 }
+
+pub proof fn points_add_up(results: [MatchResult], points: PointsSystem, name: Text) {
+  claim earned(results, points, name, :points, none)
+    == earned(results, points, name, :wins, none) * points.win
+      + draws_of(results, name) * points.draw
+      + losses_of(results, name) * points.loss
+
+  if not results.is_empty() { points_add_up(results[..results.size - 1], points, name) }
+}

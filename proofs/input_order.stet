@@ -1,4 +1,4 @@
-// Lemmas that only the proof of `input_order_is_ignored` uses.
+// Lemmas that only the proofs in proved.stet use.
 
 part of proved
 
@@ -160,4 +160,79 @@ proof fn totals_agree(
 ) {
   require is_shuffled(stage, shuffled)
   claim total(stage, points, name, measure, among) == total(shuffled, points, name, measure, among)
+}
+
+proof fn stages_agree(rules: Rules, season: Season, shuffled: Season) {
+  require is_shuffled(season.as_stage(), shuffled.as_stage()),
+    season.has_split == shuffled.has_split
+  claim is_shuffled(current_stage(rules, season), current_stage(rules, shuffled))
+
+  prove is_shuffled(first_stage(season), first_stage(shuffled))
+  prove season.teams.sorted() == shuffled.teams.sorted()
+  prove every name: Text {
+    outcome_of(rules, first_stage(season), name) == outcome_of(rules, first_stage(shuffled), name)
+  } by {
+    outcomes_agree(rules, first_stage(season), first_stage(shuffled), name)
+  }
+}
+
+proof fn outcomes_agree(rules: Rules, stage: Stage, shuffled: Stage, name: Text) {
+  require is_shuffled(stage, shuffled)
+  claim outcome_of(rules, stage, name) == outcome_of(rules, shuffled, name)
+
+  positions_agree(rules, stage, shuffled, name)
+  totals_agree(stage, shuffled, rules.points, name, :points, none)
+}
+
+proof fn positions_agree(rules: Rules, stage: Stage, shuffled: Stage, name: Text) {
+  require is_shuffled(stage, shuffled)
+  claim position_of(rules, stage, name) == position_of(rules, shuffled, name)
+  claim last_position_of(rules, stage, name) == last_position_of(rules, shuffled, name)
+
+  prove every other: Text {
+    is_above(rules, stage, other, name) == is_above(rules, shuffled, other, name)
+      and is_above(rules, stage, name, other) == is_above(rules, shuffled, name, other)
+  } by {
+    verdicts_agree(rules, stage, shuffled, other, name)
+    verdicts_agree(rules, stage, shuffled, name, other)
+  }
+
+  count_same(
+    stage.teams,
+    other => is_above(rules, stage, other, name),
+    other => is_above(rules, shuffled, other, name),
+  )
+  count_same(
+    stage.teams,
+    other => not is_above(rules, stage, name, other),
+    other => not is_above(rules, shuffled, name, other),
+  )
+}
+
+proof fn headings_agree(rows: [Row], others: [Row], rules: Rules, stage: Stage, shuffled: Stage) {
+  require is_shuffled(stage, shuffled)
+  require has_true_groups(rows, rules, stage), has_true_groups(others, rules, shuffled)
+  claim show_the_same_groups(rows, others)
+
+  prove every row in rows {
+    every other in others {
+      if row.team == other.team { row.groups == other.groups }
+    }
+  } by {
+    positions_agree(rules, stage, shuffled, row.team)
+  }
+}
+
+proof fn splits_agree(rows: [Row], others: [Row], rules: Rules, season: Season, later: Season) {
+  require is_shuffled(first_stage(season), first_stage(later))
+  require keeps_to_groups(rows, rules, season), keeps_to_groups(others, rules, later)
+  claim show_the_same_groups(rows, others)
+
+  prove every row in rows {
+    every other in others {
+      if row.team == other.team { row.groups == other.groups }
+    }
+  } by {
+    outcomes_agree(rules, first_stage(season), first_stage(later), row.team)
+  }
 }

@@ -2,10 +2,13 @@
 // all through.
 
 import /procedure { Step, are_tied, first_step, is_above }
-import /promises { are_ties_marked, are_true_rows, is_in_order, is_true_table }
+import /promises {
+  adds_up, are_ties_marked, are_true_rows, is_in_order, is_true_record, is_true_table,
+}
 import /rules { Rules }
 import /season { Stage }
 import /tiebreak { Row }
+import /totals { points_add_up }
 
 pub proof fn table_is_in_order(rows: [Row], rules: Rules, stage: Stage) {
   require is_true_table(rows, rules, stage)
@@ -42,6 +45,46 @@ pub proof fn table_is_in_order(rows: [Row], rules: Rules, stage: Stage) {
   } by {
     mark_is_right(rows, at, rules, stage)
   }
+}
+
+// Positions never fall from one row to the next, and say who is above whom.
+pub proof fn positions_are_in_order(rows: [Row], rules: Rules, stage: Stage) {
+  require is_true_table(rows, rules, stage)
+  claim every at, row in rows {
+    1 <= row.position <= at + 1
+      and row.position == 1 + rows.count(other => is_above(rules, stage, other.team, row.team))
+  }
+
+  claim every lower in 0..rows.size {
+    every upper in 0..lower { rows[upper].position <= rows[lower].position }
+  }
+
+  claim every one in rows {
+    every other in rows {
+      is_above(rules, stage, one.team, other.team) == (one.position < other.position)
+    }
+  }
+
+  table_is_in_order(rows, rules, stage)
+  neighbors_are_right(rows, rules, stage)
+  prove every lower in 0..rows.size {
+    every upper in 0..lower { are_placed(rows[upper], rows[lower], rules, stage) }
+  } by {
+    pair_is_right(rows, upper, lower, rules, stage)
+  }
+
+  prove every one in rows {
+    every other in rows { agree(one, other, rules, stage) }
+  } by {
+    has_one_verdict(first_step(stage), rules, stage, one.team, other.team)
+  }
+}
+
+pub proof fn record_adds_up(row: Row, rules: Rules, stage: Stage) {
+  require is_true_record(row.record, row.team, rules.points, stage)
+  claim adds_up(row.record, rules.points)
+
+  points_add_up(stage.results, rules.points, row.team)
 }
 
 spec fn are_placed(upper: Row, lower: Row, rules: Rules, stage: Stage) -> Bool {

@@ -278,7 +278,16 @@ proof fn levels_are_separated(
       deciding_step(rules, stage, one.name, other.name) is some(step)
         and identical(step, tie.step())
     }
+  } by {
+    step_decides(tie.step(), rules, stage, one.name, other.name)
   }
+}
+
+proof fn step_decides(step: Step, rules: Rules, stage: Stage, one: Text, other: Text) {
+  require is_reached(step, rules, stage), step.tied.has(one), step.tied.has(other)
+  require 0 <= step.next < rules.comparisons.size,
+    step.score(rules, stage, one) != step.score(rules, stage, other)
+  claim deciding_step(rules, stage, one, other) is some(decider) and identical(decider, step)
 }
 
 // True if the finished tiers, followed by the pending ones from last to first, are rightly ordered.
