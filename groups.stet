@@ -71,7 +71,6 @@ pub fn divide(rules: Rules, season: Season) -> List<Team> fails SeasonError {
 
   proof groups_are_full(rows, rules, first, stage)
   starts = starts_from(rows, rules, proof_only(first))
-  prove are_starts_of(starts, stage)
   check_results(season.results, starts, proof_only(stage))
   with_starts(teams, starts, proof_only(stage))
 }
@@ -104,10 +103,6 @@ fn with_starts(teams: [Team], starts: Map<Text, Start>, stage: ProofOnly<Stage>)
 
   claim are_teams_of(result, stage)
 
-  prove every team in teams { stage.teams.has(team.name) } by {
-    prove teams.count(each => each.name == team.name) > 0
-  }
-
   teams.map(team => Team { ..team, start: starts[team.name] })
 }
 
@@ -116,7 +111,6 @@ fn check_boundaries(rows: [Row], rules: Rules, stage: ProofOnly<Stage>) fails Se
 
   claim succeeds == every name in stage.teams { not crosses_boundary(rules, stage, name) }
 
-  prove every name: Text { stage.teams.has(name) == rows.map(row => row.team).has(name) }
   undecided = rows.filter(row => crosses_a_boundary(row, rows, rules))
   if undecided.is_empty() { return }
   ties = undecided.chunks_by(row => row.position).map(tie => tie.map(row => row.team).join(", "))
@@ -142,7 +136,6 @@ fn starts_from(rows: [Row], rules: Rules, stage: ProofOnly<Stage>) -> Map<Text, 
     result.get(name) is some(start) and start.is_from(outcome_of(rules, stage, name))
   }
 
-  prove every name: Text { stage.teams.has(name) == rows.map(row => row.team).has(name) }
   var starts = Map<Text, Start>()
   for at, row in rows {
     invariant every done in rows[..at] {

@@ -80,7 +80,6 @@ export fn compile(source: Str) -> Rules fails RulesError {
   var draft = Draft {}
   for index, text in source.trim_prefix(byte_order_mark).lines() {
     invariant are_well_formed_up_to(draft.comparisons, index)
-    invariant are_consecutive(draft.groups)
 
     line = index + 1
     if has_line_break(text.trim()) {

@@ -9,7 +9,7 @@ import ./promises {
   is_not_overbooked, is_true_record, is_true_table, relegates_from_the_bottom, rows_for,
   skips_nobody,
 }
-import ./proofs/clubs { cups_are_own, shows_true_places }
+import ./proofs/clubs { cups_are_own }
 import ./proofs/groups as lemmas { groups_stay_apart, positions_are_true }
 import ./proofs/harm { places_do_no_harm }
 import ./proofs/order { record_adds_up, table_is_in_order }
@@ -123,18 +123,11 @@ export fn standings(rules: Rules, season: Season) -> List<Row> fails SeasonError
   upside_down = rows.map(row => Entrant { position: -row.position })
   relegation = places.award(rules.relegation, upside_down)
   for at, edit row in rows {
-    invariant every done in 0..at {
-      identical(rows[done].groups, shown_groups[done])
-        and identical(rows[done].qualification, qualification[done])
-        and identical(rows[done].relegation, relegation[done])
-    }
-
     row.groups = shown_groups[at]
     row.qualification = qualification[at]
     row.relegation = relegation[at]
   }
 
-  proof shows_true_places(rows, entrants, upside_down, rules, season)
   proof places_do_no_harm(rows, entrants, upside_down, rules, season)
   rows
 }

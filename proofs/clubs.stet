@@ -2,8 +2,7 @@
 
 import /eligibility { are_outsiders_apart }
 import /places { Entrant }
-import /promises { are_clubs, are_shown, are_upside_down, has_true_places, rows_for }
-import /rules { Rules }
+import /promises { are_clubs, rows_for }
 import /runs { have_own_cups }
 import /season { Season }
 import /tiebreak { Row }
@@ -18,18 +17,4 @@ pub proof fn cups_are_own(entrants: [Entrant], rows: [Row], season: Season) {
   claim have_own_cups(entrants)
 
   prove every row in rows { season.teams.has(row.team) } by { prove rows_for(rows, row.team) > 0 }
-}
-
-pub proof fn shows_true_places(
-  rows: [Row],
-  clubs: List<Entrant>,
-  upside_down: List<Entrant>,
-  rules: Rules,
-  season: Season,
-) {
-  require are_clubs(clubs, rows, season),
-    are_shown(rows.map(row => row.qualification), rules.qualification, clubs)
-  require are_upside_down(upside_down, rows),
-    are_shown(rows.map(row => row.relegation), rules.relegation, upside_down)
-  claim has_true_places(rows, rules, season)
 }

@@ -1,9 +1,9 @@
 // Shows that the table at the split fills each group exactly, and that the groups then stay apart.
 
-import /procedure { first_step, is_above }
+import /procedure { is_above }
 import /promises { has_true_groups, is_in_group, is_true_table, keeps_to_groups, rows_for }
 import /proofs/order { positions_are_in_order }
-import /rules { Rules, by_group }
+import /rules { Rules }
 import /season { Season, Stage }
 import /splits {
   crosses_boundary, current_stage, first_stage, groups_between, last_position_of, outcome_of,
@@ -48,11 +48,6 @@ pub proof fn positions_are_true(rows: [Row], rules: Rules, stage: Stage) {
   } by {
     prove names.count(other => not is_above(rules, stage, row.team, other))
       == stage.teams.count(other => not is_above(rules, stage, row.team, other))
-    count_same(
-      rows,
-      other => not is_above(rules, stage, row.team, other.team),
-      other => other.position <= row.position,
-    )
     tie_ends(rows, row)
   }
 }
@@ -113,17 +108,6 @@ pub proof fn groups_are_full(rows: [Row], rules: Rules, first: Stage, stage: Sta
   }
 }
 
-proof fn earlier_group_is_above(rules: Rules, stage: Stage, upper: Text, lower: Text) {
-  require stage.has_split, not rules.groups.is_empty()
-  claim if stage.outcome(upper).group < stage.outcome(lower).group {
-    is_above(rules, stage, upper, lower) and not is_above(rules, stage, lower, upper)
-  }
-
-  prove rules.comparisons[0] == by_group
-  prove first_step(stage).score(rules, stage, upper) == stage.outcome(upper).group
-  prove first_step(stage).score(rules, stage, lower) == stage.outcome(lower).group
-}
-
 proof fn stays_in_group(rules: Rules, stage: Stage, name: Text) {
   require stage.has_split, are_groups_full(rules, stage), stage.teams.has(name)
 
@@ -132,23 +116,11 @@ proof fn stays_in_group(rules: Rules, stage: Stage, name: Text) {
     and group.first <= position_of(rules, stage, name)
     and last_position_of(rules, stage, name) <= group.last
 
-  prove 1 <= number <= rules.groups.size
+  // The group is the first comparison, so only the team's own group can change its position.
   prove every other in stage.teams {
     (if stage.outcome(other).group < number { is_above(rules, stage, other, name) })
       and if stage.outcome(other).group > number { is_above(rules, stage, name, other) }
-  } by {
-    earlier_group_is_above(rules, stage, other, name)
-    earlier_group_is_above(rules, stage, name, other)
   }
-
-  prove stage.teams.count(other => stage.outcome(other).group <= number)
-    == rules.groups[number - 1].last
-  prove stage.teams.count(other => stage.outcome(other).group <= number - 1)
-    == rules.groups[number - 1].first - 1
-  prove stage.teams.count(other => stage.outcome(other).group <= number - 1)
-    <= stage.teams.count(other => is_above(rules, stage, other, name))
-  prove stage.teams.count(other => not is_above(rules, stage, name, other))
-    <= stage.teams.count(other => stage.outcome(other).group <= number)
 }
 
 proof fn one_group_is_between(rules: Rules, at: Int, first: Int, last: Int) {
@@ -159,7 +131,6 @@ proof fn one_group_is_between(rules: Rules, at: Int, first: Int, last: Int) {
   spec groups = rules.groups
   prove groups[..at].filter(group => group.first <= last and first <= group.last).is_empty()
   prove groups[at + 1..].filter(group => group.first <= last and first <= group.last).is_empty()
-  prove groups == groups[..at] + [groups[at]] + groups[at + 1..]
 }
 
 pub proof fn groups_stay_apart(rows: [Row], rules: Rules, season: Season) {

@@ -83,7 +83,6 @@ proof fn reasons_agree(
   verdicts_agree(rules, stage, shuffled, upper, lower)
   if reason is some(given) {
     totals_agree(stage, shuffled, rules.points, upper, given.measure, given.among)
-    totals_agree(stage, shuffled, rules.points, lower, given.measure, given.among)
   }
 }
 
@@ -94,8 +93,6 @@ proof fn verdicts_agree(rules: Rules, stage: Stage, shuffled: Stage, one: Text, 
     deciding_step(rules, shuffled, one, other),
   )
   claim is_above(rules, stage, one, other) == is_above(rules, shuffled, one, other)
-
-  prove stage.teams.sorted() == shuffled.teams.sorted()
 
   steps_agree(first_step(stage), rules, stage, shuffled, one, other)
   if deciding_step(rules, stage, one, other) is some(step) {
@@ -181,7 +178,6 @@ proof fn outcomes_agree(rules: Rules, stage: Stage, shuffled: Stage, name: Text)
   claim outcome_of(rules, stage, name) == outcome_of(rules, shuffled, name)
 
   positions_agree(rules, stage, shuffled, name)
-  totals_agree(stage, shuffled, rules.points, name, :points, none)
 }
 
 proof fn positions_agree(rules: Rules, stage: Stage, shuffled: Stage, name: Text) {

@@ -14,18 +14,7 @@ pub proof fn table_is_in_order(rows: [Row], rules: Rules, stage: Stage) {
   require is_true_table(rows, rules, stage)
   claim is_in_order(rows, rules, stage)
 
-  neighbors_are_right(rows, rules, stage)
-  prove every lower in 0..rows.size {
-    every upper in 0..lower { are_placed(rows[upper], rows[lower], rules, stage) }
-  } by {
-    pair_is_right(rows, upper, lower, rules, stage)
-  }
-
-  prove every one in rows {
-    every other in rows { agree(one, other, rules, stage) }
-  } by {
-    has_one_verdict(first_step(stage), rules, stage, one.team, other.team)
-  }
+  pairs_are_right(rows, rules, stage)
 
   prove every at, row in rows {
     row.position == 1 + rows.count(other => is_above(rules, stage, other.team, row.team))
@@ -66,6 +55,27 @@ pub proof fn positions_are_in_order(rows: [Row], rules: Rules, stage: Stage) {
   }
 
   table_is_in_order(rows, rules, stage)
+  pairs_are_right(rows, rules, stage)
+}
+
+pub proof fn record_adds_up(row: Row, rules: Rules, stage: Stage) {
+  require is_true_record(row.record, row.team, rules.points, stage)
+  claim adds_up(row.record, rules.points)
+
+  points_add_up(stage.results, rules.points, row.team)
+}
+
+proof fn pairs_are_right(rows: [Row], rules: Rules, stage: Stage) {
+  require are_true_rows(rows, rules, stage)
+  claim are_numbered(rows)
+  claim every lower in 0..rows.size {
+    every upper in 0..lower { are_placed(rows[upper], rows[lower], rules, stage) }
+  }
+
+  claim every one in rows {
+    every other in rows { agree(one, other, rules, stage) }
+  }
+
   neighbors_are_right(rows, rules, stage)
   prove every lower in 0..rows.size {
     every upper in 0..lower { are_placed(rows[upper], rows[lower], rules, stage) }
@@ -78,13 +88,6 @@ pub proof fn positions_are_in_order(rows: [Row], rules: Rules, stage: Stage) {
   } by {
     has_one_verdict(first_step(stage), rules, stage, one.team, other.team)
   }
-}
-
-pub proof fn record_adds_up(row: Row, rules: Rules, stage: Stage) {
-  require is_true_record(row.record, row.team, rules.points, stage)
-  claim adds_up(row.record, rules.points)
-
-  points_add_up(stage.results, rules.points, row.team)
 }
 
 spec fn are_placed(upper: Row, lower: Row, rules: Rules, stage: Stage) -> Bool {
