@@ -1,8 +1,8 @@
 # tiebreak
 
 A library for Go that compiles a soccer league's ranking rules, and turns results and penalties into
-a table: positions, qualification and relegation places, and the reason each team stands above the
-next. It's written in Stet and called through cgo. Live feeds stay with the caller.
+a table: positions, groups, qualification and relegation places, and the reason each team stands
+above the next. It's written in Stet and called through cgo. Live feeds stay with the caller.
 
 ## Build and run it
 You need Go 1.24 or later, and a C compiler.
@@ -50,7 +50,7 @@ A `Season` also takes penalties, lots, bans and cup winners: see
 [tiebreak.go](hosts/go/tiebreak.go).
 
 A table for 20 teams and 380 matches takes about 0.4 ms, and one for 1,000 teams and a million
-matches about 3.5 s.
+matches about 3.5 s. Once a season has split, a table takes about twice as long.
 
 ## The rules
 Each line is one rule, and `#` begins a comment.
@@ -81,9 +81,10 @@ by name.
 | `head-to-head: MEASURES` | Only the matches among the teams that are tied when the line begins |
 
 The measures are `points`, `goal difference`, `goals scored`, `goals conceded`, `wins`, `away wins`
-and `away goals`. An `overall` line may also have `fair play points` and `lots`. More is better,
-except for goals conceded, fair play points and lots. Lots, which can also record a play-off, are
-skipped unless every team in the tie has one.
+and `away goals`. An `overall` line may also have `fair play points` and `lots`, and two more if
+there are [groups](#groups). More is better, except for goals conceded, fair play points, lots and
+position at the split. Lots, which can also record a play-off, are skipped unless every team in the
+tie has one.
 
 A `head-to-head` line may end with options, each after a `;`.
 
@@ -107,6 +108,60 @@ for one if it has none yet, and isn't banned from that competition.
 
 If a tie decides a place, each team that could get it has it with `Certain` false. A place is
 certain when the team gets it however the ties are settled, as the results stand.
+
+**Spell each competition alike throughout** the rules and the bans. Competitions aren't declared, so
+two spellings are two competitions, even if they differ only by case or a no-break space, and a ban
+from one doesn't keep a team out of the other.
+
+### Groups
+A league that splits has two or more group lines, with names of their own. Each is for the next
+teams from the top, and their sizes have to add up to the number of teams.
+
+```
+overall: points, unrounded points, position at the split
+group of 6: Championship; points halved, rounded up
+group of 6: Relegation; points halved, rounded down
+group of 4: Rest
+```
+
+Until the split, each row's `Groups` has the group that its team is heading for. Where a tie crosses
+a boundary, it has each possible group, with `Certain` false.
+
+When the league splits, set the season's `HasSplit`. From then on, mark new results, penalties and
+lots by putting them in `AfterSplit`, and leave the earlier ones where they are.
+
+```go
+season.HasSplit = true
+season.AfterSplit.Results = []tiebreak.Result{{Home: "City", Away: "Dynamo", HomeGoals: 1}}
+```
+
+The `table` command's JSON has the same two fields, as in
+[this season](hosts/go/sample/split-season.json), with [its rules](hosts/go/sample/split-rules.txt)
+and [its table](hosts/go/sample/split-table.txt).
+
+- The table at the split is the one that the unmarked results, penalties and lots give. It decides
+  the groups, and each row shows its own.
+- A halved group's teams carry half of their points from that table, after its deductions. Up is
+  toward the higher number, also below zero. Later results and deductions count in full. A row's
+  `LostToHalving` is what halving took.
+- Groups stand in the order of their lines, and positions and places run on through them. The
+  ranking lines order each group by itself.
+- Records, fair play points, meetings and head-to-head tables count the whole season, and
+  head-to-head points are never halved. Only marked lots count within the groups, and a team may
+  have one lot of each kind.
+- The reason of a team that's above the next group has its own group's line, the measure `group`,
+  and the two groups' numbers, from 1.
+
+These measures are for `overall` lines in rules with groups, and are skipped until the split.
+
+| Measure | Meaning |
+|-|-|
+| `unrounded points` | The team's points had its half not been rounded. A reason's numbers count half points, and its sentence gives points, such as 2.5. |
+| `position at the split` | The team's position in the table at the split |
+
+A season is refused if it hasn't split and something is marked. One that has split is refused if the
+rules have no groups, a tie at the split crosses a boundary, or a marked result is between teams of
+different groups. To settle such a tie, rank by `lots`, and give its teams unmarked ones.
 
 ### A limit on ties with many different bans
 Working out uncertain places takes exponential time and memory when tied teams differ in their cups
@@ -136,23 +191,34 @@ the rules as they were compiled.
 **Input**
 - A season is refused if it makes no sense, and otherwise it's accepted. What makes no sense is a
   blank or repeated name, a team that plays itself, a number outside 0 to 65,535, a team with two
-  lots, a cup that's given twice, or a club, cup or competition that's unknown.
+  lots of one kind, a cup that's given twice, a club, cup or competition that's unknown, groups
+  that don't add up to the teams, or a split or a mark that [Groups](#groups) refuses.
 - Compiling the rules and making a table both come to an end, however the rules restart. That says
   nothing of [how long they take](#a-limit-on-ties-with-many-different-bans).
 
-**Ranking**
-- Each team is in the table once, with the whole record that its results and penalties give it.
+**Ranking,** before a split and after it
+- Each team is in the table once, with the whole record that its results and penalties give it. Its
+  points are those of its matches, less its deductions, less what halving took.
 - Every two teams stand in the order of the first comparison that separates them, with restarts,
-  options and lots. Fewer is better for just goals conceded, fair play points and lots. A team's
-  position is one more than the number of teams above it.
+  options and lots. After a split, the first compares their groups. Fewer is better for just goals
+  conceded, fair play points, lots, position at the split and a group's number. A team's position
+  is one more than the number of teams above it.
 - Each reason names that first comparison, and its two numbers are the teams' real totals.
 - A head-to-head comparison counts only the matches among the teams that were tied when its line
   began or last restarted, and its reason names just those teams.
 - Two teams share a position just if no rule separates them, and are then listed by name. A team is
   marked as tied just if it shares its position.
-- The order of the input changes no row's team, position, mark for a tie, record or reason.
+- The order of the input changes no row's team, position, mark for a tie, record, reason or groups.
 
-**Places**
+**Groups**
+- A row shows just the groups that its team could be in once its tie is settled, and shows one as
+  certain just if there's no other.
+- After the split, each team is certain of the group that the table at the split gives it, has one
+  of that group's positions, and stands above every team of a later group.
+- Halving takes just what the group's line says from the team's points in that table.
+- No marked result, penalty or lot changes anyone's group.
+
+**Places,** before a split and after it
 - Each place goes to the cup's winner or the next eligible team, as the table of places above says,
   from the top of the table and from its bottom. Where tied teams are next, it may go to any of
   them.
@@ -164,21 +230,24 @@ the rules as they were compiled.
 - No team is shown as qualifying for a competition that it's banned from.
 
 The proofs begin at the compiled rules, and end at the rows that Stet returns. They hold the code to
-procedure.stet and runs.stet, which restate this page's rules, so the tests also compare it with
-plain models that share no code with them.
+procedure.stet, splits.stet and runs.stet, which restate this page's rules, so the tests also
+compare it with plain models that share no code with them.
 
 ## What's only tested
-- That the rules' text compiles to the comparisons, restarts and places that it describes, and which
-  text is refused. The models' leagues all go through it: 3,000 for ranking, and 2,000 for places.
+- That the rules' text compiles to the comparisons, restarts, groups and places that it describes,
+  and which text is refused. The models' leagues all go through it: 5,000 for ranking, of which
+  2,000 have groups, and 3,000 for places, of which 1,000 have split.
 - That choosing among tied teams one place at a time gives the same places as settling each tie
   first. The model for places tries every way of settling them.
 - That the order of the input changes no places, and that a row lists its places in the rules'
   order.
-- The sentences that explain rows, and the wording of refusals.
+- The sentences that explain rows, and the wording of refusals, including which tied teams they
+  name.
 - All of the Go code, including the copying of seasons and rows, and the command's reading of JSON.
 
-Indexes and sums are checked at run time, as is that teams have lots when those are compared. A
-failed check would be an error from that one call. Time and memory are only measured.
+Indexes and sums are checked at run time, as is that teams have lots when those are compared, and
+groups after the split. A failed check would be an error from that one call. Time and memory are
+only measured.
 
 ## Where things are
 | File | What it has |
@@ -187,9 +256,10 @@ failed check would be an error from that one call. Time and memory are only meas
 | rules.stet | Compiles the rules |
 | season.stet, eligibility.stet | Check the caller's input |
 | measure.stet, ranking.stet, places.stet | Total, order and award |
+| groups.stet | Splits a season, and shows each row's groups |
 | promises.stet, totals.stet | What the claims on a table mean |
-| procedure.stet, runs.stet | For those claims, which comparison decides, and who may get a place |
-| proved.stet | The claim about the order of the input |
+| procedure.stet, splits.stet, runs.stet | For those claims, which comparison decides, what a split does, and who may get a place |
+| proved.stet | The claims that compare two tables |
 | proofs/ | The proofs' lemmas |
 | model.tests, place_model.tests | The plain models |
 | hosts/go/ | The Go package, a small caller in cmd/table, and their tests |
