@@ -1,7 +1,11 @@
 # Notes
 
 ## Open questions
-None.
+- **Should a demotion after the split take a team out of its group?** The ticket on demotions puts
+  a demoted team below every team that isn't, and doesn't mention groups. Rule 9 keeps each team
+  above every later group. Where the two clash, rule 9 holds: a demoted team goes to the bottom of
+  its own group. So a team that's demoted in an upper group may escape relegation, and may even
+  qualify, unless it's also banned.
 
 ## Rules that must always hold
 1. Every team is in the table once, with the record that its results and penalties give it. Its
@@ -18,6 +22,9 @@ None.
    junk, which would crash Go's garbage collector.
 9. After the split, every team stands above every team of a later group, and no result, penalty or
    lot from after the split changes anyone's group. All of the rules above hold then too.
+10. A demoted team stands below every team that isn't demoted, or after the split, below every such
+    team of its own group. A demotion deducts no points and strikes out no match.
+11. A season with no demotion has the table that it had before there were demotions, as fast.
 
 ## Other rules that a user would notice
 - Names of teams, cups, competitions and groups are matched exactly, including case. In the rules, a
@@ -27,7 +34,8 @@ None.
   comment.
 - Goals, penalties, lots and the numbers in the rules are whole numbers up to 65,535, and never
   negative. A penalty that's overturned is left out of the season, and not given back.
-- A penalty is a deduction of points, fair play points for cards, or a ban. It isn't a shoot-out.
+- A penalty is a deduction of points, fair play points for cards, a demotion, or a ban. It isn't a
+  shoot-out.
 - A team's points may go below zero.
 - Two results between the same teams are two matches, since leagues differ in how often teams meet.
   A match in progress counts as a meeting, and a forfeit is given as its awarded score.
@@ -39,10 +47,13 @@ None.
 - A cup or a competition that the rules don't mention is refused, as a likely misspelling.
 - Tied teams, and the teams in a head-to-head reason, are listed by the bytes of their names.
 - Group lines may stand anywhere among the other lines, and a group may share a competition's name.
-- `group` is the measure of a reason, but no ranking line can name it.
+- `group` and `demotion` are measures of reasons, but no ranking line can name them.
+- A demotion from before the split counts in the table at the split, so it decides the team's group,
+  and with that its halving. It still counts after the split.
+- Between two groups, the reason is `group`, even if the lower team is demoted.
 - Teams that were tied at the split, inside one group, have the same `position at the split`.
 - In a group that isn't halved, `unrounded points` are the team's points, counted in halves.
 - If several ties at the split cross a boundary, the refusal names the teams of them all.
-- In the `table` command's JSON, a result needs both scores, a lot needs its number, and a penalty
-  needs at least one of its two. A null counts as missing. A field that's unknown or repeated is
-  refused, and so is a name that isn't UTF-8 or has the replacement character, U+FFFD.
+- In the `table` command's JSON, a result needs both scores, a lot needs its number, and an entry
+  in `Penalties` needs at least one of its two. A null counts as missing. A field that's unknown or
+  repeated is refused, and so is a name that isn't UTF-8 or has the replacement character, U+FFFD.
