@@ -1,4 +1,4 @@
-import ./helpers { season_of }
+import ./helpers { demotions_of, season_of }
 import ./ranking { Reason }
 import ./rules { RulesError, compile }
 import ./season { Ban, Lot, MatchResult, Penalty }
@@ -155,6 +155,44 @@ test "nothing can be marked until the split" {
 test "a season can't split under rules with no groups" {
   expect refusal_of(split_season(first_half), "points: win 3, draw 1, loss 0\noverall: points")
     == "the season has split, but the rules have no groups"
+}
+
+test "a demotion from before the split decides the team's group, and keeps it last there" {
+  var season = Season { ..split_season(first_half), penalties: demotions_of("A") }
+  rows = table_of(season)
+  expect groups_of(rows) == "1B:Upper 2C:Upper 3D:Lower 4A:Lower"
+  expect points_of(rows) == "B 3 (3), C 2 (1), D 1 (0), A 4 (3)"
+  expect rows[2].explanation == "D is above A because A is demoted."
+
+  season.has_split = false
+  expect groups_of(table_of(season)) == groups_of(rows)
+}
+
+test "a demotion after the split puts a team last in its group, and no lower" {
+  season = Season { ..split_season(first_half), penalties: demotions_of("A", is_after_split: true) }
+  rows = table_of(season)
+  expect groups_of(rows) == "1B:Upper 2A:Upper 3C:Lower 4D:Lower"
+  expect rows.map(row => row.is_demoted) == [false, true, false, false]
+  expect rows[0].explanation == "B is above A because A is demoted."
+  expect rows[1].explanation == "A is above C after the split: A is in Upper, and C is in Lower."
+  expect places_of(rows) == ["Europe", "", "", "Down"]
+  expect refusal_of(Season { ..season, has_split: false })
+    == "penalty for A: it's from after the split, but the season hasn't split"
+}
+
+test "a demotion after the split puts a team of the last group at the bottom of the table" {
+  season = Season { ..split_season(first_half), penalties: demotions_of("C", is_after_split: true) }
+  expect groups_of(table_of(season)) == "1A:Upper 2B:Upper 3D:Lower 4C:Lower"
+}
+
+test "the reason between two groups is the group, whoever is demoted" {
+  (demoted, order) = each(
+    ("AB", "1C:Upper 2D:Upper 3A:Lower 4B:Lower"),
+    ("ABC", "1D:Upper 2A:Upper 3B:Lower 4C:Lower"),
+  )
+  rows = table_of(Season { ..split_season(first_half), penalties: demotions_of(demoted) })
+  expect groups_of(rows) == order
+  expect rows[1].reason == Reason { line: 3, measure: :group, value: 1, next_value: 2 }
 }
 
 // Returns each team's points, and what halving took.

@@ -1,4 +1,4 @@
-import ./season { MatchResult, Season }
+import ./season { MatchResult, Penalty, Season }
 
 // Makes a season of teams with one-letter names, as in `season_of("ABC", "A 2-1 B, C 0-0 A")`.
 pub fn season_of(letters: Str, scores: Str = "") -> Season {
@@ -6,6 +6,11 @@ pub fn season_of(letters: Str, scores: Str = "") -> Season {
     teams: letters.char_list().map(letter => "{letter}"),
     results: scores.split(',').filter(score => not score.is_blank()).map(score => result_of(score)),
   }
+}
+
+// Returns a demotion for each letter.
+pub fn demotions_of(letters: Str, is_after_split: Bool = false) -> List<Penalty> {
+  letters.char_list().map(letter => Penalty { team: "{letter}", is_demotion: true, is_after_split })
 }
 
 fn result_of(score: Str) -> MatchResult {

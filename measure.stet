@@ -17,12 +17,13 @@ pub table Measure  | title: Str              | is_more_better: Bool | is_from_ma
   unrounded_points | "unrounded points"      | true                 | false
   split_position   | "position at the split" | false                | false
   group            | "group"                 | false                | false
+  demotion         | "demotion"              | false                | false
 }
 
 // The ranking and its claims both read this column, so they'd agree on a slip in it.
 claim every measure: Measure {
   measure.is_more_better
-    == (measure is not :goals_conceded | :fair_play | :lots | :split_position | :group)
+    == (measure is not :goals_conceded | :fair_play | :lots | :split_position | :group | :demotion)
 }
 
 // These measures are skipped until the split.
@@ -48,6 +49,7 @@ pub fn Measure.overall(self, team: Team, points: PointsSystem) -> Int {
     :unrounded_points => 2 * (earned - team.deducted) - start_of(team).halved_points
     :split_position => start_of(team).position
     :group => start_of(team).group
+    :demotion => if team.is_demoted { 1 } else { 0 }
     else => earned
   }
 }
@@ -87,7 +89,7 @@ fn Measure.earned_in(self, game: Game, points: PointsSystem) -> Int {
     :wins => if is_win { 1 } else { 0 }
     :away_wins => if is_win and game.is_away { 1 } else { 0 }
     :away_goals => if game.is_away { game.scored } else { 0 }
-    :fair_play | :lots | :split_position | :group => 0
+    :fair_play | :lots | :split_position | :group | :demotion => 0
   }
 }
 

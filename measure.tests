@@ -26,6 +26,7 @@ test "each measure totals the whole season" {
     "unrounded points 608",
     "position at the split 9",
     "group 8",
+    "demotion 0",
   ]
 }
 

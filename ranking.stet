@@ -14,7 +14,8 @@ pub data Tier { teams: List<Frozen<Team>>, reason: Reason? }
 
 // The comparison that put a team above the next one.
 pub data Reason {
-  // The line of the rules that asked for it. Between two groups, it's the upper one's.
+  // The line of the rules that asked for it. Between two groups, it's the upper one's, and for a
+  // demotion it's 0.
   line: Int,
   measure: Measure,
   // The teams whose matches with each other were counted, or none if the whole season was.

@@ -4,7 +4,8 @@ import ./measure { Measure, PointsSystem }
 
 pub type Rules {
   pub readonly points: PointsSystem,
-  // Tied teams go through these in order. If there are groups, the first compares those.
+  // Tied teams go through these in order. The first compare their groups, if any, and their
+  // demotions.
   pub readonly comparisons: List<Comparison>,
   // These go out in order, from the top of the table and from its bottom.
   pub readonly qualification: List<Allocation>,
@@ -15,6 +16,8 @@ pub type Rules {
   claim are_well_formed(@comparisons)
   claim are_consecutive(@groups)
   claim @groups.is_empty() or @comparisons.first() == by_group
+  claim @comparisons.get(if @groups.is_empty() { 0 } else { 1 }) is some(comparison)
+    and comparison == Comparison { ..by_demotion, line_start: comparison.line_start }
 
 // One measure from one line of the rules.
 pub data Comparison {
@@ -67,8 +70,9 @@ type Draft {
 // What's wrong with the line that's being read.
 type Mistake { message: Text }
 
-// This has no line of its own, and comes before those that do.
+// These have no lines of their own, and come before those that do.
 pub const by_group = Comparison { line: 0, measure: :group, line_start: 0 }
+const by_demotion = Comparison { line: 0, measure: :demotion, line_start: 0 }
 
 // Some editors put this at the start of a file.
 const byte_order_mark = "\u{feff}"
@@ -111,12 +115,14 @@ export fn compile(source: Str) -> Rules fails RulesError {
     }
   }
 
+  // Groups come before demotions, since nothing may put a team below a later group.
+  within_group = led_by(by_demotion, draft.comparisons)
   Rules {
     points,
     comparisons: if draft.groups.is_empty() {
-      draft.comparisons
+      within_group
     } else {
-      within_groups(draft.comparisons)
+      led_by(by_group, within_group)
     },
     qualification: draft.qualification,
     relegation: draft.relegation,
@@ -124,14 +130,16 @@ export fn compile(source: Str) -> Rules fails RulesError {
   }
 }
 
-// Once the groups have been compared, the ranking lines order each group by itself.
-fn within_groups(comparisons: [Comparison]) -> List<Comparison> {
-  claim result.first() == by_group
-  claim if are_well_formed(comparisons) and every each in comparisons { each.line > 0 } {
+// Once `first` has been compared, the others order each part that it leaves by itself.
+fn led_by(first: Comparison, comparisons: [Comparison]) -> List<Comparison> {
+  claim result.first() == first
+  claim if are_well_formed([first])
+      and are_well_formed(comparisons)
+      and every each in comparisons { first.line <= each.line } {
     are_well_formed(result)
   }
 
-  [by_group] + comparisons.map(each => Comparison { ..each, line_start: each.line_start + 1 })
+  [first] + comparisons.map(each => Comparison { ..each, line_start: each.line_start + 1 })
 }
 
 // An editor may show what follows one of these as a rule, when it's part of a comment or a name.
@@ -286,7 +294,7 @@ fn parse_measures(text: Str) -> List<Measure> { text.split(',').map(name => pars
 
 fn parse_measure(text: Str) -> Measure {
   title = text.words().list().join(" ")
-  choices = Measure.all.filter(measure => measure is not :group)
+  choices = Measure.all.filter(measure => measure is not :group | :demotion)
   choices.first_where(measure => measure.title == title) else {
     known = choices.map(measure => measure.title).join(", ")
     fail Mistake { message: "\"{title}\" isn't a measure (choose from {known})" }

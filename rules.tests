@@ -14,14 +14,15 @@ test "each measure becomes a comparison that remembers its line" {
   rules = compile("points: win 2, draw 1, loss 0\noverall: points\n\noverall: wins, away goals")
   expect rules.points == PointsSystem { win: 2, draw: 1, loss: 0 }
   expect rules.comparisons.map(comparison => (comparison.line, comparison.measure))
-    == [(2, Measure.points), (4, Measure.wins), (4, Measure.away_goals)]
+    == [(0, Measure.demotion), (2, Measure.points), (4, Measure.wins), (4, Measure.away_goals)]
 }
 
 test "comments, spacing and Windows line ends don't matter" {
   rules =
     compile("# 2027\r\n points :win 3 ,draw  1,loss 0 # usual\r\noverall:\tgoal   difference\r\n")
   expect rules.points == PointsSystem { win: 3, draw: 1, loss: 0 }
-  expect rules.comparisons.map(comparison => comparison.measure) == [Measure.goal_difference]
+  expect rules.comparisons.map(comparison => comparison.measure)
+    == [Measure.demotion, Measure.goal_difference]
 }
 
 test "a rule after a stray carriage return isn't lost in the line before" {
@@ -140,6 +141,12 @@ test "a group that makes no sense is refused" {
 test "no line can rank by group" {
   expect mistake_in("overall: group").starts_with("\"group\" isn't a measure")
   expect not mistake_in("overall: corners").contains("group")
+}
+
+test "no line can rank by demotion" {
+  kind = each("overall", "head-to-head")
+  expect mistake_in("{kind}: demotion").starts_with("\"demotion\" isn't a measure")
+  expect not mistake_in("{kind}: corners").contains("demotion")
 }
 
 test "the split's measures are for overall lines, in rules with groups" {

@@ -31,6 +31,8 @@ pub data Penalty {
   points: Int = 0,
   // These are for cards, and count only where the rules rank by them.
   fair_play_points: Int = 0,
+  // This puts the team last, or last in its group after the split. A second one changes nothing.
+  is_demotion: Bool = false,
   is_after_split: Bool = false,
 }
 
@@ -51,6 +53,7 @@ pub data Team {
   games: List<Game> = [],
   deducted: Int = 0,
   fair_play_points: Int = 0,
+  is_demoted: Bool = false,
   lot: Int? = none,
   // This is none until the season splits.
   start: Start? = none,
@@ -208,6 +211,7 @@ fn add_penalty(edit teams: Map<Text, Team>, penalty: Penalty) {
   edit team = teams.get(penalty.team) else fail unknown_team(penalty.team)
   team.deducted += penalty.points
   team.fair_play_points += penalty.fair_play_points
+  if penalty.is_demotion { team.is_demoted = true }
 }
 
 fn add_lot(edit teams: Map<Text, Team>, lot: Lot) {
@@ -289,6 +293,7 @@ spec fn Team.holds(self, results: [MatchResult], penalties: [Penalty], lots: [Lo
   @games == games_of(results, @name)
     and @deducted == deducted_from(penalties, @name)
     and @fair_play_points == fair_play_points_of(penalties, @name)
+    and @is_demoted == has_demotion(penalties, @name)
     and (@lot is not none) == has_lot(lots, @name)
     and (@lot else 0) == lot_of(lots, @name)
 }
@@ -323,6 +328,10 @@ pub spec fn deducted_from(penalties: [Penalty], name: Text) -> Int {
 
 pub spec fn fair_play_points_of(penalties: [Penalty], name: Text) -> Int {
   penalties.sum(penalty => if penalty.team == name { penalty.fair_play_points } else { 0 })
+}
+
+pub spec fn has_demotion(penalties: [Penalty], name: Text) -> Bool {
+  penalties.count(penalty => penalty.team == name and penalty.is_demotion) > 0
 }
 
 pub spec fn lot_of(lots: [Lot], name: Text) -> Int {

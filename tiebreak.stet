@@ -25,6 +25,7 @@ pub data Row {
   position: Int,
   team: Text,
   is_tied: Bool,
+  is_demoted: Bool,
   record: Record,
   // Why it stands above the next row. It's none in the last row, or if the two are tied.
   reason: Reason?,
@@ -182,6 +183,7 @@ fn rows_of(tiers: [Tier], rules: Rules, stage: ProofOnly<Stage>) -> List<Row> {
         position,
         team: team.name,
         is_tied: tier.teams.size > 1,
+        is_demoted: team.is_demoted,
         record: record_of(team, rules.points),
         reason: if at == tier.teams.size - 1 { tier.reason } else { none },
       })
@@ -217,6 +219,10 @@ fn explain(row: Row, next_team: Str, rules: Rules) -> Text {
     upper = "{row.team} is in {rules.groups[reason.value - 1].name}"
     lower = "{next_team} is in {rules.groups[reason.next_value - 1].name}"
     return "{row.team} is above {next_team} after the split: {upper}, and {lower}."
+  }
+
+  if reason.measure is :demotion {
+    return "{row.team} is above {next_team} because {next_team} is demoted."
   }
 
   title = reason.measure.title

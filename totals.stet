@@ -1,7 +1,9 @@
 // Defines a team's totals straight from the caller's results and penalties. Only claims use this.
 
 import ./measure { Measure, PointsSystem }
-import ./season { Game, MatchResult, Stage, deducted_from, fair_play_points_of, games_of, lot_of }
+import ./season {
+  Game, MatchResult, Stage, deducted_from, fair_play_points_of, games_of, has_demotion, lot_of,
+}
 
 // With `among`, a match counts only if the opponent is one of those teams, and no penalty or
 // halving counts.
@@ -23,6 +25,7 @@ pub spec fn total(
       2 * (from_matches - deducted_from(stage.penalties, name)) - stage.outcome(name).halved_points
     :split_position => stage.outcome(name).position
     :group => stage.outcome(name).group
+    :demotion => if has_demotion(stage.penalties, name) { 1 } else { 0 }
     else => from_matches
   }
 }
