@@ -105,6 +105,11 @@ pub fn League.compare(self, team: Str, other: Str) -> Text {
     tied.retain(name => @at_split[name].group == group)
   }
 
+  if @is_demoted(team) != @is_demoted(other) {
+    return if @is_demoted(team) { "below" } else { "line 0, demotion, all, 0, 1" }
+  }
+
+  tied.retain(name => @is_demoted(name) == @is_demoted(team))
   while @lines.get(at) is some(line) {
     began_with = copy tied
     among = if line.is_head_to_head { copy began_with } else { copy @season.teams }
@@ -130,6 +135,10 @@ pub fn League.compare(self, team: Str, other: Str) -> Text {
   }
 
   "tied"
+}
+
+pub fn League.is_demoted(self, team: Str) -> Bool {
+  @season.penalties.any(penalty => penalty.team == team and penalty.is_demotion)
 }
 
 fn League.is_open(self, line: Line, tied: [Text]) -> Bool {
@@ -234,6 +243,18 @@ fn random_season(edit rng: random.Rng) -> Season {
   }
 
   season
+}
+
+// Demotes some teams, perhaps twice or with a deduction. These are marked if the season has split.
+pub fn add_demotions(edit season: Season, edit rng: random.Rng) {
+  for _ in 0..rng.below(5) {
+    season.penalties.push(Penalty {
+      team: season.teams[rng.below(season.teams.size)],
+      points: [0, 0, 1][rng.below(3)],
+      is_demotion: true,
+      is_after_split: season.has_split,
+    })
+  }
 }
 
 // Returns a league with groups, which hasn't split yet.

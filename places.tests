@@ -1,5 +1,6 @@
 import random
 import ./helpers { season_of }
+import ./model { add_demotions }
 import ./place_model { Offers, add_cups_and_bans, model_places, random_offers, settlements }
 import ./rules { compile }
 import ./season { Ban, CupWinner, Penalty, Season, SeasonError }
@@ -180,10 +181,12 @@ fn expect_places(places: [Place], outcomes: [Text]) {
 
 test "a team's places are exactly those that it gets in some way of settling the ties" {
   var rng = random.new(each(0..20))
+  has_demotions = each(false, true)
   for _ in 0..100 {
     offers = random_offers(edit rng)
     var season = season_of("ABCDE")
     season.penalties = season.teams.map(team => Penalty { team, points: rng.below(3) })
+    if has_demotions { add_demotions(edit season, edit rng) }
     add_cups_and_bans(edit season, offers, edit rng)
     check_every_settlement(table_of(offers.source(), season), offers, season)
   }
@@ -191,6 +194,7 @@ test "a team's places are exactly those that it gets in some way of settling the
 
 test "the same goes for a season that has split, whose ties are all inside its groups" {
   var rng = random.new(each(0..10))
+  has_demotions = each(false, true)
   for _ in 0..100 {
     offers = random_offers(edit rng)
     var season = Season { ..season_ending("A B C D E"), has_split: true }
@@ -200,6 +204,7 @@ test "the same goes for a season that has split, whose ties are all inside its g
       is_after_split: true,
     })
 
+    if has_demotions { add_demotions(edit season, edit rng) }
     add_cups_and_bans(edit season, offers, edit rng)
 
     upper = rng.between(1, 4)

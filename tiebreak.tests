@@ -1,6 +1,6 @@
 import random
 import ./helpers { demotions_of, season_of }
-import ./model { League, random_league, random_league_with_groups }
+import ./model { League, add_demotions, random_league, random_league_with_groups }
 import ./place_model { add_cups_and_bans, random_offers }
 import ./rules { RulesError, compile }
 import ./season { CupWinner, Lot, Penalty }
@@ -285,6 +285,7 @@ fn check_against_model(league: League) {
   for at, row in rows {
     expect row.position == league.position(row.team)
     expect row.is_tied == (teams.count(other => league.compare(row.team, other) == "tied") > 1)
+    expect row.is_demoted == league.is_demoted(row.team)
     expect row.record.points == league.points(row.team)
     expect row.record.lost_to_halving == league.halving_took(row.team)
     if rows.get(at + 1) is some(next) {
@@ -303,18 +304,26 @@ fn check_against_model(league: League) {
 
 test "positions and reasons agree with a plain model" {
   var rng = random.new(each(0..20))
-  for _ in 0..150 { check_against_model(random_league(edit rng)) }
+  has_demotions = each(false, true)
+  for _ in 0..150 {
+    var league = random_league(edit rng)
+    if has_demotions { add_demotions(edit league.season, edit rng) }
+    check_against_model(league)
+  }
 }
 
 test "a league with groups agrees with the model, before its split and after it" {
   var rng = random.new(each(0..20)), splits = 0
+  has_demotions = each(false, true)
   for _ in 0..100 {
     var league = random_league_with_groups(edit rng)
+    if has_demotions { add_demotions(edit league.season, edit rng) }
     check_against_model(league)
     undecided = league.season.teams.filter(team => league.heading_for(team).size > 1)
     league.split()
     if undecided.is_empty() {
       league.play_on(edit rng)
+      if has_demotions { add_demotions(edit league.season, edit rng) }
       check_against_model(league)
       splits += 1
     } else {
@@ -343,6 +352,7 @@ test "the order of the input changes nothing" (seed: u32) {
     var league = random_league(edit rng)
     offers = random_offers(edit rng)
     add_cups_and_bans(edit league.season, offers, edit rng)
+    if rng.chance(0.5) { add_demotions(edit league.season, edit rng) }
 
     // With few matches played, more places fall among tied teams.
     if rng.chance(0.5) { league.season.results.truncate(rng.below(3)) }
@@ -360,8 +370,10 @@ test "the order of the input changes nothing in a season that has split, or in i
     var league = random_league_with_groups(edit rng)
     offers = random_offers(edit rng)
     add_cups_and_bans(edit league.season, offers, edit rng)
+    if rng.chance(0.5) { add_demotions(edit league.season, edit rng) }
     league.split()
     if not league.at_split.is_empty() { league.play_on(edit rng) }
+    if rng.chance(0.5) { add_demotions(edit league.season, edit rng) }
 
     rules = compile(league.source() + offers.source())
     expect answer_for(rules, shuffled(league.season, edit rng)) == answer_for(rules, league.season)
