@@ -123,9 +123,11 @@ func (l *loan) season(season Season) (lent C.tiebreak_Season) {
 	after := season.AfterSplit
 	lent.has_split = C.bool(season.HasSplit)
 	lent.teams.data, lent.teams.size = lendSlice(l, season.Teams, l.text)
-	lent.results.data, lent.results.size = lendMarked(l, season.Results, after.Results, l.result)
-	lent.penalties.data, lent.penalties.size = lendMarked(l, season.Penalties, after.Penalties, l.penalty)
-	lent.lots.data, lent.lots.size = lendMarked(l, season.Lots, after.Lots, l.lot)
+	lent.results.data, lent.results.size = lend(l, marked(season.Results, after.Results, l.result))
+	lent.penalties.data, lent.penalties.size = lend(l, append(
+		marked(season.Penalties, after.Penalties, l.penalty),
+		marked(season.Demotions, after.Demotions, l.demotion)...))
+	lent.lots.data, lent.lots.size = lend(l, marked(season.Lots, after.Lots, l.lot))
 	lent.bans.data, lent.bans.size = lendSlice(l, season.Bans, l.ban)
 	lent.cup_winners.data, lent.cup_winners.size = lendSlice(l, season.CupWinners, l.cupWinner)
 	lent.outsiders.data, lent.outsiders.size = lendSlice(l, season.Outsiders, l.text)
@@ -148,6 +150,15 @@ func (l *loan) penalty(penalty Penalty, isAfterSplit bool) C.tiebreak_Penalty {
 		points:           C.int64_t(penalty.Points),
 		fair_play_points: C.int64_t(penalty.FairPlayPoints),
 		is_after_split:   C.bool(isAfterSplit),
+	}
+}
+
+// The library marks a penalty as a demotion. Go has a type for it, so that a Penalty keeps its fields.
+func (l *loan) demotion(demotion Demotion, isAfterSplit bool) C.tiebreak_Penalty {
+	return C.tiebreak_Penalty{
+		team:           l.text(demotion.Team),
+		is_demotion:    true,
+		is_after_split: C.bool(isAfterSplit),
 	}
 }
 
@@ -181,13 +192,17 @@ func lendSlice[From, To any](l *loan, items []From, convert func(From) To) (*To,
 	for i, item := range items {
 		lent[i] = convert(item)
 	}
-	l.Pin(unsafe.SliceData(lent))
-	return unsafe.SliceData(lent), C.size_t(len(lent))
+	return lend(l, lent)
+}
+
+func lend[T any](l *loan, items []T) (*T, C.size_t) {
+	l.Pin(unsafe.SliceData(items))
+	return unsafe.SliceData(items), C.size_t(len(items))
 }
 
 // The library has one list, and marks the entries from after the split. Go has two, since a new
 // field in a Result, a Penalty or a Lot would break callers that write those without field names.
-func lendMarked[From, To any](l *loan, before, after []From, convert func(From, bool) To) (*To, C.size_t) {
+func marked[From, To any](before, after []From, convert func(From, bool) To) []To {
 	lent := make([]To, 0, len(before)+len(after))
 	for _, item := range before {
 		lent = append(lent, convert(item, false))
@@ -195,8 +210,7 @@ func lendMarked[From, To any](l *loan, before, after []From, convert func(From, 
 	for _, item := range after {
 		lent = append(lent, convert(item, true))
 	}
-	l.Pin(unsafe.SliceData(lent))
-	return unsafe.SliceData(lent), C.size_t(len(lent))
+	return lent
 }
 
 func stringData(text string) *C.char { return (*C.char)(unsafe.Pointer(unsafe.StringData(text))) }
@@ -208,6 +222,7 @@ func goRow(row *C.tiebreak_Row) Row {
 		Position: int(row.position),
 		Team:     goString(&row.team),
 		Tied:     bool(row.is_tied),
+		Demoted:  bool(row.is_demoted),
 		Record: Record{
 			Played:        int(row.record.played),
 			Won:           int(row.record.won),

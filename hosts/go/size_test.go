@@ -49,6 +49,19 @@ func TestLargeLeagueThatIsAllTied(t *testing.T) {
 	}
 }
 
+func TestLargeLeagueWithHalfOfItDemoted(t *testing.T) {
+	season := roundRobin(500, func() int { return 1 })
+	for _, team := range season.Teams[:250] {
+		season.Demotions = append(season.Demotions, Demotion{team})
+	}
+	rows := mustTable(t, mustCompile(t, nationalRules), season)
+	expectEqual(t, len(rows), 500)
+	for i, row := range rows {
+		expectEqual(t, []any{row.Team, row.Demoted}, []any{season.Teams[(i+250)%500], i >= 250})
+		expectEqual(t, []int{row.Position, row.Points}, []int{1 + i/250*250, 998})
+	}
+}
+
 // Each team has beaten just the one before it, so each restart separates a single team.
 func TestLongChainOfRestarts(t *testing.T) {
 	season := Season{Teams: []string{"0"}}

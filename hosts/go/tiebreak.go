@@ -10,6 +10,7 @@ type Season struct {
 	Teams     []string
 	Results   []Result
 	Penalties []Penalty
+	Demotions []Demotion
 	Lots      []Lot
 	Bans      []Ban
 
@@ -18,8 +19,8 @@ type Season struct {
 	// Outsiders are clubs from outside this league that CupWinners or Bans name.
 	Outsiders []string
 
-	// HasSplit says that the league has split into the groups of its rules. Results, Penalties and
-	// Lots are then those from before the split, which decide the groups.
+	// HasSplit says that the league has split into the groups of its rules. Results, Penalties,
+	// Demotions and Lots are then those from before the split, which decide the groups.
 	HasSplit   bool
 	AfterSplit AfterSplit
 }
@@ -28,6 +29,7 @@ type Season struct {
 type AfterSplit struct {
 	Results   []Result
 	Penalties []Penalty
+	Demotions []Demotion
 	Lots      []Lot // Only these lots count within the groups.
 }
 
@@ -43,6 +45,10 @@ type Penalty struct {
 	Points         int // Points are taken off the team's total, so this isn't negative.
 	FairPlayPoints int // FairPlayPoints are for cards, and count only where the rules rank by them.
 }
+
+// Demotion is a penalty that puts a team last, or last in its group once the season has split. The
+// team keeps its record and its points. A second demotion changes nothing.
+type Demotion struct{ Team string }
 
 // Lot is where a team came in a drawing of lots, or in a play-off. A lower number is better.
 type Lot struct {
@@ -61,6 +67,7 @@ type Row struct {
 	Position int // Position is one more than the number of teams above, so tied teams share it.
 	Team     string
 	Tied     bool
+	Demoted  bool
 	Record
 	Reason      *Reason // Reason is nil in the last row, and if the team is tied with the next.
 	Explanation string  // Explanation is a sentence about the next row, and is empty in the last.
@@ -84,7 +91,7 @@ type Record struct {
 // Reason is the comparison that put a team above the next one.
 //
 // For "unrounded points", the values count half points. For "group", they're the two groups'
-// numbers, from 1, and Line is the upper group's.
+// numbers, from 1, and Line is the upper group's. For "demotion", they're 0 and 1, and Line is 0.
 type Reason struct {
 	Line             int      // Line is the line of the rules that asked for it.
 	Measure          string   // Measure is spelled as in the rules, such as "goal difference".

@@ -136,6 +136,46 @@ func TestLotsAfterTheSplit(t *testing.T) {
 	expectEqual(t, err, &SeasonError{"lot for A: it's from after the split, but the season hasn't split"})
 }
 
+func TestDemotion(t *testing.T) {
+	rows := mustTable(t, mustCompile(t, byPoints), Season{
+		Teams:     []string{"A", "B"},
+		Results:   []Result{{"A", "B", 1, 0}},
+		Penalties: []Penalty{{"A", 1, 0}},
+		Demotions: []Demotion{{"A"}, {"A"}},
+	})
+	expectEqual(t, []any{rows[0].Team, rows[0].Demoted}, []any{"B", false})
+	expectEqual(t, rows[0].Reason, &Reason{Line: 0, Measure: "demotion", Value: 0, NextValue: 1})
+	expectEqual(t, []any{rows[1].Team, rows[1].Demoted}, []any{"A", true})
+	expectEqual(t, rows[1].Record, Record{Played: 1, Won: 1, GoalsScored: 1, Deducted: 1, Points: 2})
+}
+
+func TestDemotionsBeforeAndAfterTheSplit(t *testing.T) {
+	rules := mustCompile(t, splitRules)
+	season := Season{
+		Teams:      []string{"A", "B", "C", "D"},
+		Lots:       []Lot{{"A", 1}, {"B", 2}, {"C", 3}, {"D", 4}},
+		Demotions:  []Demotion{{"A"}},
+		HasSplit:   true,
+		AfterSplit: AfterSplit{Demotions: []Demotion{{"B"}}},
+	}
+	var got [][]any
+	for _, row := range mustTable(t, rules, season) {
+		got = append(got, []any{row.Team, row.Demoted, row.Groups})
+	}
+	upper, lower := []Place{{"Upper", true}}, []Place{{"Lower", true}}
+	expectEqual(t, got, [][]any{{"C", false, upper}, {"B", true, upper}, {"D", false, lower}, {"A", true, lower}})
+
+	season.HasSplit = false
+	_, err := rules.Table(season)
+	expectEqual(t, err, &SeasonError{"penalty for B: it's from after the split, but the season hasn't split"})
+}
+
+func TestOutsiderCannotBeDemoted(t *testing.T) {
+	season := Season{Teams: []string{"A"}, Outsiders: []string{"E"}, Demotions: []Demotion{{"E"}}}
+	_, err := mustCompile(t, byPoints).Table(season)
+	expectEqual(t, err, &SeasonError{`penalty for E: "E" isn't one of the season's teams`})
+}
+
 func TestEmptySeason(t *testing.T) {
 	expectEqual(t, len(mustTable(t, mustCompile(t, byPoints), Season{})), 0)
 }
