@@ -73,6 +73,9 @@ func format(rows []tiebreak.Row) string {
 
 	text.WriteString("\n")
 	for _, row := range rows {
+		if row.Demoted {
+			fmt.Fprintf(&text, "%s is demoted.\n", row.Team)
+		}
 		if row.Deducted > 0 {
 			fmt.Fprintf(&text, "Points deducted from %s: %d.\n", row.Team, row.Deducted)
 		}

@@ -30,6 +30,37 @@ func TestSample(t *testing.T) {
 	}
 }
 
+func TestEachDemotedTeamIsNamedOnce(t *testing.T) {
+	path := filepath.Join(t.TempDir(), "season.json")
+	season := `{
+		"Teams": ["A", "B", "C"],
+		"Results": [{"Home": "A", "Away": "B", "HomeGoals": 1, "AwayGoals": 0}],
+		"Penalties": [{"Team": "A", "Points": 1}],
+		"Demotions": [{"Team": "A"}, {"Team": "B"}, {"Team": "A"}]
+	}`
+	if err := os.WriteFile(path, []byte(season), 0o600); err != nil {
+		t.Fatal(err)
+	}
+	var got strings.Builder
+	if err := run(&got, sampleRules, path); err != nil {
+		t.Fatal(err)
+	}
+	const want = `Pos  Team  P  W  D  L  Goals  Pts  Places
+1    C     0  0  0  0  0-0    0    Champions League
+2    A     1  1  0  0  1-0    2    Champions League
+3    B     1  0  0  1  0-1    0    Conference League, Relegation
+
+C is above A because A is demoted.
+A is demoted.
+Points deducted from A: 1.
+A is above B on points: 2 to 0.
+B is demoted.
+`
+	if got.String() != want {
+		t.Errorf("got\n%s\nwant\n%s", got.String(), want)
+	}
+}
+
 func TestUncertainGroupsAndNegativeHalvingAreShown(t *testing.T) {
 	got := format([]tiebreak.Row{{
 		Team:   "A",
@@ -48,6 +79,9 @@ func TestBadSeasonPrintsNoTable(t *testing.T) {
 		`{"Teams": ["A", "A"]}`: `"A" is listed twice`,
 		`{"Penaltys": []}`:      `json: unknown field "Penaltys"`,
 		`{"Teams": ["A"]} {}`:   "there's more after the season",
+
+		`{"Teams": ["A"], "Demotions": [{}]}`:                         `penalty for : "" isn't one of the season's teams`,
+		`{"Teams": ["A"], "Demotions": [{"Team": "A", "Points": 3}]}`: `json: unknown field "Points"`,
 	} {
 		path := filepath.Join(t.TempDir(), "season.json")
 		if err := os.WriteFile(path, []byte(season), 0o600); err != nil {
@@ -84,6 +118,7 @@ const fullSeason = `{
 	"Teams": ["A", "B"],
 	"Results": [{"Home": "A", "Away": "B", "HomeGoals": 0, "AwayGoals": 0}],
 	"Penalties": [{"Team": "A", "Points": 3}, {"Team": "B", "FairPlayPoints": 1}],
+	"Demotions": [{"Team": "A"}],
 	"Lots": [{"Team": "A", "Number": 0}],
 	"Bans": [{"Team": "A", "Competition": "Europe"}],
 	"CupWinners": [{"Cup": "Cup", "Team": "Malmö"}],
@@ -92,6 +127,7 @@ const fullSeason = `{
 	"AfterSplit": {
 		"Results": [{"Home": "B", "Away": "A", "HomeGoals": 0, "AwayGoals": 0}],
 		"Penalties": [{"Team": "B", "Points": 3}, {"Team": "A", "FairPlayPoints": 1}],
+		"Demotions": [{"Team": "B"}],
 		"Lots": [{"Team": "A", "Number": 0}]
 	}
 }`
