@@ -2,7 +2,7 @@
 // from the start. It reads a stage's results directly, and only claims use it.
 
 import ./rules { Comparison, Rules }
-import ./season { Stage, has_lot }
+import ./season { Stage, has_demotion, has_lot }
 import ./totals { meetings_of, total }
 
 // A point in the rules that some teams have reached while still level. Both lists are by name.
@@ -89,6 +89,8 @@ pub spec fn Step.score(self, rules: Rules, stage: Stage, name: Text) -> Int {
 
 pub spec fn is_skipped(comparison: Comparison, tied: [Text], stage: Stage) -> Bool {
   (comparison.measure is :lots and any name in tied { not has_lot(stage.lots, name) })
+    or (comparison.measure is :demotion
+      and every name in tied { not has_demotion(stage.penalties, name) })
     or waits_for_split(comparison, stage)
     or (comparison.conditions.max_teams is some(most) and tied.size > most)
     or comparison.conditions.min_meetings is some(least) and any one in tied {

@@ -141,8 +141,10 @@ fn advance(rules: Rules, tie: Tie, take part: Tier) -> Tie {
     return begin_line(part, made.line_start)
   }
 
+  // If nobody has left the tie, a new line has the same rivals, and they needn't be gathered again.
   next = tie.next + 1
-  if rules.comparisons.get(next) is some(following) and following.line_start == made.line_start {
+  is_same_line = rules.comparisons.get(next)?.line_start == made.line_start
+  if is_same_line or part.teams.size == tie.rivals.size {
     return Tie { tier: part, next, rivals: tie.rivals }
   }
 
@@ -285,6 +287,7 @@ fn applies(comparison: Comparison, teams: [Frozen<Team>]) -> Bool {
   }
 
   if comparison.measure.needs_split() and teams[0].start is none { return false }
+  if comparison.measure is :demotion and not teams.any(team => team.is_demoted) { return false }
   if comparison.measure is :lots and teams.any(team => team.lot is none) { return false }
   if comparison.conditions.max_teams is some(most) and teams.size > most { return false }
   least = comparison.conditions.min_meetings else return true
