@@ -6,7 +6,7 @@ import ./procedure { are_tied, deciding_step, is_above, waits_for_split }
 import ./ranking { Reason }
 import ./rules { Allocation, Comparison, Rules }
 import ./runs { are_true_places, offers_of }
-import ./season { Season, Stage, deducted_from }
+import ./season { Season, Stage, deducted_from, has_demotion }
 import ./splits { first_stage, groups_between, last_position_of, outcome_of, position_of }
 import ./tiebreak { Record, Row }
 import ./totals { draws_of, losses_of, total }
@@ -134,6 +134,7 @@ pub spec fn rows_for(rows: [Row], name: Text) -> Int {
 pub spec fn are_true_rows(rows: [Row], rules: Rules, stage: Stage) -> Bool {
   every at, row in rows {
     is_true_record(row.record, row.team, rules.points, stage)
+      and row.is_demoted == has_demotion(stage.penalties, row.team)
       and if at == 0 { row.position == 1 } else { follows(row, at, rows[at - 1], rules, stage) }
   }
 }
@@ -176,6 +177,38 @@ pub spec fn adds_up(record: Record, points: PointsSystem) -> Bool {
       + record.lost * points.loss
       - record.deducted
       - record.lost_to_halving
+}
+
+// True if just the teams that a penalty demotes are marked, and each is below every team that
+// isn't, or after the split, every one in its group. If one of those is next above it, that's the
+// reason.
+pub spec fn puts_demoted_last(rows: [Row], rules: Rules, season: Season) -> Bool {
+  opaque
+
+  (every row in rows {
+    row.is_demoted
+      == season.penalties.any(penalty => penalty.team == row.team and penalty.is_demotion)
+  })
+    and (every row in rows {
+      every other in rows {
+        if must_be_below(row, other, rules, season) { row.position > other.position }
+      }
+    })
+    and every at in 1..rows.size {
+      if must_be_below(rows[at], rows[at - 1], rules, season) {
+        rows[at - 1].reason == Reason { line: 0, measure: :demotion, value: 0, next_value: 1 }
+      }
+    }
+}
+
+// True if just the first is demoted, and no split has put the two in different groups.
+pub spec fn must_be_below(row: Row, other: Row, rules: Rules, season: Season) -> Bool {
+  row.is_demoted
+    and not other.is_demoted
+    and if season.has_split {
+      outcome_of(rules, first_stage(season), row.team).group
+        == outcome_of(rules, first_stage(season), other.team).group
+    }
 }
 
 // True if each row shows just the groups that its position could be in, once its tie is settled.

@@ -6,7 +6,7 @@ import ./measure { Measure, PointsSystem }
 import ./procedure { Step, are_tied, deciding_step, first_step, is_above }
 import ./promises {
   comes_before, has_true_groups, keeps_to_groups, is_first_reason, is_in_order, is_true_reason,
-  is_true_record, is_true_table,
+  is_true_record, is_true_table, rows_for,
 }
 import ./proofs/order { has_one_verdict }
 import ./ranking { Reason }
@@ -16,8 +16,8 @@ import ./splits { current_stage, first_stage, last_position_of, outcome_of, posi
 import ./tiebreak { Row, standings }
 import ./totals { meetings_of, total }
 
-// The order of the input changes no row's team, position, tie, record, reason or groups. Nor do the
-// bans, cup winners and outsiders, which may be different altogether.
+// The order of the input changes no row's team, position, tie, demotion, record, reason or groups.
+// Nor do the bans, cup winners and outsiders, which may be different altogether.
 pub proof fn input_order_is_ignored(rules: Rules, season: Season, shuffled: Season) {
   require is_shuffled(season.as_stage(), shuffled.as_stage()),
     season.has_split == shuffled.has_split
@@ -71,6 +71,7 @@ spec fn are_ranked_alike(rows: [Row], others: [Row]) -> Bool {
     row.team == others[at].team
       and row.position == others[at].position
       and row.is_tied == others[at].is_tied
+      and row.is_demoted == others[at].is_demoted
       and row.record == others[at].record
       and row.reason == others[at].reason
   }

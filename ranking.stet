@@ -85,6 +85,7 @@ pub fn rank(rules: Rules, teams: [Team], stage: ProofOnly<Stage>) -> List<Tier> 
         still_tied(pending, name) == still_tied(before, name) + appearances(parts[at..], name)
       }
 
+      proof whole_tie_is_its_rivals(tie, part, rules, stage)
       advanced = advance(rules, tie, part)
       proof goes_on(tie, part, advanced, rules, stage)
       pending.push(advanced)
@@ -111,6 +112,8 @@ fn begin_line(take tier: Tier, line_start: Size) -> Tie {
 
 // Decides how one part of a tie goes on, once the tie's comparison has been made.
 fn advance(rules: Rules, tie: Tie, take part: Tier) -> Tie {
+  proved require if part.teams.size == tie.rivals.size { names_of(part.teams) == tie.rivals.keys() }
+
   claim identical(result.tier, old part)
     and result.next <= min(tie.next + 1, rules.comparisons.size)
 

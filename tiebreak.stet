@@ -6,10 +6,11 @@ import ./measure { Measure, PointsSystem }
 import ./places { Entrant, Place }
 import ./promises {
   adds_up, are_clubs, are_true_rows, has_true_groups, has_true_places, keeps_to_groups, is_in_order,
-  is_not_overbooked, is_true_record, is_true_table, relegates_from_the_bottom, rows_for,
-  skips_nobody,
+  is_not_overbooked, is_true_record, is_true_table, puts_demoted_last, relegates_from_the_bottom,
+  rows_for, skips_nobody,
 }
 import ./proofs/clubs { cups_are_own }
+import ./proofs/demotions { demoted_are_last }
 import ./proofs/groups as lemmas { groups_stay_apart, positions_are_true }
 import ./proofs/harm { places_do_no_harm }
 import ./proofs/order { record_adds_up, table_is_in_order }
@@ -78,6 +79,11 @@ export fn standings(rules: Rules, season: Season) -> List<Row> fails SeasonError
   claim if succeeds { has_true_groups(result, rules, stage) }
   claim if succeeds and season.has_split { keeps_to_groups(result, rules, season) } by {
     groups_stay_apart(result, rules, season)
+  }
+
+  // No result lifts a demoted team above one that isn't, unless that's in a later group.
+  claim if succeeds { puts_demoted_last(result, rules, season) } by {
+    demoted_are_last(result, rules, season)
   }
 
   // However the rules restart, the call comes to an end.

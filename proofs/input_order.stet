@@ -36,7 +36,9 @@ proof fn teams_agree(rows: [Row], others: [Row], rules: Rules, stage: Stage, shu
 
   spec names = rows.map(row => row.team)
   spec other_names = others.map(row => row.team)
-  prove every name: Text { names.has(name) == other_names.has(name) }
+  prove every name: Text { names.has(name) == other_names.has(name) } by {
+    prove rows_for(rows, name) == rows_for(others, name)
+  }
 
   prove every one: Text {
     every other: Text {

@@ -6,6 +6,7 @@ spec fn is_sound(tie: Tie, rules: Rules, stage: Stage) -> Bool {
   tie.next <= rules.comparisons.size
     and is_tie(tie.tier, tie.next, rules, stage)
     and is_reached(tie.step(), rules, stage)
+    and are_ascending(tie.rivals.keys())
     and tie.tier.teams.size <= tie.rivals.size
     and every team in tie.tier.teams { tie.rivals.has(team.name) }
 }
@@ -78,6 +79,17 @@ proof fn level_is_reached(step: Step, value: Int, rules: Rules, stage: Stage) {
       )
     }
   }
+}
+
+proof fn whole_tie_is_its_rivals(tie: Tie, part: Tier, rules: Rules, stage: Stage) {
+  require is_sound(tie, rules, stage), is_part(part, tie, rules, stage)
+  require tie.next < rules.comparisons.size
+  claim are_ascending(names_of(part.teams))
+  claim if part.teams.size == tie.rivals.size { names_of(part.teams) == tie.rivals.keys() }
+
+  level_is_reached(tie.step(), tie.step().score(rules, stage, part.teams[0].name), rules, stage)
+  pigeonhole(names_of(part.teams), name => name, tie.rivals.keys())
+  if part.teams.size == tie.rivals.size { same_names(names_of(part.teams), tie.rivals.keys()) }
 }
 
 proof fn goes_on(tie: Tie, part: Tier, advanced: Tie, rules: Rules, stage: Stage) {
