@@ -54,10 +54,11 @@ pub fn award(allocations: [Allocation], entrants: [Entrant]) -> List<List<Place>
   everyone: Waiting = kinds.map(kind => entrants.count(entrant => entrant == kind))
   spec start = everyone
   var scenarios = Set.of([everyone]), possible = List.filled(kinds.size, List<Text>())
-  prove are_kinds_of(kinds, entrants)
   proof nothing_is_given(start, scenarios, possible, kinds, entrants)
   for at, allocation in allocations {
     invariant respects_bans(kinds, possible) and have_no_repeats(possible)
+
+    // The scenarios are just the ways in which the lines so far could have gone.
     invariant are_scenarios(scenarios, offers_of(allocations[..at]), kinds, entrants)
     invariant are_possible(possible, offers_of(allocations[..at]), kinds, entrants)
 
@@ -168,7 +169,6 @@ fn follow(
   }
 
   for at, kind in choices {
-    invariant if have_no_repeats(old possible) { have_no_repeats(possible) }
     invariant not choices.is_empty() or has_choice(outcomes, nobody, allocation, kinds, waiting)
     invariant every done in choices[..at] { has_choice(outcomes, done, allocation, kinds, waiting) }
     invariant possible.size == (old possible).size and every each in 0..possible.size {

@@ -149,7 +149,6 @@ pub proof fn groups_stay_apart(rows: [Row], rules: Rules, season: Season) {
     outcome_is_kept(rules, season, row.team)
   }
 
-  prove every row in rows { row.position <= last_position_of(rules, stage, row.team) }
   prove every row in rows { is_in_group(row, stage.outcome(row.team).group, rules) } by {
     stays_in_group(rules, stage, row.team)
     one_group_is_between(

@@ -9,9 +9,7 @@ proof fn tables_agree(rows: [Row], others: [Row], rules: Rules, stage: Stage, sh
   claim are_ranked_alike(rows, others)
 
   teams_agree(rows, others, rules, stage, shuffled)
-  prove every at in 0..rows.size { rows[at].record == others[at].record } by {
-    records_agree(rows[at], others[at], rules.points, stage, shuffled)
-  }
+  prove every at in 0..rows.size { rows[at].record == others[at].record }
 
   prove every at in 0..rows.size { rows[at].reason == others[at].reason } by {
     if at + 1 < rows.size {
@@ -51,13 +49,6 @@ proof fn teams_agree(rows: [Row], others: [Row], rules: Rules, stage: Stage, shu
   }
 
   same_members_sorted(names, other_names, (one, other) => comes_before(rules, stage, one, other))
-}
-
-proof fn records_agree(row: Row, other: Row, points: PointsSystem, stage: Stage, shuffled: Stage) {
-  require is_shuffled(stage, shuffled), row.team == other.team
-  require is_true_record(row.record, row.team, points, stage),
-    is_true_record(other.record, other.team, points, shuffled)
-  claim row.record == other.record
 }
 
 spec fn is_right(reason: Reason?, rules: Rules, stage: Stage, upper: Text, lower: Text) -> Bool {

@@ -61,12 +61,6 @@ proof fn offer_is_fair(
   require 0 <= at < entrants.size, 0 <= kind < kinds.size, entrants[at] == kinds[kind]
   claim may_take(at, offer, entrants, served)
     == (not served.has(at) and is_offered(kind, offer, kinds, waiting))
-
-  prove every each in 0..kinds.size {
-    is_free(offer.competition, kinds, waiting, each) == any one, entrant in entrants {
-      entrant == kinds[each] and runs.is_eligible(one, offer, entrants, served)
-    }
-  }
 }
 
 // True if the offer may go to `kind`, or to nobody if that's `nobody`, and then leaves `rest`.
