@@ -46,7 +46,7 @@ fmt.Println(rows[0].Explanation)
 
 Compile once, and call `Table` with the whole season whenever a score changes. Goroutines may share
 the rules. List each match that has kicked off once, with its score so far, and leave out the rest.
-A `Season` also takes penalties, lots, bans and cup winners: see
+A `Season` also takes penalties, [demotions](#demotions), lots, bans and cup winners: see
 [tiebreak.go](hosts/go/tiebreak.go).
 
 A table for 20 teams and 380 matches takes about 0.4 ms, and one for 1,000 teams and a million
@@ -144,8 +144,8 @@ and [its table](hosts/go/sample/split-table.txt).
 - A halved group's teams carry half of their points from that table, after its deductions. Up is
   toward the higher number, also below zero. Later results and deductions count in full. A row's
   `LostToHalving` is what halving took.
-- Groups stand in the order of their lines, and positions and places run on through them. The
-  ranking lines order each group by itself.
+- Groups stand in the order of their lines, and positions and places run on through them. Demotions
+  and then the ranking lines order each group by itself.
 - Records, fair play points, meetings and head-to-head tables count the whole season, and
   head-to-head points are never halved. Only marked lots count within the groups, and a team may
   have one lot of each kind.
@@ -162,6 +162,27 @@ These measures are for `overall` lines in rules with groups, and are skipped unt
 A season is refused if it hasn't split and something is marked. One that has split is refused if the
 rules have no groups, a tie at the split crosses a boundary, or a marked result is between teams of
 different groups. To settle such a tie, rank by `lots`, and give its teams unmarked ones.
+
+### Demotions
+A demotion is a penalty that puts a team last, whatever its points. It needs no line in the rules.
+
+```go
+season.Demotions = []tiebreak.Demotion{{Team: "Albion"}}
+```
+
+In the `table` command's JSON, that's `"Demotions": [{"Team": "Albion"}]`.
+
+- A demoted team stands below every team that isn't, and its row has `Demoted`. The ranking lines
+  order the others among themselves, and the demoted teams among themselves.
+- It keeps its record and its points, and its matches still count for its opponents.
+- The reason of the team above has line 0, the measure `demotion`, and the numbers 0 and 1. No
+  ranking line can name that measure.
+- Places go out along the table as it then stands. A demotion isn't a ban.
+- A second demotion changes nothing. Only the season's teams can be demoted, and not outsiders.
+
+**After a split, a demoted team is last in its own group,** and still above every later group. Put a
+demotion from after the split in `AfterSplit.Demotions`, where it changes nobody's group. An unmarked
+one counts in the table at the split, and so helps to decide the groups.
 
 ### A limit on ties with many different bans
 Working out uncertain places takes exponential time and memory when tied teams differ in their cups
@@ -200,15 +221,23 @@ the rules as they were compiled.
 - Each team is in the table once, with the whole record that its results and penalties give it. Its
   points are those of its matches, less its deductions, less what halving took.
 - Every two teams stand in the order of the first comparison that separates them, with restarts,
-  options and lots. After a split, the first compares their groups. Fewer is better for just goals
-  conceded, fair play points, lots, position at the split and a group's number. A team's position
-  is one more than the number of teams above it.
+  options and lots. Demotions are compared before any ranking line, and after a split, groups before
+  those. Fewer is better for just goals conceded, fair play points, lots, position at the split, a
+  group's number and demotion. A team's position is one more than the number of teams above it.
 - Each reason names that first comparison, and its two numbers are the teams' real totals.
 - A head-to-head comparison counts only the matches among the teams that were tied when its line
   began or last restarted, and its reason names just those teams.
 - Two teams share a position just if no rule separates them, and are then listed by name. A team is
   marked as tied just if it shares its position.
-- The order of the input changes no row's team, position, mark for a tie, record, reason or groups.
+- The order of the input changes no row's team, position, marks for a tie and a demotion, record,
+  reason or groups.
+
+**Demotions**
+- A row is marked as demoted just if a penalty demotes its team.
+- A demoted team stands below every team that isn't, or after a split, every such team of its own
+  group. Where one of those is in the row above, its reason is line 0, `demotion`, 0 and 1.
+- A team's record counts all of its matches, and deducts just the points that its penalties give,
+  whoever is demoted.
 
 **Groups**
 - A row shows just the groups that its team could be in once its tie is settled, and shows one as
@@ -235,8 +264,9 @@ compare it with plain models that share no code with them.
 
 ## What's only tested
 - That the rules' text compiles to the comparisons, restarts, groups and places that it describes,
-  and which text is refused. The models' leagues all go through it: 5,000 for ranking, of which
-  2,000 have groups, and 3,000 for places, of which 1,000 have split.
+  and which text is refused. The models' leagues all go through it: 10,000 for ranking, of which
+  4,000 have groups, and 6,000 for places, of which 2,000 have split. Half of each may have
+  demotions.
 - That choosing among tied teams one place at a time gives the same places as settling each tie
   first. The model for places tries every way of settling them.
 - That the order of the input changes no places, and that a row lists its places in the rules'
