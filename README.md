@@ -206,14 +206,21 @@ run `go test -bench MixedBans`.
 | 24 | 24 | 40 to 70 s, and 1.2 GB |
 
 ## What's proved
-These hold for every call of the Stet library that doesn't fail a run-time check (see below), with
-the rules as they were compiled.
+The proofs begin at the compiled rules, and end at the rows that the Stet library returns. That the
+rules' text is read rightly, and that Go copies the season and the rows rightly, is
+[only tested](#whats-only-tested). A call that fails a run-time check returns an error and no table.
+
+The proofs take the season as it's given. They can't tell that a result was sent twice, that an
+entry belonged in `AfterSplit`, or that two spellings mean one competition.
 
 **Input**
-- A season is refused if it makes no sense, and otherwise it's accepted. What makes no sense is a
-  blank or repeated name, a team that plays itself, a number outside 0 to 65,535, a team with two
-  lots of one kind, a cup that's given twice, a club, cup or competition that's unknown, groups
-  that don't add up to the teams, or a split or a mark that [Groups](#groups) refuses.
+- A season is refused if it has any of these, and otherwise it's accepted:
+  - a blank or repeated name of a club, or a club, cup or competition that's unknown
+  - a team that plays itself, or a number outside 0 to 65,535
+  - a team with two lots from before the split, or two from after it
+  - a cup whose winner is given twice
+  - groups that don't add up to the teams, or a split or an entry in `AfterSplit` that
+    [Groups](#groups) says is refused
 - Compiling the rules and making a table both come to an end, however the rules restart. That says
   nothing of [how long they take](#a-limit-on-ties-with-many-different-bans).
 
@@ -221,46 +228,49 @@ the rules as they were compiled.
 - Each team is in the table once, with the whole record that its results and penalties give it. Its
   points are those of its matches, less its deductions, less what halving took.
 - Every two teams stand in the order of the first comparison that separates them, with restarts,
-  options and lots. Demotions are compared before any ranking line, and after a split, groups before
-  those. Fewer is better for just goals conceded, fair play points, lots, position at the split, a
-  group's number and demotion. A team's position is one more than the number of teams above it.
+  options and lots. Groups are compared first, once the season has split, then demotions, and then
+  the ranking lines.
+- In a ranking line, more is better, except for goals conceded, fair play points, lots and position
+  at the split.
 - Each reason names that first comparison, and its two numbers are the teams' real totals.
 - A head-to-head comparison counts only the matches among the teams that were tied when its line
   began or last restarted, and its reason names just those teams.
-- Two teams share a position just if no rule separates them, and are then listed by name. A team is
-  marked as tied just if it shares its position.
-- The order of the input changes no row's team, position, marks for a tie and a demotion, record,
-  reason or groups.
+- A team's position is one more than the number of teams above it. Teams that no rule separates
+  share a position, are shown as tied, and are listed by name. No other team is shown as tied.
+- The order of the input changes no row's team, position, record, reason or groups, or whether it's
+  shown as tied or demoted. For its places, that's only tested.
 
 **Demotions**
-- A row is marked as demoted just if a penalty demotes its team.
-- A demoted team stands below every team that isn't, or after a split, every such team of its own
-  group. Where one of those is in the row above, its reason is line 0, `demotion`, 0 and 1.
+- Every demoted team is shown as demoted, and no other team is.
+- Until a split, a demoted team stands below every team that isn't. The team just above the demoted
+  ones has the reason line 0, `demotion`, 0 and 1.
+- After a split, the same holds inside each group. A demoted team is still above every later group,
+  so it may escape relegation, and may even qualify.
 - A team's record counts all of its matches, and deducts just the points that its penalties give,
   whoever is demoted.
 
 **Groups**
-- A row shows just the groups that its team could be in once its tie is settled, and shows one as
-  certain just if there's no other.
+- A row shows every group that its team could be in once its tie is settled, and no other. The group
+  is certain if there's only one, and otherwise none is.
 - After the split, each team is certain of the group that the table at the split gives it, has one
   of that group's positions, and stands above every team of a later group.
 - Halving takes just what the group's line says from the team's points in that table.
-- No marked result, penalty or lot changes anyone's group.
+- Nothing in `AfterSplit` changes anyone's group.
 
 **Places,** before a split and after it
-- Each place goes to the cup's winner or the next eligible team, as the table of places above says,
-  from the top of the table and from its bottom. Where tied teams are next, it may go to any of
-  them.
-- A row shows just the places that its team could get in that way, and shows one as certain just if
-  the team gets it whichever tied teams are chosen.
+- Each place goes to the cup's winner or the next eligible team, as [Places](#places) says, from the
+  top of the table and from its bottom. Where tied teams are next, it may go to any of them.
+- A row shows every place that its team could get in that way, and no other. A place is certain if
+  the team gets it whichever tied teams are chosen, and otherwise it isn't. A later result or cup
+  winner can still change it.
 - At neither end of the table does a competition have more teams certain of it than it has places.
 - No team is left with nothing while a lower team that won no cup is shown in a competition that
   both could enter. No team is shown as going down while a lower one is safe.
 - No team is shown as qualifying for a competition that it's banned from.
 
-The proofs begin at the compiled rules, and end at the rows that Stet returns. They hold the code to
-procedure.stet, splits.stet and runs.stet, which restate this page's rules, so the tests also
-compare it with plain models that share no code with them.
+The proofs compare the code with this page's rules as they're restated in totals.stet,
+procedure.stet, splits.stet and runs.stet. A slip there could go unnoticed, so the tests also
+compare the code with plain models that share no code with those files.
 
 ## What's only tested
 - That the rules' text compiles to the comparisons, restarts, groups and places that it describes,
