@@ -51,3 +51,45 @@ A 2-0 C, A 0-0 D, B 1-0 C, B 1-0 D and C 1-0 D. A split is into two groups of 2.
      README.md gives 3.5 s for a league of that size. With 40 teams, it takes 2 ms.
 8. **A team's name may hold a tab or a line break,** which breaks the `table` command's columns and
    rows. `É` written as one character and as two are different teams that look the same.
+
+## 2027-01-07, at 14f273e
+**No bug found.** This looked where the review above didn't. Its eight points are still open.
+
+### What was tried
+All of it went through a release build, by the Go package or the `table` command.
+- Seven real groups with hard ties, with scores from memory: Euro 2004 C, 2012 A, 2020 B and 2024 E,
+  World Cup 1994 E and 2018 H, and Champions League 2013-14 F. Each came out in its real order.
+- That a season with no demotion has its old table, as fast. 30,000 random leagues of 2 to 24 teams,
+  11,000 of them split, gave the same rows or refusal as 4a7a342. A table of 20 teams takes 0.1%
+  more instructions.
+- Twelve seasons of 18 to 36 teams, replayed goal by goal from the opening day, with many bans, two
+  cups and a demotion. The slowest of the 22,434 tables took 4 ms.
+- Life inside a service: Go's profiler and tracer, signals, recovered nil pointers, 30,000 threads
+  that end, 64 KB stacks, 100,000 live `Rules`, 30,000 refusals, and names in read-only memory at
+  the edge of a page. Running out of memory gave an error, and no crash.
+- Static, PIE and unoptimized builds, and those with Go's address and pointer checks.
+
+### For the owner to decide
+None of these contradicts README.md or NOTES.md, but each could hurt a user. The worst is first.
+Unless an item says otherwise, the rules rank by points, and the league is that of the review above.
+
+1. **A match that's postponed past the split can't always be entered.** Take two groups of 2, and
+   A 1-0 B, A 2-0 C, A 0-0 D, B 1-0 D and C 0-0 D, so that A and B go up. Then B 0-1 C is played.
+   In `AfterSplit` it's refused, since it crosses the groups. In `Results` it moves C up and B down,
+   with no warning. If `AfterSplit` already has A 1-0 B, the whole season is then refused.
+2. **Lots from separate draws are compared as if they were one draw.** Rank by `points, lots`, with
+   `top 1: Europe` and no results. A and B have drawn 1 and 2, and so have C and D. Deduct 3 points
+   from A and from D, and "C is above B on lots: 1 to 2", certain of Europe, though the two never
+   drew against each other. The caller has to remove lots when their tie changes, and README.md
+   doesn't say so.
+3. **An honor that a team holds beside its place can't be written, and trying moves other places.**
+   With `top 1: Champion` and `top 2: Europe`, B and C have Europe, and A doesn't. With `top 1: CL`,
+   `winner of Cup: EL`, `winner of Cup: Super Cup` and D as the winner, B has the Super Cup.
+4. **Some unlikely rules are accepted, though NOTES.md refuses rules that make no sense.**
+   `points: win 0, draw 1, loss 3` puts D first. With `top 30: Europe` and `bottom 30: Down`, all
+   four teams are certain of both.
+5. **Lots are ignored if the rules have no `lots`,** while a cup or a competition that the rules
+   don't mention is refused. Two level teams with lots 2 and 1 stay tied.
+6. **A service that vendors its modules can't build.** After README.md's `go mod edit`, run
+   `go mod vendor` and `go build`. That fails with "lib/tiebreak.h: No such file or directory".
+   Without vendoring, it builds.
