@@ -1,11 +1,7 @@
 # Notes
 
 ## Open questions
-- **Should a demotion after the split take a team out of its group?** The ticket on demotions puts
-  a demoted team below every team that isn't, and doesn't mention groups. Rule 9 keeps each team
-  above every later group. Where the two clash, rule 9 holds: a demoted team goes to the bottom of
-  its own group. So a team that's demoted in an upper group may escape relegation, and may even
-  qualify, unless it's also banned.
+None.
 
 ## Rules that must always hold
 1. Every team is in the table once, with the record that its results and penalties give it. Its

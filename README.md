@@ -182,7 +182,8 @@ In the `table` command's JSON, that's `"Demotions": [{"Team": "Albion"}]`.
 
 **After a split, a demoted team is last in its own group,** and still above every later group. Put a
 demotion from after the split in `AfterSplit.Demotions`, where it changes nobody's group. An unmarked
-one counts in the table at the split, and so helps to decide the groups.
+one counts in the table at the split, and so helps to decide the groups. A team that's last in an
+upper group may still qualify, so to keep it out of a competition, ban it too.
 
 ### A limit on ties with many different bans
 Working out uncertain places takes exponential time and memory when tied teams differ in their cups
