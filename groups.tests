@@ -207,6 +207,21 @@ test "a halved group's teams carry half of their points" {
     == "A 4 (3), B 3 (3), C 3 (0), D 1 (0)"
 }
 
+test "a name may have a comma, and a comment a number" {
+  source = """
+    points: win 3, draw 1, loss 0
+    overall: points
+    #1 is the best place
+    top 1: Champions League, league phase # 1 place, see #2
+    top 1: Pot 2 #second
+    group of 2: Up; points halved, rounded up
+    group of 2: Low
+    """
+  rows = table_of(split_season(first_half), source)
+  expect points_of(rows[..2]) == "A 4 (3), B 3 (3)"
+  expect places_of(rows) == ["Champions League, league phase", "Pot 2", "", ""]
+}
+
 test "a later result counts in full, and lifts nobody above an earlier group" {
   rows = table_of(split_season(first_half, "C 1-0 D"))
   expect points_of(rows) == "A 4 (3), B 3 (3), C 5 (1), D 1 (0)"

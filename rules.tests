@@ -165,6 +165,24 @@ test "groups need names of their own" {
   }
 }
 
+test "an option or a second rule isn't taken for part of a name" {
+  halved = "can't be a name, since \"points halved\" belongs in a group's option, after a semicolon"
+  expect mistake_in("group of 2: Up, points halved, rounded up\ngroup of 2: Low\noverall: points")
+    == "\"Up, points halved, rounded up\" {halved}"
+  expect mistake_in("group of 2: Up Points Halved\ngroup of 2: Low\noverall: points")
+    == "\"Up Points Halved\" {halved}"
+  expect mistake_in("winner of Cup: Shield, never passed down\noverall: points")
+    == "\"Shield, never passed down\" can't be a name, since \"never passed down\" belongs in a "
+      + "cup's option, after a semicolon"
+  expect mistake_in("top 1: Europe bottom 1: Down\noverall: points")
+    == "\"Europe bottom 1: Down\" can't be a name, since it has a colon (give each rule its own line)"
+}
+
+test "a number isn't cut off a name as a comment" {
+  expect mistake_in("top 1: {each("Pot #1", "Pot#1")}\noverall: points")
+    == "\"#1\" would be a comment (leave the # out of a name, or put a space after it for a comment)"
+}
+
 test "any text is compiled or refused" (head: Text, body: Text) {
   _ = compile("{three_for_a_win}{head}:{body}") catch error { expect not error.message.is_empty() }
 }
