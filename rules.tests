@@ -183,6 +183,65 @@ test "a number isn't cut off a name as a comment" {
     == "\"#1\" would be a comment (leave the # out of a name, or put a space after it for a comment)"
 }
 
+// Every kind of rule and option is here, and every kind of name is followed by another line.
+const every_kind = """
+  group of 2: Up; points halved, rounded up
+  group of 2: Middle
+  group of 2: Low; points halved, rounded down
+  winner of Cup: Shield; never passed down
+  winner of League Cup: Plate
+  top 1: Europe
+  bottom 1: Down
+  head-to-head: points, wins; restart at once; after 2 meetings; at most 3 teams
+  points: win 3, draw 1, loss 0
+  overall: points, lots
+  """
+
+test "whichever mark is mistyped or left out, the rules are refused at its line" {
+  typed = each("", " ", ",", ";", ":", ".", " -", "/", " (", "\u{a0}", "\u{ff1b}")
+  for at, mark in every_kind.bytes {
+    if mark is not ',' | ';' | ':' | '\n' or typed.bytes == [mark] { continue }
+
+    (before, after) = (every_kind[..at], every_kind[at + 1..])
+    expect compile(before + typed + after) fails RulesError { line, .. }
+      and line == 1 + before.count("\n")
+  }
+}
+
+// Each of these is followed by a name, which it reads in its own way.
+const naming_rules: List<Text> = ["top 1", "bottom 1", "winner of Cup", "group of 2"]
+
+// Returns the names that the rules give, if `rule` is their second line and has this name.
+fn names_from(rule: Str, name: Str) -> List<Text> {
+  rules = compile("{three_for_a_win}{rule}: {name}\noverall: points\ngroup of 1: Y\ngroup of 1: Z")
+  (rules.qualification + rules.relegation).map(allocation => allocation.competition)
+    + rules.groups.map(group => group.name)
+}
+
+test "no name holds an option, however that's spaced or capitalized" {
+  option = each("points halved", "Points Halved", "never passed down", "NEVER PASSED DOWN")
+  spaced = option.replace(" ", each(" ", " \t ", "\u{a0}"))
+  name = each("{spaced}", "Up,{spaced},up", "Up ({spaced})")
+  expect names_from(each(naming_rules), name) fails RulesError { line: 2, .. }
+}
+
+test "no name loses its number to a comment" {
+  name = "Pot{each("", " ")}#{each(0..10)}{each("", "0 East")}"
+  expect names_from(each(naming_rules), name) fails RulesError { line: 2, .. }
+}
+
+test "a name that only resembles a slip is kept whole" {
+  name = each(
+    "Points, Halved",
+    "Halved Points",
+    "Checkpoints Halved",
+    "Never Passed Downhill",
+    "Passed Down",
+    "Top 2 (rounded up)",
+  )
+  expect names_from(each(naming_rules), name + each("", "#", " # 1", " ##1", " #a1"))[0] == name
+}
+
 test "any text is compiled or refused" (head: Text, body: Text) {
   _ = compile("{three_for_a_win}{head}:{body}") catch error { expect not error.message.is_empty() }
 }
