@@ -13,7 +13,8 @@ None.
 5. A place passed down from a team that has already qualified goes to the next eligible one. Nobody
    is skipped, nobody gets two, and a banned team gets none that it's banned from.
 6. A place is shown as certain only if the team gets it however the remaining ties are settled.
-7. Rules or results that make no sense are refused, with what's wrong, and never guessed at.
+7. Rules or results that make no sense are refused, with what's wrong, and never guessed at. Rules
+   or a season with one of the slips that README.md lists never give a table.
 8. Go reads the library's rows through pointers, and never copies one. An optional that's none holds
    junk, which would crash Go's garbage collector.
 9. After the split, every team stands above every team of a later group, and no result, penalty or
@@ -26,6 +27,9 @@ None.
 - Names of teams, cups, competitions and groups are matched exactly, including case. In the rules, a
   run of spaces counts as one, a name can't contain `#`, a competition's or a group's can't contain
   `;`, and a cup's can't contain `:`.
+- "points halved" and "never passed down" are refused in a name only as whole words with just spaces
+  between them, so "Checkpoints Halved" and "Points, Halved" are names. A cup's name may have them.
+- A digit of any script is refused at the start of a rule's comment.
 - A line of the rules ends with LF or CR LF. Any other line break inside one is refused, even in a
   comment.
 - Goals, penalties, lots and the numbers in the rules are whole numbers up to 65,535, and never

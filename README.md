@@ -185,6 +185,20 @@ demotion from after the split in `AfterSplit.Demotions`, where it changes nobody
 one counts in the table at the split, and so helps to decide the groups. A team that's last in an
 upper group may still qualify, so to keep it out of a competition, ban it too.
 
+### Slips that are refused
+These look like good input, but would give a wrong table. A refusal of the rules gives the line, and
+says what's wrong.
+
+| Slip | Example |
+|-|-|
+| A competition's or a group's name has a colon. A comma is fine. | `top 1: Europe bottom 1: Down` |
+| Such a name has the words "points halved" or "never passed down", in upper or lower case. | `winner of Cup: Shield, never passed down` |
+| A rule's comment begins with `#` and at once a digit. A line that's only a comment is fine. | `top 1: Pot #1` |
+
+**No check can catch every slip, and others pass.** For example, `group of 2: Up, points halfed`
+names a group and halves nothing, and `top 1: Pot #A` gives a place in "Pot". So read the names in a
+table before you publish it.
+
 ### A limit on ties with many different bans
 Working out uncertain places takes exponential time and memory when tied teams differ in their cups
 and bans. Each tied team with a mix of its own can double the work or more, a mix that n tied teams

@@ -1,5 +1,6 @@
 // Compiles the text of a competition's rules. README.md describes the language.
 
+import unicode
 import ./measure { Measure, PointsSystem }
 
 pub type Rules {
@@ -93,8 +94,13 @@ export fn compile(source: Str) -> Rules fails RulesError {
       }
     }
 
-    (rule, _comment) = text.cut('#')
+    (rule, comment) = text.cut('#')
     if rule.is_blank() { continue }
+    if comment is some(remark) and remark.chars.first() is some(c) and unicode.is_digit(c) {
+      advice = "leave the # out of a name, or put a space after it for a comment"
+      fail RulesError { line, message: "\"#{remark.trim()}\" would be a comment ({advice})" }
+    }
+
     draft.add_rule(rule, line) catch mistake { fail RulesError { line, message: mistake.message } }
   }
 
@@ -210,7 +216,7 @@ fn Draft.add_head_to_head(edit self, body: Str, line: Int) {
 
 fn Draft.add_group(edit self, size: Str, body: Str, line: Int) {
   (title, option) = body.cut(';')
-  name = title.words().list().join(" ")
+  name = parse_name(title)
   if name.is_empty() {
     fail Mistake { message: "the group needs a name, after the colon" }
   }
@@ -276,7 +282,36 @@ fn parse_competition(text: Str) -> Text {
     fail Mistake { message: "this kind of place has no options" }
   }
 
-  text.words().list().join(" ")
+  parse_name(text)
+}
+
+// Reads a competition's or a group's name. A slip in punctuation would leave an option or a second
+// rule in it, where that would have no effect.
+fn parse_name(text: Str) -> Text {
+  name = text.words().list().join(" ")
+  problem = if name.has(':') {
+    "it has a colon (give each rule its own line)"
+  } else if has_phrase(name, "points halved") {
+    "\"points halved\" belongs in a group's option, after a semicolon"
+  } else if has_phrase(name, "never passed down") {
+    "\"never passed down\" belongs in a cup's option, after a semicolon"
+  } else {
+    return name
+  }
+
+  fail Mistake { message: "\"{name}\" can't be a name, since {problem}" }
+}
+
+// The phrase is in lower case, and has to be there as whole words.
+fn has_phrase(name: Str, phrase: Str) -> Bool {
+  unicode
+    .split_where(plain_spelling(name), c => c != ' ' and not unicode.is_letter(c))
+    .any(clause => " {clause} ".contains(" {phrase} "))
+}
+
+// Returns the name in lower case, with one plain space between its words.
+fn plain_spelling(name: Str) -> Text {
+  unicode.fold_full(name.replace("\u{a0}", " ")).words().list().join(" ")
 }
 
 fn parse_points(text: Str) -> PointsSystem {
