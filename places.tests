@@ -2,7 +2,7 @@ import random
 import ./helpers { season_of }
 import ./model { add_demotions }
 import ./place_model { Offers, add_cups_and_bans, model_places, random_offers, settlements }
-import ./rules { compile }
+import ./rules { RulesError, compile }
 import ./season { Ban, CupWinner, Penalty, Season, SeasonError }
 import ./tiebreak { Row, standings }
 
@@ -120,6 +120,23 @@ test "a ban can make a tied team's place certain" {
   var season = season_ending("AB C")
   season.bans = [Ban { team: "A", competition: "CL" }]
   expect places_of("top 1: CL", season) == "B:CL"
+}
+
+test "a ban can't be missed by spelling its competition another way" {
+  var season = season_of("ABCD", "A 1-0 B, A 2-0 C, A 0-0 D, B 1-0 C, B 1-0 D, C 1-0 D")
+  season.bans = [Ban { team: "A", competition: "Europe" }]
+  expect places_of("top 1: Europe\ntop 1: Europe", season) == "B:Europe C:Europe"
+
+  problem = "differ only in upper and lower case, or by a no-break space"
+  expect places_of("top 1: Europe\ntop 1: europe", season) fails RulesError { line: 4, message }
+    and message == "\"Europe\" and \"europe\" {problem}"
+
+  season.bans = [Ban { team: "A", competition: "Europa League" }]
+  expect places_of(
+    "top 1: Europa League\nwinner of Cup: Europa\u{a0}League",
+    season,
+  ) fails RulesError { line: 4, message }
+    and message == "\"Europa League\" and \"Europa\u{a0}League\" {problem}"
 }
 
 test "a ban that's listed many times costs no more than one" {
