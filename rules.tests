@@ -242,6 +242,53 @@ test "a name that only resembles a slip is kept whole" {
   expect names_from(each(naming_rules), name + each("", "#", " # 1", " ##1", " #a1"))[0] == name
 }
 
+// Each list has spellings of one competition, and no two lists are for the same one.
+const spellings: List<List<Text>> = [
+  ["Europe", "europe", "EUROPE", "Europe\u{a0}", "\u{a0}Europe"],
+  ["Europa League", "Europa\u{a0}League", "europa \u{a0}league", "Europa\u{202f}League"],
+  ["Pot 1", "Pot\u{2007}1"],
+  ["Pot1"],
+  ["Pot-1"],
+  ["Élite", "élite"],
+  ["Elite"],
+  ["Fußball", "FUSSBALL"],
+  ["Süper Lig", "SÜPER LİG", "SÜPER LIG"],
+  ["Kupası", "KUPASI"],
+  ["Κύπελλο Ελλάδας", "ΚΎΠΕΛΛΟ ΕΛΛΆΔΑΣ"],
+]
+
+test "two lines that give places are refused just if they spell one competition two ways" {
+  first = each("top 1: ", "bottom 1: ", "winner of Cup: ")
+  second = each("top 2: ", "bottom 2: ", "winner of Vase: ")
+  for alike in spellings {
+    for one in alike {
+      for other in spellings.flat_map(names => names) {
+        source = "{three_for_a_win}{first}{one}\ntop 1: X\n{second}{other}\noverall: points"
+        if one != other and alike.has(other) {
+          expect compile(source) fails RulesError { line: 4, message }
+            and message.starts_with("\"{one}\" and \"{other}\" ")
+        } else {
+          rules = compile(source)
+          expect (rules.qualification + rules.relegation).map(each => each.competition).sorted()
+            == [one, "X", other].sorted()
+        }
+      }
+    }
+  }
+}
+
+test "groups and cups aren't competitions, and their names may differ by case alone" {
+  rules = compile("""
+    {three_for_a_win}overall: points
+    winner of EUROPE: Europe
+    winner of europe: Europe
+    group of 1: europe
+    group of 1: EUROPE
+    """)
+  expect rules.qualification.filter_map(each => each.cup?.name) == ["EUROPE", "europe"]
+  expect rules.groups.map(group => group.name) == ["europe", "EUROPE"]
+}
+
 test "any text is compiled or refused" (head: Text, body: Text) {
   _ = compile("{three_for_a_win}{head}:{body}") catch error { expect not error.message.is_empty() }
 }
