@@ -30,6 +30,10 @@ None.
 - "points halved" and "never passed down" are refused in a name only as whole words with just spaces
   between them, so "Checkpoints Halved" and "Points, Halved" are names. A cup's name may have them.
 - A digit of any script is refused at the start of a rule's comment.
+- In looking for slips, ß counts as ss, and the Turkish İ and ı as i, since their capitals or small
+  letters are those. Accents still count. The no-break spaces are U+00A0, U+2007 and U+202F.
+- The names of `top`, `bottom` and `winner of` lines are all competitions', so no two may differ just
+  by case or a no-break space. Two groups' or two cups' names may.
 - A line of the rules ends with LF or CR LF. Any other line break inside one is refused, even in a
   comment.
 - Goals, penalties, lots and the numbers in the rules are whole numbers up to 65,535, and never

@@ -109,9 +109,9 @@ for one if it has none yet, and isn't banned from that competition.
 If a tie decides a place, each team that could get it has it with `Certain` false. A place is
 certain when the team gets it however the ties are settled, as the results stand.
 
-**Spell each competition alike throughout** the rules and the bans. Competitions aren't declared, so
-two spellings are two competitions, even if they differ only by case or a no-break space, and a ban
-from one doesn't keep a team out of the other.
+**Spell each competition alike throughout** the rules and the bans. Two spellings that differ only by
+case or a no-break space are [refused](#slips-that-are-refused). Competitions aren't declared, so any
+other two are two competitions, and a ban from one doesn't keep a team out of the other.
 
 ### Groups
 A league that splits has two or more group lines, with names of their own. Each is for the next
@@ -194,6 +194,7 @@ says what's wrong.
 | A competition's or a group's name has a colon. A comma is fine. | `top 1: Europe bottom 1: Down` |
 | Such a name has the words "points halved" or "never passed down", in upper or lower case. | `winner of Cup: Shield, never passed down` |
 | A rule's comment begins with `#` and at once a digit. A line that's only a comment is fine. | `top 1: Pot #1` |
+| Two competitions' names differ only in upper and lower case, or by a no-break space for a space. The later line is refused. | `top 1: Europe`, and then `top 1: europe` |
 
 **No check can catch every slip, and others pass.** For example, `group of 2: Up, points halfed`
 names a group and halves nothing, and `top 1: Pot #A` gives a place in "Pot". So read the names in a

@@ -66,6 +66,8 @@ type Draft {
   qualification: List<Allocation> = [],
   relegation: List<Allocation> = [],
   groups: List<Group> = [],
+  // Each competition's name as it's written, by its plain spelling.
+  spellings: Map<Text, Text> = Map(),
 }
 
 // What's wrong with the line that's being read.
@@ -170,9 +172,10 @@ fn Draft.add_rule(edit self, rule: Str, line: Int) {
     }
     ["overall"] => @add_overall(body, line)
     ["head-to-head"] => @add_head_to_head(body, line)
-    ["top", count] => @qualification.push(parse_table_places(count, body))
-    ["bottom", count] => @relegation.push(parse_table_places(count, body))
-    ["winner", "of", _, ..] => @qualification.push(parse_cup_place(words[2..].join(" "), body))
+    ["top", count] => @qualification.push(parse_table_places(count, body, edit @spellings))
+    ["bottom", count] => @relegation.push(parse_table_places(count, body, edit @spellings))
+    ["winner", "of", _, ..] =>
+      @qualification.push(parse_cup_place(words[2..].join(" "), body, edit @spellings))
     ["group", "of", size] => @add_group(size, body, line)
     else => fail Mistake { message: "\"{head.trim()}\" isn't a kind of rule" }
   }
@@ -259,21 +262,21 @@ fn set_once<T>(edit option: T?, take value: T, text: Str) {
   option = value
 }
 
-fn parse_table_places(count: Str, body: Str) -> Allocation {
-  Allocation { competition: parse_competition(body), count: parse_number(count, 1) }
+fn parse_table_places(count: Str, body: Str, edit spellings: Map<Text, Text>) -> Allocation {
+  Allocation { competition: parse_competition(body, edit spellings), count: parse_number(count, 1) }
 }
 
-fn parse_cup_place(name: Str, body: Str) -> Allocation {
+fn parse_cup_place(name: Str, body: Str, edit spellings: Map<Text, Text>) -> Allocation {
   (competition, option) = body.cut(';')
   if option is some(text) and text.words().list() is not ["never", "passed", "down"] {
     fail Mistake { message: "\"{text.trim()}\" isn't an option of a cup's place" }
   }
 
   cup = Cup { name, passes_down: option is none }
-  Allocation { competition: parse_competition(competition), count: 1, cup }
+  Allocation { competition: parse_competition(competition, edit spellings), count: 1, cup }
 }
 
-fn parse_competition(text: Str) -> Text {
+fn parse_competition(text: Str, edit spellings: Map<Text, Text>) -> Text {
   if text.is_blank() {
     fail Mistake { message: "the place needs a name, after the colon" }
   }
@@ -282,7 +285,15 @@ fn parse_competition(text: Str) -> Text {
     fail Mistake { message: "this kind of place has no options" }
   }
 
-  parse_name(text)
+  // Names are matched exactly, so a ban from one spelling wouldn't keep a team out of the other.
+  name = parse_name(text)
+  earlier = spellings.get_or_insert(plain_spelling(name), name)
+  if earlier != name {
+    problem = "differ only in upper and lower case, or by a no-break space"
+    fail Mistake { message: "\"{earlier}\" and \"{name}\" {problem}" }
+  }
+
+  name
 }
 
 // Reads a competition's or a group's name. A slip in punctuation would leave an option or a second
@@ -311,7 +322,10 @@ fn has_phrase(name: Str, phrase: Str) -> Bool {
 
 // Returns the name in lower case, with one plain space between its words.
 fn plain_spelling(name: Str) -> Text {
-  unicode.fold_full(name.replace("\u{a0}", " ")).words().list().join(" ")
+  spaced = unicode.split_where(name, c => c is '\u{a0}' | '\u{2007}' | '\u{202f}').join(" ")
+
+  // Turkish pairs İ with i and I with ı, which Unicode's folding doesn't.
+  unicode.fold_full(spaced.replace("İ", "i").replace("ı", "i")).words().list().join(" ")
 }
 
 fn parse_points(text: Str) -> PointsSystem {
