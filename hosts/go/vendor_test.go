@@ -1,0 +1,50 @@
+package tiebreak
+
+import (
+	"os"
+	"os/exec"
+	"path/filepath"
+	"strings"
+	"testing"
+)
+
+func TestExampleBuildsInAModuleThatVendors(t *testing.T) {
+	example, err := os.ReadFile("example_test.go")
+	must(t, err)
+	program := strings.NewReplacer("package tiebreak_test", "package main", "func Example", "func main")
+	module := t.TempDir()
+	must(t, os.WriteFile(filepath.Join(module, "main.go"), []byte(program.Replace(string(example))), 0o644))
+
+	vendorInto(t, module)
+	runIn(t, module, "go", "build")
+	expectEqual(t, runIn(t, module, "./service"),
+		"1 Borough [{Champions League true}]\nBorough is above Albion on head-to-head points: 3 to 0.\n")
+}
+
+// vendorInto sets up a module as README.md says, and vendors this package into it.
+func vendorInto(t *testing.T, module string) {
+	original, err := os.Getwd()
+	must(t, err)
+	runIn(t, module, "go", "mod", "init", "service")
+	runIn(t, module, "go", "mod", "edit", "-require", "tiebreak@v0.0.0", "-replace", "tiebreak="+original)
+	runIn(t, module, "go", "mod", "vendor")
+}
+
+func runIn(t *testing.T, folder, program string, args ...string) string {
+	t.Helper()
+	command := exec.Command(program, args...)
+	command.Dir = folder
+	command.Env = append(command.Environ(), "GOPROXY=off", "GOWORK=off")
+	output, err := command.CombinedOutput()
+	if err != nil {
+		t.Fatalf("%s %s: %v\n%s", program, strings.Join(args, " "), err, output)
+	}
+	return string(output)
+}
+
+func must(t *testing.T, err error) {
+	t.Helper()
+	if err != nil {
+		t.Fatal(err)
+	}
+}
