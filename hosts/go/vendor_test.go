@@ -21,13 +21,25 @@ func TestExampleBuildsInAModuleThatVendors(t *testing.T) {
 		"1 Borough [{Champions League true}]\nBorough is above Albion on head-to-head points: 3 to 0.\n")
 }
 
-// vendorInto sets up a module as README.md says, and vendors this package into it.
+// The table command's tests compare whole tables with the samples, and run here without vendoring too.
+func TestVendoredPackageGivesTheSameTables(t *testing.T) {
+	module := t.TempDir()
+	for _, folder := range []string{"cmd", "sample"} {
+		must(t, os.CopyFS(filepath.Join(module, folder), os.DirFS(folder)))
+	}
+	vendorInto(t, module)
+	runIn(t, module, "go", "test", "./cmd/table")
+}
+
+// vendorInto sets up a module as README.md says, and vendors a copy of this package into it. That copy
+// is then removed, so a build has only what's in vendor/, as it would on another machine.
 func vendorInto(t *testing.T, module string) {
-	original, err := os.Getwd()
-	must(t, err)
+	original := t.TempDir()
+	must(t, os.CopyFS(original, os.DirFS(".")))
 	runIn(t, module, "go", "mod", "init", "service")
 	runIn(t, module, "go", "mod", "edit", "-require", "tiebreak@v0.0.0", "-replace", "tiebreak="+original)
 	runIn(t, module, "go", "mod", "vendor")
+	must(t, os.RemoveAll(original))
 }
 
 func runIn(t *testing.T, folder, program string, args ...string) string {
