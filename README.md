@@ -16,6 +16,7 @@ go test ./...
 
 That prints [a sample table](hosts/go/sample/table.txt). To use the package from your own module,
 run `go mod edit -require tiebreak@v0.0.0 -replace tiebreak=PATH/hosts/go`, and import `"tiebreak"`.
+If you vendor your dependencies, run `go mod vendor` after each build of the library.
 
 ```go
 rules, err := tiebreak.Compile(`

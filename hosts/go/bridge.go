@@ -8,7 +8,7 @@ package tiebreak
 import "C"
 
 import (
-	_ "embed"
+	"embed"
 	"errors"
 	"fmt"
 	"runtime"
@@ -17,10 +17,11 @@ import (
 	"unsafe"
 )
 
-// Go's build cache ignores an archive in LDFLAGS, but notices a change to an embedded file.
+// Go only knows that the package needs the files in lib/ if they're embedded. Then `go mod vendor`
+// copies them, and the build cache notices a change. The linker leaves out the unused copy.
 //
-//go:embed lib/libtiebreak.a
-var _ string
+//go:embed lib
+var _ embed.FS
 
 // Rules are a competition's compiled rules. They never change, so goroutines may share them, and
 // they're freed by the garbage collector.
