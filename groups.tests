@@ -135,6 +135,15 @@ test "only the lots drawn since the split count within the groups" {
   expect refusal_of(season) == "lot for A: the team already has one"
 }
 
+test "a lot from either side of the split needs rules that rank by lots" {
+  source = "points: win 3, draw 1, loss 0\noverall: points\ngroup of 2: Up\ngroup of 2: Low"
+
+  // With one result, a tie crosses the boundary too, but the lots were meant to settle that.
+  var season = split_season(each(first_half, "A 1-0 D"))
+  season.lots = [Lot { team: "A", number: 1, is_after_split: each(true, false) }]
+  expect refusal_of(season, source) == "the season has lots, but the rules don't rank by lots"
+}
+
 test "teams of different groups can't meet after the split" {
   expect refusal_of(split_season(first_half, "B 1-0 C"))
     == "B v C: the teams are in different groups after the split"

@@ -160,6 +160,22 @@ test "lots settle a tie only when all of its teams have drawn" {
   expect order_of(table_of("overall: lots", season)) == "1C 2A 3B"
 }
 
+const idle_lots = "the season has lots, but the rules don't rank by lots"
+
+test "a play-off isn't ignored by rules that don't rank by lots" {
+  var season = season_of("AB")
+  season.lots = [Lot { team: "A", number: 2 }, Lot { team: "B", number: 1 }]
+  expect table_of("top 1: Europe", season) fails SeasonError { message } and message == idle_lots
+
+  rows = table_of("top 1: Europe\noverall: lots", season)
+  expect order_of(rows) == "1B 2A" and places_of(rows) == ["Europe", ""]
+}
+
+test "fair play points are accepted by rules that don't rank by them" {
+  season = Season { ..season_of("AB"), penalties: [Penalty { team: "A", fair_play_points: 2 }] }
+  expect order_of(table_of("top 1: Europe", season)) == "1A= 1B="
+}
+
 test "each row but the last explains itself in a sentence" {
   season = season_with_tie("ABC", "ABCDE", "B 1-0 A, A 9-0 C, A 9-0 C, B 1-0 C")
   expect table_of("head-to-head: points; restart at once", season).map(row => row.explanation) == [
