@@ -49,6 +49,12 @@ pub fn League.source(self) -> Text {
   source
 }
 
+// Returns the season without its lots, if no line ranks by them. With them, it has to be refused.
+pub fn League.acceptable_season(self) -> Season {
+  if @lines.any(line => line.measures.has("lots")) { return @season }
+  Season { ..@season, lots: [] }
+}
+
 pub fn League.position(self, team: Str) -> Int {
   1 + @season.teams.count(other => @compare(team, other) == "below")
 }

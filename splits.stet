@@ -84,8 +84,10 @@ pub spec fn crosses_boundary(rules: Rules, stage: Stage, name: Text) -> Bool {
 }
 
 // True if the teams, results, penalties and lots make sense, and so does the split or its absence.
+// A lot only makes sense if the rules can use it.
 pub spec fn can_be_ranked(rules: Rules, season: Season) -> Bool {
-  suits_groups(rules, season)
+  (season.lots.is_empty() or any comparison in rules.comparisons { comparison.measure is :lots })
+    and suits_groups(rules, season)
     and if season.has_split {
       can_be_divided(rules, season)
     } else {

@@ -295,7 +295,10 @@ fn verdict_of(row: Row) -> Text {
 }
 
 fn check_against_model(league: League) {
-  rows = standings(compile(league.source()), league.season)
+  (rules, season) = (compile(league.source()), league.acceptable_season())
+  if season != league.season { expect answer_for(rules, league.season).1 == idle_lots }
+
+  rows = standings(rules, season)
   teams = league.season.teams
   expect rows.map(row => row.team).sorted() == teams.sorted()
   for at, row in rows {
@@ -343,8 +346,9 @@ test "a league with groups agrees with the model, before its split and after it"
       check_against_model(league)
       splits += 1
     } else {
-      expect standings(compile(league.source()), league.season) fails SeasonError { message }
-        and league.season.teams.all(team => message.contains(team) == undecided.has(team))
+      expect standings(compile(league.source()), league.acceptable_season()) fails SeasonError {
+        message,
+      } and league.season.teams.all(team => message.contains(team) == undecided.has(team))
     }
   }
 
@@ -374,7 +378,8 @@ test "the order of the input changes nothing" (seed: u32) {
     if rng.chance(0.5) { league.season.results.truncate(rng.below(3)) }
 
     rules = compile(league.source() + offers.source())
-    expect standings(rules, shuffled(league.season, edit rng)) == standings(rules, league.season)
+    season = league.acceptable_season()
+    expect standings(rules, shuffled(season, edit rng)) == standings(rules, season)
   }
 }
 
@@ -392,7 +397,9 @@ test "the order of the input changes nothing in a season that has split, or in i
     if rng.chance(0.5) { add_demotions(edit league.season, edit rng) }
 
     rules = compile(league.source() + offers.source())
-    expect answer_for(rules, shuffled(league.season, edit rng)) == answer_for(rules, league.season)
+    for season in [league.season, league.acceptable_season()] {
+      expect answer_for(rules, shuffled(season, edit rng)) == answer_for(rules, season)
+    }
   }
 }
 
