@@ -196,6 +196,7 @@ says what's wrong.
 | Such a name has the words "points halved" or "never passed down", in upper or lower case. | `winner of Cup: Shield, never passed down` |
 | A rule's comment begins with `#` and at once a digit. A line that's only a comment is fine. | `top 1: Pot #1` |
 | Two competitions' names differ only in upper and lower case, or by a no-break space for a space. The later line is refused. | `top 1: Europe`, and then `top 1: europe` |
+| A season has a lot, from before the split or after it, and no ranking line has `lots`. Fair play points that no line ranks by are fine, since feeds send cards anyway. | A play-off, under just `overall: points` |
 
 **No check can catch every slip, and others pass.** For example, `group of 2: Up, points halfed`
 names a group and halves nothing, and `top 1: Pot #A` gives a place in "Pot". So read the names in a
@@ -235,6 +236,7 @@ entry belonged in `AfterSplit`, or that two spellings mean one competition.
   - a blank or repeated name of a club, or a club, cup or competition that's unknown
   - a team that plays itself, or a number outside 0 to 65,535
   - a team with two lots from before the split, or two from after it
+  - a lot, under rules that don't rank by lots
   - a cup whose winner is given twice
   - groups that don't add up to the teams, or a split or an entry in `AfterSplit` that
     [Groups](#groups) says is refused

@@ -110,6 +110,7 @@ export fn standings(rules: Rules, season: Season) -> List<Row> fails SeasonError
     }
   }
 
+  check_lots(rules, season)
   groups.check(rules, season)
   teams = if season.has_split { groups.divide(rules, season) } else { season.gather_teams() }
   eligibility.check(rules, season)
@@ -137,6 +138,13 @@ export fn standings(rules: Rules, season: Season) -> List<Row> fails SeasonError
 
   proof places_do_no_harm(rows, entrants, upside_down, rules, season)
   rows
+}
+
+// A play-off that the rules don't rank by would leave its teams tied, with nothing to say why.
+fn check_lots(rules: Rules, season: Season) {
+  if not season.lots.is_empty() and not rules.comparisons.any(each => each.measure is :lots) {
+    fail SeasonError { message: "the season has lots, but the rules don't rank by lots" }
+  }
 }
 
 // Returns the rows in order, with no sentences, groups or places yet.

@@ -50,7 +50,8 @@ type Penalty struct {
 // team keeps its record and its points. A second demotion changes nothing.
 type Demotion struct{ Team string }
 
-// Lot is where a team came in a drawing of lots, or in a play-off. A lower number is better.
+// Lot is where a team came in a drawing of lots, or in a play-off. A lower number is better. A season
+// with a lot is refused unless the rules rank by lots.
 type Lot struct {
 	Team   string
 	Number int
