@@ -81,6 +81,17 @@ test "a bad points line is refused" {
   expect compile("points: {points}\noverall: points") fails RulesError { line: 1, .. }
 }
 
+test "points in the wrong order are refused" {
+  (points, problem) = each(
+    ("win 0, draw 1, loss 3", "a win has to be worth more than a loss"),
+    ("win 1, draw 3, loss 0", "a draw can't be worth more than a win"),
+    ("win 3, draw 0, loss 1", "a draw can't be worth less than a loss"),
+    ("win 1, draw 1, loss 1", "a win has to be worth more than a loss"),
+  )
+  expect compile("points: {points}\noverall: points") fails RulesError { line: 1, message }
+    and message == problem
+}
+
 test "a mistake is reported with its line" {
   expect mistake_in("overall points") == "a rule needs a colon, as in \"overall: points\""
   expect mistake_in("overal: points") == "\"overal\" isn't a kind of rule"

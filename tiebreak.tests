@@ -51,6 +51,17 @@ test "teams that no rule separates share a position, whatever their input order"
   expect rows.map(row => row.reason is not none) == [true, false, true, false]
 }
 
+test "a loss may be worth something, and a draw as much as a win or as little as a loss" {
+  (system, points) = each(
+    ("win 3, draw 2, loss 1", "A 8, B 7, C 5, D 4"),
+    ("win 1, draw 0, loss 0", "A 2, B 2, C 1, D 0"),
+    ("win 1, draw 1, loss 0", "A 3, B 2, C 1, D 1"),
+  )
+  season = season_of("ABCD", "A 1-0 B, A 2-0 C, A 0-0 D, B 1-0 C, B 1-0 D, C 1-0 D")
+  rows = standings(compile("points: {system}\noverall: points"), season)
+  expect rows.map(row => "{row.team} {row.record.points}").join(", ") == points
+}
+
 test "a deduction can take a team below zero" {
   var season = season_of("AB", "A 1-0 B")
   season.penalties = [Penalty { team: "A", points: 10 }]
