@@ -1,4 +1,4 @@
-// Claims that compare two tables.
+// Claims that compare two tables, or two scores.
 
 part proofs/input_order
 
@@ -14,7 +14,7 @@ import ./rules { Rules }
 import ./season { Season, Stage }
 import ./splits { current_stage, first_stage, last_position_of, outcome_of, position_of }
 import ./tiebreak { Row, standings }
-import ./totals { meetings_of, total }
+import ./totals { meetings_of, total, worth }
 
 // The order of the input changes no row's team, position, tie, demotion, record, reason or groups.
 // Nor do the bans, cup winners and outsiders, which may be different altogether.
@@ -46,6 +46,22 @@ pub proof fn groups_are_fixed_at_the_split(rules: Rules, season: Season, later: 
     show_the_same_groups(standings(rules, season), standings(rules, later))
   } by {
     splits_agree(standings(rules, season), standings(rules, later), rules, season, later)
+  }
+}
+
+// Under any rules that compile, a team never earns less from a match by scoring more or conceding
+// less, and a match's winner earns more than its loser.
+pub proof fn better_scores_earn_no_less(rules: Rules, scored: Int, conceded: Int, is_away: Bool) {
+  spec earned = worth(:points, rules.points, scored, conceded, is_away)
+
+  claim every more: Int, fewer: Int {
+    if more >= scored and fewer <= conceded {
+      worth(:points, rules.points, more, fewer, is_away) >= earned
+    }
+  }
+
+  claim if scored > conceded {
+    earned > worth(:points, rules.points, conceded, scored, not is_away)
   }
 }
 

@@ -14,6 +14,7 @@ pub type Rules {
   // These are from the top of the table down. A league that doesn't split has none.
   pub readonly groups: List<Group>,
 }
+  claim rewards_winning(@points)
   claim are_well_formed(@comparisons)
   claim are_consecutive(@groups)
   claim @groups.is_empty() or @comparisons.first() == by_group
@@ -353,6 +354,10 @@ fn parse_measure(text: Str) -> Measure {
 fn parse_number(text: Str, least: u16) -> u16 {
   if text.to_int() is some(number) and least <= number <= u16.max_value() { return u16(number) }
   fail Mistake { message: "\"{text}\" isn't a whole number from {least} to {u16.max_value()}" }
+}
+
+pub spec fn rewards_winning(points: PointsSystem) -> Bool {
+  points.loss <= points.draw <= points.win and points.loss < points.win
 }
 
 // Comparisons are in the order of their lines, a restart never jumps ahead, and only those that are

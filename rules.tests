@@ -92,6 +92,17 @@ test "points in the wrong order are refused" {
     and message == problem
 }
 
+test "points are accepted just if they rise from a loss to a win" {
+  amounts: List<u16> = [0, 1, 2, 3, 65535]
+  (win, draw, loss) = (each(amounts), each(amounts), each(amounts))
+  source = "overall: points\npoints: win {win}, draw {draw}, loss {loss}"
+  if [loss, draw, win].is_sorted() and loss != win {
+    expect compile(source).points == PointsSystem { win, draw, loss }
+  } else {
+    expect compile(source) fails RulesError { line: 2, .. }
+  }
+}
+
 test "a mistake is reported with its line" {
   expect mistake_in("overall points") == "a rule needs a colon, as in \"overall: points\""
   expect mistake_in("overal: points") == "\"overal\" isn't a kind of rule"
