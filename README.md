@@ -197,6 +197,7 @@ says what's wrong.
 | A rule's comment begins with `#` and at once a digit. A line that's only a comment is fine. | `top 1: Pot #1` |
 | Two competitions' names differ only in upper and lower case, or by a no-break space for a space. The later line is refused. | `top 1: Europe`, and then `top 1: europe` |
 | A season has a lot, from before the split or after it, and no ranking line has `lots`. Fair play points that no line ranks by are fine, since feeds send cards anyway. | A play-off, under just `overall: points` |
+| A win is worth no more than a loss, or a draw is worth more than a win or less than a loss. | `points: win 0, draw 1, loss 3` |
 
 **No check can catch every slip, and others pass.** For example, `group of 2: Up, points halfed`
 names a group and halves nothing, and `top 1: Pot #A` gives a place in "Pot". So read the names in a
@@ -240,6 +241,8 @@ entry belonged in `AfterSplit`, or that two spellings mean one competition.
   - a cup whose winner is given twice
   - groups that don't add up to the teams, or a split or an entry in `AfterSplit` that
     [Groups](#groups) says is refused
+- In any rules that compile, a win is worth more than a loss, and a draw no more than a win and no
+  less than a loss. So a match never earns a team fewer points for scoring more or conceding less.
 - Compiling the rules and making a table both come to an end, however the rules restart. That says
   nothing of [how long they take](#a-limit-on-ties-with-many-different-bans).
 
@@ -293,9 +296,9 @@ compare the code with plain models that share no code with those files.
 
 ## What's only tested
 - That the rules' text compiles to the comparisons, restarts, groups and places that it describes,
-  and which text is refused. The models' leagues all go through it: 10,000 for ranking, of which
-  4,000 have groups, and 6,000 for places, of which 2,000 have split. Half of each may have
-  demotions.
+  and which text is refused, including the slips in names and comments. The models' leagues all go
+  through it: 10,000 for ranking, of which 4,000 have groups, and 6,000 for places, of which 2,000
+  have split. Half of each may have demotions.
 - That choosing among tied teams one place at a time gives the same places as settling each tie
   first. The model for places tries every way of settling them.
 - That the order of the input changes no places, and that a row lists its places in the rules'
@@ -303,6 +306,7 @@ compare the code with plain models that share no code with those files.
 - The sentences that explain rows, and the wording of refusals, including which tied teams they
   name.
 - All of the Go code, including the copying of seasons and rows, and the command's reading of JSON.
+- That the package builds when it's vendored, and gives the same tables.
 
 Indexes and sums are checked at run time, as is that teams have lots when those are compared, and
 groups after the split. A failed check would be an error from that one call. Time and memory are
@@ -318,7 +322,7 @@ only measured.
 | groups.stet | Splits a season, and shows each row's groups |
 | promises.stet, totals.stet | What the claims on a table mean |
 | procedure.stet, splits.stet, runs.stet | For those claims, which comparison decides, what a split does, and who may get a place |
-| proved.stet | The claims that compare two tables |
+| proved.stet | The claims that compare two tables, or two scores |
 | proofs/ | The proofs' lemmas |
 | model.tests, place_model.tests | The plain models |
 | hosts/go/ | The Go package, a small caller in cmd/table, and their tests |

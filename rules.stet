@@ -88,6 +88,7 @@ export fn compile(source: Str) -> Rules fails RulesError {
   var draft = Draft {}
   for index, text in source.trim_prefix(byte_order_mark).lines() {
     invariant are_well_formed_up_to(draft.comparisons, index)
+    invariant if draft.points is some(given) { rewards_winning(given) }
 
     line = index + 1
     if has_line_break(text.trim()) {
@@ -333,11 +334,25 @@ fn parse_points(text: Str) -> PointsSystem {
   ["win", win, ",", "draw", draw, ",", "loss", loss] = text.replace(",", " , ").words().list()
     else fail Mistake { message: "write the points as in \"points: win 3, draw 1, loss 0\"" }
 
-  PointsSystem {
+  points = PointsSystem {
     win: parse_number(win, 0),
     draw: parse_number(draw, 0),
     loss: parse_number(loss, 0),
   }
+
+  if points.win <= points.loss {
+    fail Mistake { message: "a win has to be worth more than a loss" }
+  }
+
+  if points.draw > points.win {
+    fail Mistake { message: "a draw can't be worth more than a win" }
+  }
+
+  if points.draw < points.loss {
+    fail Mistake { message: "a draw can't be worth less than a loss" }
+  }
+
+  points
 }
 
 fn parse_measures(text: Str) -> List<Measure> { text.split(',').map(name => parse_measure(name)) }
