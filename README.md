@@ -16,7 +16,9 @@ go test ./...
 
 That prints [a sample table](hosts/go/sample/table.txt). To use the package from your own module,
 run `go mod edit -require tiebreak@v0.0.0 -replace tiebreak=PATH/hosts/go`, and import `"tiebreak"`.
-If you vendor your dependencies, run `go mod vendor` after each build of the library.
+If you vendor your dependencies, run `go mod vendor` after each build of the library. The library
+has Unicode's tables in it, so ship lib/tiebreak.licenses.txt, which the release writes, with any
+program that you distribute.
 
 ```go
 rules, err := tiebreak.Compile(`
