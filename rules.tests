@@ -248,7 +248,7 @@ test "no name holds an option, however that's spaced or capitalized" {
 }
 
 test "no name loses its number to a comment" {
-  name = "Pot{each("", " ")}#{each(0..10)}{each("", "0 East")}"
+  name = "Pot{each("", " ")}#{each("0123456789٢２".char_list())}{each("", "0 East")}"
   expect names_from(each(naming_rules), name) fails RulesError { line: 2, .. }
 }
 
