@@ -1,4 +1,17 @@
-import ./season { MatchResult, Penalty, Season }
+// What the tests share: short ways to write rules and seasons, and to read a table.
+
+import ./places { Place }
+import ./rules { compile }
+import ./season { MatchResult, Penalty, Season, SeasonError }
+import ./tiebreak { Row, standings }
+
+pub const three_for_a_win = "points: win 3, draw 1, loss 0\n"
+
+// Returns rules that compare points on line 2, so `lines` begin on line 3.
+pub fn by_points(lines: Str = "") -> Text { "{three_for_a_win}overall: points\n{lines}" }
+
+// These give A 7 points, B 6, C 3 and D 1.
+pub const round_robin = "A 1-0 B, A 2-0 C, A 0-0 D, B 1-0 C, B 1-0 D, C 1-0 D"
 
 // Makes a season of teams with one-letter names, as in `season_of("ABC", "A 2-1 B, C 0-0 A")`.
 pub fn season_of(letters: Str, scores: Str = "") -> Season {
@@ -6,6 +19,17 @@ pub fn season_of(letters: Str, scores: Str = "") -> Season {
     teams: letters.char_list().map(letter => "{letter}"),
     results: scores.split(',').filter(score => not score.is_blank()).map(score => result_of(score)),
   }
+}
+
+// Returns a season of A, B, C and D that has split between the two lists of scores.
+pub fn split_season(before: Str, after: Str = "") -> Season {
+  var season = season_of("ABCD", before)
+  season.has_split = true
+  for played in season_of("", after).results {
+    season.results.push(MatchResult { ..played, is_after_split: true })
+  }
+
+  season
 }
 
 // Returns a demotion for each letter.
@@ -22,3 +46,36 @@ fn result_of(score: Str) -> MatchResult {
 }
 
 fn goals_of(text: Str) -> Int { text.to_int() else panic("goals are a number") }
+
+pub fn table_of(source: Str, season: Season) -> List<Row> { standings(compile(source), season) }
+
+// Returns what's wrong with the season, or "nothing".
+pub fn refusal_of(source: Str, season: Season) -> Text {
+  _ = table_of(source, season) catch SeasonError(error) { return error.message }
+  "nothing"
+}
+
+pub const idle_lots = "the season has lots, but the rules don't rank by lots"
+
+// Returns each team's position and name, with = for a tie, as in "1A 2B= 2C=".
+pub fn order_of(rows: [Row]) -> Text {
+  rows.map(row => "{row.position}{row.team}{if row.is_tied { "=" } else { "" }}").join(" ")
+}
+
+// Returns each team's position and groups, with ? for an uncertain one, as in "1A:Upper?Lower?".
+pub fn groups_of(rows: [Row]) -> Text {
+  rows.map(row => "{row.position}{row.team}:{words_for(row.groups)}").join(" ")
+}
+
+// Returns each team that has a place, with ? for an uncertain one, as in "A:CL B:CL?EL?".
+pub fn places_of(rows: [Row]) -> Text {
+  rows
+    .map(row => (row.team, words_for(row.qualification + row.relegation)))
+    .filter(((_, places)) => places != "")
+    .map(((team, places)) => "{team}:{places}")
+    .join(" ")
+}
+
+fn words_for(places: [Place]) -> Text {
+  places.map(place => place.competition + if place.is_certain { "" } else { "?" }).join("")
+}

@@ -1,5 +1,5 @@
 import random
-import ./helpers { season_of }
+import ./helpers { by_points, places_of, refusal_of, round_robin, season_of, table_of }
 import ./model { add_demotions }
 import ./place_model { Offers, add_cups_and_bans, model_places, random_offers, settlements }
 import ./rules { RulesError, compile }
@@ -16,51 +16,37 @@ fn season_ending(order: Str) -> Season {
   season
 }
 
-fn table_of(rules: Str, season: Season) -> List<Row> {
-  standings(compile("points: win 3, draw 1, loss 0\noverall: points\n{rules}"), season)
-}
-
-// Returns each team that has a place, with ? for an uncertain one, as in "A:CL B:CL?EL?".
-fn places_of(rules: Str, season: Season) -> Text {
-  table_of(rules, season)
-    .map(row => (row.team, words_for(row.qualification + row.relegation)))
-    .filter(((_, places)) => places != "")
-    .map(((team, places)) => "{team}:{places}")
-    .join(" ")
-}
-
-fn words_for(places: [Place]) -> Text {
-  places.map(place => place.competition + if place.is_certain { "" } else { "?" }).join("")
-}
-
-const ladder = "top 2: CL\ntop 1: EL\nbottom 1: Down\nbottom 1: Playoff"
+const ladder = by_points("top 2: CL\ntop 1: EL\nbottom 1: Down\nbottom 1: Playoff")
 
 test "each line takes the next teams from its end of the table" {
-  expect places_of(ladder, season_ending("F E D C B A")) == "F:CL E:CL D:EL B:Playoff A:Down"
+  expect places_of(table_of(ladder, season_ending("F E D C B A")))
+    == "F:CL E:CL D:EL B:Playoff A:Down"
 }
 
 test "a tie that's all inside one line leaves its places certain" {
-  expect places_of("top 1: CL\ntop 1: CL\ntop 1: EL", season_ending("AB C D")) == "A:CL B:CL C:EL"
+  expect places_of(table_of(by_points("top 1: CL\ntop 1: CL\ntop 1: EL"), season_ending("AB C D")))
+    == "A:CL B:CL C:EL"
 }
 
 test "a tie across a line is left open, and the teams around it aren't" {
-  expect places_of(ladder, season_ending("A BC D EF"))
+  expect places_of(table_of(ladder, season_ending("A BC D EF")))
     == "A:CL B:CL?EL? C:CL?EL? E:Down?Playoff? F:Down?Playoff?"
-  expect places_of("top 2: CL", season_ending("A BC D")) == "A:CL B:CL? C:CL?"
+  expect places_of(table_of(by_points("top 2: CL"), season_ending("A BC D"))) == "A:CL B:CL? C:CL?"
 }
 
 test "a row lists its places in the order of the rules, and not of their names" {
   end = each("top", "bottom")
-  rules = ["M", "Z", "M", "A"].map(name => "{end} 1: {name}").join("\n")
-  expect places_of(rules, season_ending("WXYZ")) == "W:M?Z?A? X:M?Z?A? Y:M?Z?A? Z:M?Z?A?"
+  rules = by_points(["M", "Z", "M", "A"].map(name => "{end} 1: {name}").join("\n"))
+  expect places_of(table_of(rules, season_ending("WXYZ"))) == "W:M?Z?A? X:M?Z?A? Y:M?Z?A? Z:M?Z?A?"
 }
 
 test "there may be more places than teams" {
-  expect places_of("top 65535: CL\ntop 1: EL", season_ending("A BC")) == "A:CL B:CL C:CL"
-  expect places_of(ladder, season_ending("")) == ""
+  expect places_of(table_of(by_points("top 65535: CL\ntop 1: EL"), season_ending("A BC")))
+    == "A:CL B:CL C:CL"
+  expect places_of(table_of(ladder, season_ending(""))) == ""
 }
 
-const europe = "top 2: CL\nwinner of FA Cup: EL\ntop 1: EL\nwinner of League Cup: Conf"
+const europe = by_points("top 2: CL\nwinner of FA Cup: EL\ntop 1: EL\nwinner of League Cup: Conf")
 
 fn with_winners(order: Str, fa_cup: Str, league_cup: Str) -> Season {
   var season = season_ending(order)
@@ -72,68 +58,76 @@ fn with_winners(order: Str, fa_cup: Str, league_cup: Str) -> Season {
 }
 
 test "a cup's winner takes its place from anywhere in the table, even if it's relegated" {
-  expect places_of("{europe}\nbottom 1: Down", with_winners("A B C D E F", "F", "E"))
+  expect places_of(table_of("{europe}\nbottom 1: Down", with_winners("A B C D E F", "F", "E")))
     == "A:CL B:CL C:EL E:Conf F:ELDown"
 }
 
 test "a place passes down from a winner that has already qualified" {
-  expect places_of(europe, with_winners("A B C D E F", "A", "B")) == "A:CL B:CL C:EL D:EL E:Conf"
-  expect places_of(europe, with_winners("A B C D E F", "F", "F")) == "A:CL B:CL C:EL D:Conf F:EL"
+  expect places_of(table_of(europe, with_winners("A B C D E F", "A", "B")))
+    == "A:CL B:CL C:EL D:EL E:Conf"
+  expect places_of(table_of(europe, with_winners("A B C D E F", "F", "F")))
+    == "A:CL B:CL C:EL D:Conf F:EL"
 }
 
 test "the league's place passes down from a team that has one from a cup" {
-  expect places_of(europe, with_winners("A B C D E F", "C", "F")) == "A:CL B:CL C:EL D:EL F:Conf"
+  expect places_of(table_of(europe, with_winners("A B C D E F", "C", "F")))
+    == "A:CL B:CL C:EL D:EL F:Conf"
 }
 
 test "a place skips a team that's banned from it, even a cup's winner" {
   var season = with_winners("A B C D E F", "D", "A")
   season.bans = [Ban { team: "A", competition: "CL" }, Ban { team: "D", competition: "EL" }]
-  expect places_of(europe, season) == "A:EL B:CL C:CL D:Conf E:EL"
+  expect places_of(table_of(europe, season)) == "A:EL B:CL C:CL D:Conf E:EL"
 }
 
 test "a cup with no winner yet holds its place back" {
-  expect places_of(europe, season_ending("A B C D E F")) == "A:CL B:CL C:EL"
+  expect places_of(table_of(europe, season_ending("A B C D E F"))) == "A:CL B:CL C:EL"
 }
 
 test "a winner from outside the league uses up one place" {
   var season = with_winners("A B C D E F", "X", "X")
   season.outsiders = ["X"]
-  expect places_of(europe, season) == "A:CL B:CL C:EL D:Conf"
+  expect places_of(table_of(europe, season)) == "A:CL B:CL C:EL D:Conf"
 }
 
 test "a place that's never passed down lapses" {
-  rules = "top 1: CL\nwinner of CL: CL; never passed down"
+  rules = by_points("top 1: CL\nwinner of CL: CL; never passed down")
   var season = season_ending("A B C")
   season.cup_winners = [CupWinner { cup: "CL", team: "A" }]
-  expect places_of(rules, season) == "A:CL"
+  expect places_of(table_of(rules, season)) == "A:CL"
   season.cup_winners = [CupWinner { cup: "CL", team: "C" }]
-  expect places_of(rules, season) == "A:CL C:CL"
+  expect places_of(table_of(rules, season)) == "A:CL C:CL"
 }
 
 test "a tie with a cup's winner in it can decide the places of teams below" {
   // If C takes the last CL place, B uses its cup's, and the League Cup's passes down as far as D.
-  rules = "top 2: CL\nwinner of FA Cup: EL; never passed down\nwinner of League Cup: Conf"
-  expect places_of(rules, with_winners("A BC D", "B", "A")) == "A:CL B:CL?EL? C:CL?Conf? D:Conf?"
+  rules =
+    by_points("top 2: CL\nwinner of FA Cup: EL; never passed down\nwinner of League Cup: Conf")
+  expect places_of(table_of(rules, with_winners("A BC D", "B", "A")))
+    == "A:CL B:CL?EL? C:CL?Conf? D:Conf?"
 }
 
 test "a ban can make a tied team's place certain" {
   var season = season_ending("AB C")
   season.bans = [Ban { team: "A", competition: "CL" }]
-  expect places_of("top 1: CL", season) == "B:CL"
+  expect places_of(table_of(by_points("top 1: CL"), season)) == "B:CL"
 }
 
 test "a ban can't be missed by spelling its competition another way" {
-  var season = season_of("ABCD", "A 1-0 B, A 2-0 C, A 0-0 D, B 1-0 C, B 1-0 D, C 1-0 D")
+  var season = season_of("ABCD", round_robin)
   season.bans = [Ban { team: "A", competition: "Europe" }]
-  expect places_of("top 1: Europe\ntop 1: Europe", season) == "B:Europe C:Europe"
+  expect places_of(table_of(by_points("top 1: Europe\ntop 1: Europe"), season))
+    == "B:Europe C:Europe"
 
   problem = "differ only in upper and lower case, or by a no-break space"
-  expect places_of("top 1: Europe\ntop 1: europe", season) fails RulesError { line: 4, message }
-    and message == "\"Europe\" and \"europe\" {problem}"
+  expect table_of(by_points("top 1: Europe\ntop 1: europe"), season) fails RulesError {
+    line: 4,
+    message,
+  } and message == "\"Europe\" and \"europe\" {problem}"
 
   season.bans = [Ban { team: "A", competition: "Europa League" }]
-  expect places_of(
-    "top 1: Europa League\nwinner of Cup: Europa\u{a0}League",
+  expect table_of(
+    by_points("top 1: Europa League\nwinner of Cup: Europa\u{a0}League"),
     season,
   ) fails RulesError { line: 4, message }
     and message == "\"Europa League\" and \"Europa\u{a0}League\" {problem}"
@@ -147,45 +141,35 @@ test "a ban that's listed many times costs no more than one" {
     for _ in 0..=repeats { season.bans.push(Ban { team, competition: "EL" }) }
   }
 
-  expect places_of("top 13: CL\ntop 1: EL", season)
+  expect places_of(table_of(by_points("top 13: CL\ntop 1: EL"), season))
     == season.teams.map(team => "{team}:CL?").join(" ")
 }
 
 test "a cup, a competition or a club that's unknown is refused" {
   var season = with_winners("A B", "X", "A")
-  expect table_of(europe, season) fails SeasonError {
-    message: "\"X\" isn't one of the season's teams or outsiders",
-  }
+  expect refusal_of(europe, season) == "\"X\" isn't one of the season's teams or outsiders"
 
   season.cup_winners = [CupWinner { cup: "FA cup", team: "A" }]
-  expect table_of(europe, season) fails SeasonError {
-    message: "the rules have no place for the winner of \"FA cup\"",
-  }
+  expect refusal_of(europe, season) == "the rules have no place for the winner of \"FA cup\""
 
   season = season_ending("A B")
   season.bans = [Ban { team: "A", competition: "UCL" }]
-  expect table_of(europe, season) fails SeasonError {
-    message: "the rules have no \"UCL\" to be banned from",
-  }
+  expect refusal_of(europe, season) == "the rules have no \"UCL\" to be banned from"
 
   season.bans = [Ban { team: "X", competition: "CL" }]
-  expect table_of(europe, season) fails SeasonError {
-    message: "\"X\" isn't one of the season's teams or outsiders",
-  }
+  expect refusal_of(europe, season) == "\"X\" isn't one of the season's teams or outsiders"
 }
 
 test "a cup has one winner, and an outsider has a name of its own" {
   var season = with_winners("A B", "A", "B")
   season.cup_winners[1].cup = "FA Cup"
-  expect table_of(europe, season) fails SeasonError {
-    message: "the winner of \"FA Cup\" is given twice",
-  }
+  expect refusal_of(europe, season) == "the winner of \"FA Cup\" is given twice"
 
   season = season_ending("A B")
   season.outsiders = ["B"]
-  expect table_of(europe, season) fails SeasonError { message: "\"B\" is listed twice" }
+  expect refusal_of(europe, season) == "\"B\" is listed twice"
   season.outsiders = [""]
-  expect table_of(europe, season) fails SeasonError { message: "an outsider has no name" }
+  expect refusal_of(europe, season) == "an outsider has no name"
 }
 
 // Checks a row's places against what it gets in each settlement, where "" is no place.
@@ -205,7 +189,7 @@ test "a team's places are exactly those that it gets in some way of settling the
     season.penalties = season.teams.map(team => Penalty { team, points: rng.below(3) })
     if has_demotions { add_demotions(edit season, edit rng) }
     add_cups_and_bans(edit season, offers, edit rng)
-    check_every_settlement(table_of(offers.source(), season), offers, season)
+    check_every_settlement(table_of(by_points(offers.source()), season), offers, season)
   }
 }
 
@@ -226,7 +210,7 @@ test "the same goes for a season that has split, whose ties are all inside its g
 
     upper = rng.between(1, 4)
     groups = "group of {upper}: Upper; points halved, rounded up\ngroup of {5 - upper}: Lower\n"
-    check_every_settlement(table_of(groups + offers.source(), season), offers, season)
+    check_every_settlement(table_of(by_points(groups + offers.source()), season), offers, season)
   }
 }
 

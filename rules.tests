@@ -1,4 +1,4 @@
-const three_for_a_win = "points: win 3, draw 1, loss 0\n"
+import ./helpers { three_for_a_win }
 
 // Returns what's wrong with a rule that follows a good points line.
 fn mistake_in(rule: Str) -> Text {

@@ -1,9 +1,6 @@
-import ./helpers { season_of }
+import ./helpers { by_points, refusal_of, season_of }
 
-fn refusal_of(season: Season) -> Text {
-  _ = season.gather_teams() catch error { return error.message }
-  "nothing"
-}
+const with_lots = by_points("overall: lots")
 
 test "each team gets its side of a match, and the teams come in order of name" {
   expect season_of("CBA", "B 2-1 A").gather_teams() == [
@@ -24,15 +21,17 @@ test "a team's penalties add up" {
 }
 
 test "teams need names of their own" {
-  expect refusal_of(season_of("ABA")) == "\"A\" is listed twice"
-  expect refusal_of(season_of("A ")) == "a team has no name"
+  expect refusal_of(with_lots, season_of("ABA")) == "\"A\" is listed twice"
+  expect refusal_of(with_lots, season_of("A ")) == "a team has no name"
 }
 
 test "an impossible result is refused" {
-  expect refusal_of(season_of("AB", "A 1-0 X")) == "A v X: \"X\" isn't one of the season's teams"
-  expect refusal_of(season_of("AB", "X 1-0 A")) == "X v A: \"X\" isn't one of the season's teams"
-  expect refusal_of(season_of("AB", "A 1-0 A")) == "A v A: a team can't play itself"
-  expect refusal_of(season_of("AB", "A 65535-65535 B")) == "nothing"
+  expect refusal_of(with_lots, season_of("AB", "A 1-0 X"))
+    == "A v X: \"X\" isn't one of the season's teams"
+  expect refusal_of(with_lots, season_of("AB", "X 1-0 A"))
+    == "X v A: \"X\" isn't one of the season's teams"
+  expect refusal_of(with_lots, season_of("AB", "A 1-0 A")) == "A v A: a team can't play itself"
+  expect refusal_of(with_lots, season_of("AB", "A 65535-65535 B")) == "nothing"
 
   var season = season_of("AB", "A 0-0 B")
   goals = each(-1, 65536)
@@ -42,25 +41,26 @@ test "an impossible result is refused" {
     season.results[0].away_goals = goals
   }
 
-  expect refusal_of(season) == "A v B: goals must be from 0 to 65535, not {goals}"
+  expect refusal_of(with_lots, season) == "A v B: goals must be from 0 to 65535, not {goals}"
 }
 
 test "an impossible penalty is refused" {
   var season = season_of("AB")
   season.penalties = [Penalty { team: "X" }]
-  expect refusal_of(season) == "penalty for X: \"X\" isn't one of the season's teams"
+  expect refusal_of(with_lots, season) == "penalty for X: \"X\" isn't one of the season's teams"
   season.penalties = [Penalty { team: "A", points: -6 }]
-  expect refusal_of(season) == "penalty for A: points must be from 0 to 65535, not -6"
+  expect refusal_of(with_lots, season) == "penalty for A: points must be from 0 to 65535, not -6"
   season.penalties = [Penalty { team: "A", fair_play_points: -1 }]
-  expect refusal_of(season) == "penalty for A: fair play points must be from 0 to 65535, not -1"
+  expect refusal_of(with_lots, season)
+    == "penalty for A: fair play points must be from 0 to 65535, not -1"
 }
 
 test "an impossible lot is refused" {
   var season = season_of("AB")
   season.lots = [Lot { team: "X", number: 1 }]
-  expect refusal_of(season) == "lot for X: \"X\" isn't one of the season's teams"
+  expect refusal_of(with_lots, season) == "lot for X: \"X\" isn't one of the season's teams"
   season.lots = [Lot { team: "A", number: -1 }]
-  expect refusal_of(season) == "lot for A: the number must be from 0 to 65535, not -1"
+  expect refusal_of(with_lots, season) == "lot for A: the number must be from 0 to 65535, not -1"
   season.lots = [Lot { team: "A", number: 1 }, Lot { team: "A", number: 2 }]
-  expect refusal_of(season) == "lot for A: the team already has one"
+  expect refusal_of(with_lots, season) == "lot for A: the team already has one"
 }
