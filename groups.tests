@@ -4,7 +4,7 @@ import ./helpers {
 }
 import ./ranking { Reason }
 import ./rules { RulesError, compile }
-import ./season { Ban, Lot, MatchResult, Penalty }
+import ./season { Ban, Lot, Penalty }
 
 // Both groups are halved, and there's a place at each end of the table.
 const two_groups = """

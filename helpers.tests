@@ -10,6 +10,10 @@ pub const three_for_a_win = "points: win 3, draw 1, loss 0\n"
 // Returns rules that compare points on line 2, so `lines` begin on line 3.
 pub fn by_points(lines: Str = "") -> Text { "{three_for_a_win}overall: points\n{lines}" }
 
+// These rules have places from the table, and from two cups.
+pub const europe =
+  by_points("top 2: CL\nwinner of FA Cup: EL\ntop 1: EL\nwinner of League Cup: Conf")
+
 // These give A 7 points, B 6, C 3 and D 1.
 pub const round_robin = "A 1-0 B, A 2-0 C, A 0-0 D, B 1-0 C, B 1-0 D, C 1-0 D"
 
@@ -27,6 +31,27 @@ pub fn split_season(before: Str, after: Str = "") -> Season {
   season.has_split = true
   for played in season_of("", after).results {
     season.results.push(MatchResult { ..played, is_after_split: true })
+  }
+
+  season
+}
+
+// Returns a season in which deductions leave all of `tied` on no points, and the rest below them.
+pub fn season_with_tie(tied: Str, teams: Str, scores: Str) -> Season {
+  var season = season_of(teams, scores)
+  for row in table_of(by_points(), copy season) {
+    points = row.record.points + if tied.contains(row.team) { 0 } else { 1 }
+    season.penalties.push(Penalty { team: row.team, points })
+  }
+
+  season
+}
+
+// Returns a season that ends in the given order. In "A BC D", B and C are tied.
+pub fn season_ending(order: Str) -> Season {
+  var season = season_of(order.replace(" ", ""))
+  for points, tier in order.words().list() {
+    for letter in tier.chars { season.penalties.push(Penalty { team: "{letter}", points }) }
   }
 
   season

@@ -1,20 +1,10 @@
 import random
-import ./helpers { by_points, places_of, refusal_of, round_robin, season_of, table_of }
+import ./helpers { by_points, europe, places_of, round_robin, season_ending, season_of, table_of }
 import ./model { add_demotions }
 import ./place_model { Offers, add_cups_and_bans, model_places, random_offers, settlements }
-import ./rules { RulesError, compile }
-import ./season { Ban, CupWinner, Penalty, Season, SeasonError }
-import ./tiebreak { Row, standings }
-
-// Returns a season that ends in the given order. In "A BC D", B and C are tied.
-fn season_ending(order: Str) -> Season {
-  var season = season_of(order.replace(" ", ""))
-  for points, tier in order.words().list() {
-    for letter in tier.chars { season.penalties.push(Penalty { team: "{letter}", points }) }
-  }
-
-  season
-}
+import ./rules { RulesError }
+import ./season { Ban, CupWinner, Penalty, Season }
+import ./tiebreak { Row }
 
 const ladder = by_points("top 2: CL\ntop 1: EL\nbottom 1: Down\nbottom 1: Playoff")
 
@@ -45,8 +35,6 @@ test "there may be more places than teams" {
     == "A:CL B:CL C:CL"
   expect places_of(table_of(ladder, season_ending(""))) == ""
 }
-
-const europe = by_points("top 2: CL\nwinner of FA Cup: EL\ntop 1: EL\nwinner of League Cup: Conf")
 
 fn with_winners(order: Str, fa_cup: Str, league_cup: Str) -> Season {
   var season = season_ending(order)
@@ -131,45 +119,6 @@ test "a ban can't be missed by spelling its competition another way" {
     season,
   ) fails RulesError { line: 4, message }
     and message == "\"Europa League\" and \"Europa\u{a0}League\" {problem}"
-}
-
-test "a ban that's listed many times costs no more than one" {
-  // All of these are tied, and have the same ban, which each has listed a different number of
-  // times.
-  var season = season_of("ABCDEFGHIJKLMNOPQRSTUVWXYZ")
-  for repeats, team in season.teams {
-    for _ in 0..=repeats { season.bans.push(Ban { team, competition: "EL" }) }
-  }
-
-  expect places_of(table_of(by_points("top 13: CL\ntop 1: EL"), season))
-    == season.teams.map(team => "{team}:CL?").join(" ")
-}
-
-test "a cup, a competition or a club that's unknown is refused" {
-  var season = with_winners("A B", "X", "A")
-  expect refusal_of(europe, season) == "\"X\" isn't one of the season's teams or outsiders"
-
-  season.cup_winners = [CupWinner { cup: "FA cup", team: "A" }]
-  expect refusal_of(europe, season) == "the rules have no place for the winner of \"FA cup\""
-
-  season = season_ending("A B")
-  season.bans = [Ban { team: "A", competition: "UCL" }]
-  expect refusal_of(europe, season) == "the rules have no \"UCL\" to be banned from"
-
-  season.bans = [Ban { team: "X", competition: "CL" }]
-  expect refusal_of(europe, season) == "\"X\" isn't one of the season's teams or outsiders"
-}
-
-test "a cup has one winner, and an outsider has a name of its own" {
-  var season = with_winners("A B", "A", "B")
-  season.cup_winners[1].cup = "FA Cup"
-  expect refusal_of(europe, season) == "the winner of \"FA Cup\" is given twice"
-
-  season = season_ending("A B")
-  season.outsiders = ["B"]
-  expect refusal_of(europe, season) == "\"B\" is listed twice"
-  season.outsiders = [""]
-  expect refusal_of(europe, season) == "an outsider has no name"
 }
 
 // Checks a row's places against what it gets in each settlement, where "" is no place.

@@ -6,7 +6,7 @@ import ./measure { Measure, PointsSystem }
 import ./procedure { Step, are_tied, deciding_step, first_step, is_above }
 import ./promises {
   comes_before, has_true_groups, keeps_to_groups, is_first_reason, is_in_order, is_true_reason,
-  is_true_record, is_true_table, rows_for,
+  is_true_table, rows_for,
 }
 import ./proofs/order { has_one_verdict }
 import ./ranking { Reason }

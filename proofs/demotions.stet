@@ -1,6 +1,6 @@
 // Shows that a demotion decides between two teams before any ranking line can.
 
-import /procedure { deciding_step, first_step, is_above }
+import /procedure { deciding_step, is_above }
 import /promises { is_true_table, must_be_below, puts_demoted_last, rows_for }
 import /proofs/groups { outcome_is_kept }
 import /proofs/order { positions_are_in_order }
