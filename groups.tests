@@ -1,6 +1,6 @@
 import ./helpers {
   by_points, demotions_of, groups_of, idle_lots, places_of, refusal_of, round_robin, season_of,
-  split_season, table_of,
+  split_season, table_of, up_and_low,
 }
 import ./ranking { Reason }
 import ./rules { RulesError, compile }
@@ -103,12 +103,10 @@ test "only the lots drawn since the split count within the groups" {
 }
 
 test "a lot from either side of the split needs rules that rank by lots" {
-  source = by_points("group of 2: Up\ngroup of 2: Low")
-
   // With one result, a tie crosses the boundary too, but the lots were meant to settle that.
   var season = split_season(each(round_robin, "A 1-0 D"))
   season.lots = [Lot { team: "A", number: 1, is_after_split: each(true, false) }]
-  expect refusal_of(source, season) == idle_lots
+  expect refusal_of(up_and_low, season) == idle_lots
 }
 
 test "teams of different groups can't meet after the split" {
@@ -116,6 +114,17 @@ test "teams of different groups can't meet after the split" {
     == "B v C: the teams are in different groups after the split"
   expect refusal_of(two_groups, split_season(round_robin, "B 1-0 X"))
     == "B v X: \"X\" isn't one of the season's teams"
+}
+
+test "a match that's postponed past the split is an earlier result, and can change the groups" {
+  played = "A 1-0 B, A 2-0 C, A 0-0 D, B 1-0 D, C 0-0 D"
+  expect groups_of(table_of(up_and_low, split_season(played))) == "1A:Up 2B:Up 3D:Low 4C:Low"
+  expect refusal_of(up_and_low, split_season(played, "B 0-1 C"))
+    == "B v C: the teams are in different groups after the split"
+
+  rows = table_of(up_and_low, split_season("{played}, B 0-1 C"))
+  expect groups_of(rows) == "1A:Up 2C:Up 3B:Low 4D:Low"
+  expect rows.map(row => row.record.points) == [7, 4, 3, 2]
 }
 
 test "nothing can be marked until the split" {
@@ -171,6 +180,23 @@ test "a demotion after the split puts a team of the last group at the bottom of 
   }
 
   expect groups_of(table_of(two_groups, season)) == "1A:Upper 2B:Upper 3D:Lower 4C:Lower"
+}
+
+test "a team that's demoted after the split needs a ban to be kept out of a competition" {
+  source = by_points("""
+    group of 2: Up; points halved, rounded up
+    group of 2: Low
+    top 2: Europe
+    bottom 1: Down
+    """)
+  var season = split_season(round_robin)
+  season.penalties = demotions_of("A", is_after_split: true)
+  expect places_of(table_of(source, season)) == "B:Europe A:Europe D:Down"
+
+  season.bans = [Ban { team: "A", competition: "Europe" }]
+  rows = table_of(source, season)
+  expect points_of(rows) == "B 3 (3), A 4 (3), C 3 (0), D 1 (0)"
+  expect places_of(rows) == "B:Europe C:Europe D:Down"
 }
 
 test "the reason between two groups is the group, whoever is demoted" {

@@ -14,6 +14,9 @@ pub fn by_points(lines: Str = "") -> Text { "{three_for_a_win}overall: points\n{
 pub const europe =
   by_points("top 2: CL\nwinner of FA Cup: EL\ntop 1: EL\nwinner of League Cup: Conf")
 
+// These rules split four teams in two, and halve nothing.
+pub const up_and_low = by_points("group of 2: Up\ngroup of 2: Low")
+
 // These give A 7 points, B 6, C 3 and D 1.
 pub const round_robin = "A 1-0 B, A 2-0 C, A 0-0 D, B 1-0 C, B 1-0 D, C 1-0 D"
 

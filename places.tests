@@ -13,6 +13,11 @@ test "each line takes the next teams from its end of the table" {
     == "F:CL E:CL D:EL B:Playoff A:Down"
 }
 
+test "an honor that's written as a place is the team's only one" {
+  rows = table_of(by_points("top 1: Champion\ntop 2: Europe"), season_of("ABCD", round_robin))
+  expect places_of(rows) == "A:Champion B:Europe C:Europe"
+}
+
 test "a tie that's all inside one line leaves its places certain" {
   expect places_of(table_of(by_points("top 1: CL\ntop 1: CL\ntop 1: EL"), season_ending("AB C D")))
     == "A:CL B:CL C:EL"
@@ -70,6 +75,14 @@ test "a place skips a team that's banned from it, even a cup's winner" {
 
 test "a cup with no winner yet holds its place back" {
   expect places_of(table_of(europe, season_ending("A B C D E F"))) == "A:CL B:CL C:EL"
+}
+
+test "a cup's winner can change a place that was certain" {
+  rules = by_points("top 1: CL\nwinner of Cup: EL\ntop 1: Conf")
+  var season = season_of("ABCD", round_robin)
+  expect places_of(table_of(rules, season)) == "A:CL B:Conf"
+  season.cup_winners = [CupWinner { cup: "Cup", team: "A" }]
+  expect places_of(table_of(rules, season)) == "A:CL B:EL C:Conf"
 }
 
 test "a winner from outside the league uses up one place" {

@@ -1,4 +1,6 @@
-import ./helpers { by_points, order_of, round_robin, season_of, season_with_tie, table_of }
+import ./helpers {
+  by_points, order_of, places_of, round_robin, season_of, season_with_tie, table_of,
+}
 import ./season { Lot, Penalty }
 
 test "a league may have no teams, or one" {
@@ -137,4 +139,13 @@ test "lots settle a tie only when all of its teams have drawn" {
   expect order_of(table_of(by_points("overall: lots"), season)) == "1A= 1B= 1C="
   season.lots.push(Lot { team: "B", number: 3 })
   expect order_of(table_of(by_points("overall: lots"), season)) == "1C 2A 3B"
+}
+
+test "lots from two draws are compared as one" {
+  var season = season_of("ABCD")
+  for at, team in season.teams { season.lots.push(Lot { team, number: [1, 2, 1, 2][at] }) }
+  season.penalties = [Penalty { team: "A", points: 3 }, Penalty { team: "D", points: 3 }]
+  rows = table_of(by_points("overall: lots\ntop 1: Europe"), season)
+  expect order_of(rows) == "1C 2B 3A 4D" and places_of(rows) == "C:Europe"
+  expect rows[0].explanation == "C is above B on lots: 1 to 2."
 }

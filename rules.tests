@@ -112,6 +112,37 @@ test "a mistake is reported with its line" {
   expect mistake_in("overall: points,").starts_with("\"\" isn't a measure")
 }
 
+test "rules with several mistakes are refused for a comment, then its line, then the whole text" {
+  start = "group of 2: Up\noverall: unrounded points\n"
+  expect compile("{start}top 0: Pot #1") fails RulesError { line: 3, message }
+    and message.starts_with("\"#1\" would be a comment")
+  expect compile("{start}top 0: Pot") fails RulesError {
+    line: 3,
+    message: "\"0\" isn't a whole number from 1 to 65535",
+  }
+
+  expect compile("{start}top 1: Pot") fails RulesError {
+    line: 0,
+    message: "the rules have no points line",
+  }
+
+  expect compile("{start}top 1: Pot\n{three_for_a_win}") fails RulesError {
+    line: 1,
+    message: "a season can't split into just one group",
+  }
+}
+
+test "a place's second spelling is reported before its count, and after its option" {
+  (rule, problem) = each(
+    ("top 0: europe", "differ only"),
+    ("bottom 0: europe", "differ only"),
+    ("winner of Cup: europe; never", "isn't an option"),
+    ("top 1: europe; never", "has no options"),
+  )
+  expect compile("top 1: Europe\n{rule}") fails RulesError { line: 2, message }
+    and message.contains(problem)
+}
+
 test "a head-to-head line that makes no sense is refused" {
   expect mistake_in("head-to-head: fair play points")
     == "\"fair play points\" can't be compared head-to-head"
