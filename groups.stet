@@ -1,14 +1,14 @@
 // Divides a table into the rules' groups.
 
 import ./places { Place }
-import ./promises { are_true_groups, is_true_record, is_true_table }
+import ./specs/promises { are_true_groups, is_true_record, is_true_table }
 import ./proofs/groups as lemmas {
   are_groups_full, groups_are_full, has_true_positions, is_end_of_tie, outcome_is_kept,
   positions_are_true,
 }
 import ./rules { Rules }
 import ./season { MatchResult, Season, SeasonError, Stage, Start, Team, are_teams_of }
-import ./splits {
+import ./specs/splits {
   can_be_divided, crosses_boundary, current_stage, first_stage, last_position_of, outcome_of,
   position_of, suits_groups,
 }

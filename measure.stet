@@ -1,7 +1,7 @@
 // The things that teams can be compared on.
 
 import ./season { Game, Stage, Start, Team }
-import ./totals { games_add_up, total, worth }
+import ./specs/totals { games_add_up, total, worth }
 
 // `title` is the measure's name in the rules and in explanations.
 pub table Measure  | title: Str              | is_more_better: Bool | is_from_matches: Bool {

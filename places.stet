@@ -9,7 +9,7 @@ import ./proofs/fairness {
   equals_fare_alike, last_turn_gives, misses_or_gets, place_is_kept, run_ends, shows_it_may_get,
 }
 import ./rules { Allocation }
-import ./runs {
+import ./specs/runs {
   Run, are_true_places, gives, have_own_cups, is_fair, is_fair_turn, may_get, may_miss, may_take,
   nobody, offers_of, repeated,
 }

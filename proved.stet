@@ -3,8 +3,8 @@
 part proofs/input_order
 
 import ./measure { Measure, PointsSystem }
-import ./procedure { Step, are_tied, deciding_step, first_step, is_above }
-import ./promises {
+import ./specs/procedure { Step, are_tied, deciding_step, first_step, is_above }
+import ./specs/promises {
   comes_before, has_true_groups, keeps_to_groups, is_first_reason, is_in_order, is_true_reason,
   is_true_table, rows_for,
 }
@@ -12,9 +12,9 @@ import ./proofs/order { has_one_verdict }
 import ./ranking { Reason }
 import ./rules { Rules }
 import ./season { Season, Stage }
-import ./splits { current_stage, first_stage, last_position_of, outcome_of, position_of }
+import ./specs/splits { current_stage, first_stage, last_position_of, outcome_of, position_of }
 import ./tiebreak { Row, standings }
-import ./totals { meetings_of, total, worth }
+import ./specs/totals { meetings_of, total, worth }
 
 // The order of the input changes no row's team, position, tie, demotion, record, reason or groups.
 // Nor do the bans, cup winners and outsiders, which may be different altogether.

@@ -3,11 +3,11 @@
 part proofs/ranking
 
 import ./measure { Measure, PointsSystem }
-import ./procedure { Step, are_tied, deciding_step, is_skipped }
-import ./promises { are_level, cited_line, is_first_reason, is_true_reason }
+import ./specs/procedure { Step, are_tied, deciding_step, is_skipped }
+import ./specs/promises { are_level, cited_line, is_first_reason, is_true_reason }
 import ./rules { Comparison, Rules }
 import ./season { Stage, Team, are_ascending, are_teams_of, games_of }
-import ./totals { meetings_add_up, meetings_of, total }
+import ./specs/totals { meetings_add_up, meetings_of, total }
 
 // Teams that share a position, and why they stand above the next tier, if there is one.
 pub data Tier { teams: List<Frozen<Team>>, reason: Reason? }

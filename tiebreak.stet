@@ -4,7 +4,7 @@ import ./eligibility { are_entries_known, entrant_for }
 import ./groups
 import ./measure { Measure, PointsSystem }
 import ./places { Entrant, Place }
-import ./promises {
+import ./specs/promises {
   adds_up, are_clubs, are_true_rows, has_true_groups, has_true_places, keeps_to_groups, is_in_order,
   is_not_overbooked, is_true_record, is_true_table, puts_demoted_last, relegates_from_the_bottom,
   rows_for, skips_nobody,
@@ -17,8 +17,8 @@ import ./proofs/order { record_adds_up, table_is_in_order }
 import ./ranking { Reason, Tier, appearances, is_ranking }
 import ./rules { Rules }
 import ./season { Ban, Season, SeasonError, Stage, Team, are_teams_of }
-import ./splits { can_be_ranked, current_stage }
-import ./totals { results_add_up }
+import ./specs/splits { can_be_ranked, current_stage }
+import ./specs/totals { results_add_up }
 
 // One team's line in the table.
 pub data Row {

@@ -2,8 +2,8 @@
 
 import /eligibility { are_outsiders_apart }
 import /places { Entrant }
-import /promises { are_clubs, rows_for }
-import /runs { have_own_cups }
+import /specs/promises { are_clubs, rows_for }
+import /specs/runs { have_own_cups }
 import /season { Season }
 import /tiebreak { Row }
 

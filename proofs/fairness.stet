@@ -2,7 +2,9 @@
 
 import /places { Entrant }
 import /rules { Allocation }
-import /runs { Run, gives, is_eligible, is_fair, is_fair_turn, may_get, may_miss, may_take, nobody }
+import /specs/runs {
+  Run, gives, is_eligible, is_fair, is_fair_turn, may_get, may_miss, may_take, nobody,
+}
 
 // Returns someone who may take the offer, or else `nobody`.
 pub spec fn some_taker(offer: Allocation, entrants: [Entrant], served: [Int]) -> Int {

@@ -1,8 +1,8 @@
 // Defines who may get which place, by handing the places to single clubs, one at a time. Only
 // claims use this.
 
-import ./places { Entrant, Place }
-import ./rules { Allocation }
+import ../places { Entrant, Place }
+import ../rules { Allocation }
 
 // One way for the places to go out: for each, the index of the entrant that takes it, or `nobody`.
 // Without ties there's just one fair run.

@@ -1,7 +1,7 @@
 // Defines a team's totals straight from the caller's results and penalties. Only claims use this.
 
-import ./measure { Measure, PointsSystem }
-import ./season {
+import ../measure { Measure, PointsSystem }
+import ../season {
   Game, MatchResult, Stage, deducted_from, fair_play_points_of, games_of, has_demotion, lot_of,
 }
 

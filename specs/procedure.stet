@@ -1,8 +1,8 @@
 // Defines which comparison decides between two teams, by following just those two through the rules
 // from the start. It reads a stage's results directly, and only claims use it.
 
-import ./rules { Comparison, Rules }
-import ./season { Stage, has_demotion, has_lot }
+import ../rules { Comparison, Rules }
+import ../season { Stage, has_demotion, has_lot }
 import ./totals { meetings_of, total }
 
 // A point in the rules that some teams have reached while still level. Both lists are by name.

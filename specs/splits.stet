@@ -2,8 +2,8 @@
 // this.
 
 import ./procedure { is_above }
-import ./rules { Group, Halving, Rules }
-import ./season { Outcome, Season, Stage }
+import ../rules { Group, Halving, Rules }
+import ../season { Outcome, Season, Stage }
 import ./totals { total }
 
 // Returns what the season's table is ranked on.
