@@ -2,7 +2,9 @@
 
 import ./places { Entrant }
 import ./rules { Rules }
-import ./season { Ban, CupWinner, Season, SeasonError, are_ascending, are_good_names }
+import ./season { Ban, CupWinner, Season, SeasonError }
+import ./specs/stages { are_ascending }
+import ./specs/validity { are_entries_known, is_known_winner }
 
 // A misspelled name would silently give a place to the wrong team, so every name has to be known.
 pub fn check(rules: Rules, season: Season) fails SeasonError {
@@ -81,29 +83,4 @@ pub fn entrant_for(club: Text, position: Int?, season: Season) -> Entrant {
       .sorted(),
     bans,
   }
-}
-
-// True if each cup has one winner, and every club, cup and competition that's named is known.
-pub spec fn are_entries_known(rules: Rules, season: Season) -> Bool {
-  are_outsiders_apart(season)
-    and season.cup_winners.all_distinct(winner => winner.cup)
-    and (every winner in season.cup_winners { is_known_winner(winner, rules, season) })
-    and every ban in season.bans {
-      is_club(ban.team, season)
-        and any allocation in rules.qualification { allocation.competition == ban.competition }
-    }
-}
-
-spec fn is_known_winner(winner: CupWinner, rules: Rules, season: Season) -> Bool {
-  is_club(winner.team, season) and any allocation in rules.qualification {
-    allocation.cup is some(cup) and cup.name == winner.cup
-  }
-}
-
-spec fn is_club(name: Text, season: Season) -> Bool {
-  season.teams.has(name) or season.outsiders.has(name)
-}
-
-pub spec fn are_outsiders_apart(season: Season) -> Bool {
-  are_good_names(season.outsiders) and every name in season.outsiders { not season.teams.has(name) }
 }

@@ -1,17 +1,18 @@
 // Divides a table into the rules' groups.
 
 import ./places { Place }
-import ./specs/promises { are_true_groups, is_true_record, is_true_table }
 import ./proofs/groups as lemmas {
   are_groups_full, groups_are_full, has_true_positions, is_end_of_tie, outcome_is_kept,
   positions_are_true,
 }
 import ./rules { Rules }
-import ./season { MatchResult, Season, SeasonError, Stage, Start, Team, are_teams_of }
+import ./season { MatchResult, Season, SeasonError, Start, Team }
+import ./specs/promises { are_true_groups, is_true_record, is_true_table }
 import ./specs/splits {
-  can_be_divided, crosses_boundary, current_stage, first_stage, last_position_of, outcome_of,
-  position_of, suits_groups,
+  crosses_boundary, current_stage, first_stage, last_position_of, outcome_of, position_of,
 }
+import ./specs/stages { Stage, are_starts_of, are_teams_of, is_start_of }
+import ./specs/validity { can_be_divided, suits_groups }
 import ./tiebreak { Row, rank_rows }
 
 // Checks that the season is one that the rules' groups are for.
@@ -133,13 +134,14 @@ fn starts_from(rows: [Row], rules: Rules, stage: ProofOnly<Stage>) -> Map<Text, 
   proved require is_true_table(rows, rules, stage) and has_true_positions(rows, rules, stage)
 
   claim every name in stage.teams {
-    result.get(name) is some(start) and start.is_from(outcome_of(rules, stage, name))
+    result.get(name) is some(start) and is_start_of(start, outcome_of(rules, stage, name))
   }
 
   var starts = Map<Text, Start>()
   for at, row in rows {
     invariant every done in rows[..at] {
-      starts.get(done.team) is some(start) and start.is_from(outcome_of(rules, stage, done.team))
+      starts.get(done.team) is some(start)
+        and is_start_of(start, outcome_of(rules, stage, done.team))
     }
 
     starts[row.team] = start_for(row, rules)
@@ -152,7 +154,7 @@ fn start_for(row: Row, rules: Rules) -> Start {
   claim every stage: Stage {
     if row.position == position_of(rules, stage, row.team)
         and is_true_record(row.record, row.team, rules.points, stage) {
-      result.is_from(outcome_of(rules, stage, row.team))
+      is_start_of(result, outcome_of(rules, stage, row.team))
     }
   }
 
@@ -190,10 +192,4 @@ fn end_of_tie(row: Row, rows: [Row]) -> Int {
   }
 
   rows.partition_point(other => other.position <= row.position)
-}
-
-spec fn are_starts_of(starts: Map<Text, Start>, stage: Stage) -> Bool {
-  every name in stage.teams {
-    starts.get(name) is some(start) and start.is_from(stage.outcome(name))
-  }
 }

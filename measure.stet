@@ -1,6 +1,7 @@
 // The things that teams can be compared on.
 
-import ./season { Game, Stage, Start, Team }
+import ./season { Game, Start, Team }
+import ./specs/stages { Stage, is_team_of }
 import ./specs/totals { games_add_up, total, worth }
 
 // `title` is the measure's name in the rules and in explanations.
@@ -35,7 +36,7 @@ pub data PointsSystem { win: u16, draw: u16, loss: u16 }
 // Returns the team's total for the whole season, with its penalties and any halving.
 pub fn Measure.overall(self, team: Team, points: PointsSystem) -> Int {
   claim every stage: Stage {
-    if team.is_from(stage) { result == total(stage, points, team.name, self, none) }
+    if is_team_of(team, stage) { result == total(stage, points, team.name, self, none) }
   } by {
     games_add_up(stage.results, points, team.name, self, none)
   }
@@ -62,7 +63,7 @@ fn start_of(team: Team) -> Start {
 // count there.
 pub fn Measure.head_to_head(self, team: Team, points: PointsSystem, rivals: Set<Text>) -> Int {
   claim every stage: Stage {
-    if team.is_from(stage) {
+    if is_team_of(team, stage) {
       result == total(stage, points, team.name, self, rivals.keys())
     }
   } by {

@@ -3,24 +3,24 @@
 part proofs/input_order
 
 import ./measure { Measure, PointsSystem }
+import ./proofs/order { has_one_verdict }
+import ./ranking { Reason }
+import ./rules { Rules }
+import ./season { Season }
 import ./specs/procedure { Step, are_tied, deciding_step, first_step, is_above }
 import ./specs/promises {
   comes_before, has_true_groups, keeps_to_groups, is_first_reason, is_in_order, is_true_reason,
   is_true_table, rows_for,
 }
-import ./proofs/order { has_one_verdict }
-import ./ranking { Reason }
-import ./rules { Rules }
-import ./season { Season, Stage }
 import ./specs/splits { current_stage, first_stage, last_position_of, outcome_of, position_of }
-import ./tiebreak { Row, standings }
+import ./specs/stages { Stage, stage_of }
 import ./specs/totals { meetings_of, total, worth }
+import ./tiebreak { Row, standings }
 
 // The order of the input changes no row's team, position, tie, demotion, record, reason or groups.
 // Nor do the bans, cup winners and outsiders, which may be different altogether.
 pub proof fn input_order_is_ignored(rules: Rules, season: Season, shuffled: Season) {
-  require is_shuffled(season.as_stage(), shuffled.as_stage()),
-    season.has_split == shuffled.has_split
+  require is_shuffled(stage_of(season), stage_of(shuffled)), season.has_split == shuffled.has_split
   claim if standings(rules, season) succeeds and standings(rules, shuffled) succeeds {
     are_ranked_alike(standings(rules, season), standings(rules, shuffled))
       and show_the_same_groups(standings(rules, season), standings(rules, shuffled))

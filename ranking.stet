@@ -3,10 +3,11 @@
 part proofs/ranking
 
 import ./measure { Measure, PointsSystem }
+import ./rules { Comparison, Rules }
+import ./season { Team }
 import ./specs/procedure { Step, are_tied, deciding_step, is_skipped }
 import ./specs/promises { are_level, cited_line, is_first_reason, is_true_reason }
-import ./rules { Comparison, Rules }
-import ./season { Stage, Team, are_ascending, are_teams_of, games_of }
+import ./specs/stages { Stage, are_ascending, are_teams_of, games_of, is_team_of }
 import ./specs/totals { meetings_add_up, meetings_of, total }
 
 // Teams that share a position, and why they stand above the next tier, if there is one.
@@ -284,7 +285,7 @@ fn levels_of(scores: [Score], is_more_better: Bool) -> List<Level> {
 // A condition that holds for a tie holds for each part of it, so a line is never left half done.
 fn applies(comparison: Comparison, teams: [Frozen<Team>]) -> Bool {
   claim every stage: Stage {
-    if every team in teams { team.is_from(stage) } {
+    if every team in teams { is_team_of(team, stage) } {
       result == not is_skipped(comparison, names_of(teams), stage)
     }
   }
@@ -299,7 +300,7 @@ fn applies(comparison: Comparison, teams: [Frozen<Team>]) -> Bool {
 
 fn has_met_all(team: Team, teams: [Frozen<Team>], least: Int) -> Bool {
   claim every stage: Stage {
-    if team.is_from(stage) {
+    if is_team_of(team, stage) {
       result == every other in teams {
         other.name == team.name or meetings_of(stage.results, team.name, other.name) >= least
       }
@@ -360,7 +361,7 @@ spec fn is_final(tier: Tier, rules: Rules, stage: Stage) -> Bool {
 // True if the tier has some of the season's teams, which the first `count` comparisons leave level.
 spec fn is_tie(tier: Tier, count: Int, rules: Rules, stage: Stage) -> Bool {
   not tier.teams.is_empty() and every team in tier.teams {
-    team.is_from(stage)
+    is_team_of(team, stage)
       and every other in tier.teams { are_level(count, rules, stage, team.name, other.name) }
   }
 }

@@ -1,5 +1,10 @@
 // Checks what the caller says about a season, and gathers it by team.
 
+import ./specs/stages { are_ascending, are_gathered, are_teams_of, stage_of }
+import ./specs/validity {
+  are_good_lots, are_good_names, is_good_penalty, is_good_result, makes_sense,
+}
+
 // The state of a season. The order of these lists makes no difference to the table.
 pub data Season {
   teams: List<Text>,
@@ -74,47 +79,6 @@ pub data Game { opponent: Text, scored: Int, conceded: Int, is_away: Bool }
 
 pub fn Team.lost_to_halving(self) -> Int { @start?.lost_to_halving else 0 }
 
-// All that one table is ranked on. Only claims use this.
-pub data Stage {
-  teams: List<Text>,
-  results: List<MatchResult>,
-  penalties: List<Penalty>,
-  lots: List<Lot>,
-  has_split: Bool,
-  outcomes: ProofOnly<List<Outcome>>,
-}
-
-// What a team's Start has to be.
-pub spec data Outcome {
-  team: Text,
-  group: Int = 0,
-  position: Int = 0,
-  halved_points: Int = 0,
-  lost_to_halving: Int = 0,
-}
-
-// Until the split, every number in this is 0.
-pub spec fn Stage.outcome(self, name: Text) -> Outcome {
-  opaque
-
-  claim if not @has_split { result == Outcome { team: name } }
-
-  if not @has_split { return Outcome { team: name } }
-  @outcomes.first_where(outcome => outcome.team == name) else Outcome { team: name }
-}
-
-// This takes no notice of the split, or of any marks.
-pub spec fn Season.as_stage(self) -> Stage {
-  Stage {
-    teams: @teams,
-    results: @results,
-    penalties: @penalties,
-    lots: @lots,
-    has_split: false,
-    outcomes: proof_only([]),
-  }
-}
-
 // Returns what the table at the split counts.
 pub fn Season.at_split(self) -> Season {
   Season {
@@ -132,8 +96,8 @@ pub fn Season.within_groups(self) -> Season {
 
 // Returns the teams in order of name, so that nothing later can depend on the caller's order.
 pub fn Season.gather_teams(self) -> List<Team> fails SeasonError {
-  claim succeeds == @as_stage().makes_sense()
-  claim if succeeds { are_teams_of(result, @as_stage()) }
+  claim succeeds == makes_sense(stage_of(self))
+  claim if succeeds { are_teams_of(result, stage_of(self)) }
 
   var teams = Map<Text, Team>()
   for at, name in @teams {
@@ -148,7 +112,7 @@ pub fn Season.gather_teams(self) -> List<Team> fails SeasonError {
 
   for at, played in @results {
     invariant are_gathered(teams, @teams, @results[..at], [], [])
-    invariant every done in @results[..at] { done.makes_sense(@teams) }
+    invariant every done in @results[..at] { is_good_result(done, @teams) }
 
     add_result(edit teams, played) catch error {
       fail SeasonError { message: "{played.home} v {played.away}: {error.message}" }
@@ -157,7 +121,7 @@ pub fn Season.gather_teams(self) -> List<Team> fails SeasonError {
 
   for at, penalty in @penalties {
     invariant are_gathered(teams, @teams, @results, @penalties[..at], [])
-    invariant every done in @penalties[..at] { done.makes_sense(@teams) }
+    invariant every done in @penalties[..at] { is_good_penalty(done, @teams) }
 
     add_penalty(edit teams, penalty) catch error {
       fail SeasonError { message: "penalty for {penalty.team}: {error.message}" }
@@ -231,118 +195,4 @@ fn check_amount(amount: Int, unit: Str) {
 
 fn unknown_team(name: Str) -> SeasonError {
   SeasonError { message: "\"{name}\" isn't one of the season's teams" }
-}
-
-// True if the teams, results, penalties and lots could be those of a real season.
-pub spec fn Stage.makes_sense(self) -> Bool {
-  are_good_names(@teams)
-    and (every played in @results { played.makes_sense(@teams) })
-    and (every penalty in @penalties { penalty.makes_sense(@teams) })
-    and are_good_lots(@lots, @teams)
-}
-
-pub spec fn are_good_names(names: [Text]) -> Bool {
-  names.all_distinct(name => name) and every name in names { not name.is_blank() }
-}
-
-spec fn MatchResult.makes_sense(self, teams: [Text]) -> Bool {
-  teams.has(@home)
-    and teams.has(@away)
-    and @home != @away
-    and is_amount(@home_goals)
-    and is_amount(@away_goals)
-}
-
-spec fn Penalty.makes_sense(self, teams: [Text]) -> Bool {
-  teams.has(@team) and is_amount(@points) and is_amount(@fair_play_points)
-}
-
-spec fn are_good_lots(lots: [Lot], teams: [Text]) -> Bool {
-  lots.all_distinct(lot => lot.team)
-    and every lot in lots { teams.has(lot.team) and is_amount(lot.number) }
-}
-
-spec fn is_amount(amount: Int) -> Bool { 0 <= amount <= 65_535 }
-
-// True if each of the stage's teams is there once, in order of name.
-pub spec fn are_teams_of(teams: [Team], stage: Stage) -> Bool {
-  stage.teams.all_distinct(name => name)
-    and (every team in teams { team.is_from(stage) })
-    and are_ascending(teams.map(team => team.name))
-    and every name: Text {
-      teams.count(team => team.name == name) == if stage.teams.has(name) { 1 } else { 0 }
-    }
-}
-
-// True if the team holds exactly what the stage says about it.
-pub spec fn Team.is_from(self, stage: Stage) -> Bool {
-  @holds(stage.results, stage.penalties, stage.lots) and match @start {
-    some(start) => stage.has_split and start.is_from(stage.outcome(@name))
-    none => not stage.has_split
-  }
-}
-
-pub spec fn Start.is_from(self, outcome: Outcome) -> Bool {
-  @group == outcome.group
-    and @position == outcome.position
-    and @halved_points == outcome.halved_points
-    and @lost_to_halving == outcome.lost_to_halving
-}
-
-spec fn Team.holds(self, results: [MatchResult], penalties: [Penalty], lots: [Lot]) -> Bool {
-  @games == games_of(results, @name)
-    and @deducted == deducted_from(penalties, @name)
-    and @fair_play_points == fair_play_points_of(penalties, @name)
-    and @is_demoted == has_demotion(penalties, @name)
-    and (@lot is not none) == has_lot(lots, @name)
-    and (@lot else 0) == lot_of(lots, @name)
-}
-
-spec fn are_gathered(
-  teams: Map<Text, Team>,
-  names: [Text],
-  results: [MatchResult],
-  penalties: [Penalty],
-  lots: [Lot],
-) -> Bool {
-  (every name: Text { teams.has(name) == names.has(name) }) and every name, team in teams {
-    team.name == name and team.start is none and team.holds(results, penalties, lots)
-  }
-}
-
-pub spec fn games_of(results: [MatchResult], name: Text) -> List<Game> {
-  MatchResult { home, away, home_goals, away_goals, .. } = results.last() else return []
-  earlier = games_of(results[..results.size - 1], name)
-  if home == name {
-    earlier + [Game { opponent: away, scored: home_goals, conceded: away_goals, is_away: false }]
-  } else if away == name {
-    earlier + [Game { opponent: home, scored: away_goals, conceded: home_goals, is_away: true }]
-  } else {
-    earlier
-  }
-}
-
-pub spec fn deducted_from(penalties: [Penalty], name: Text) -> Int {
-  penalties.sum(penalty => if penalty.team == name { penalty.points } else { 0 })
-}
-
-pub spec fn fair_play_points_of(penalties: [Penalty], name: Text) -> Int {
-  penalties.sum(penalty => if penalty.team == name { penalty.fair_play_points } else { 0 })
-}
-
-pub spec fn has_demotion(penalties: [Penalty], name: Text) -> Bool {
-  penalties.count(penalty => penalty.team == name and penalty.is_demotion) > 0
-}
-
-pub spec fn lot_of(lots: [Lot], name: Text) -> Int {
-  lots.sum(lot => if lot.team == name { lot.number } else { 0 })
-}
-
-pub spec fn has_lot(lots: [Lot], name: Text) -> Bool { lots.count(lot => lot.team == name) > 0 }
-
-// True if the names are in order, and none is repeated.
-pub spec fn are_ascending(names: [Text]) -> Bool {
-  every later in 0..names.size {
-    every earlier in 0..later { names[earlier] < names[later] }
-  }
 }

@@ -1,14 +1,9 @@
 // Ranks a league's teams by its own rules, and explains the order.
 
-import ./eligibility { are_entries_known, entrant_for }
+import ./eligibility { entrant_for }
 import ./groups
 import ./measure { Measure, PointsSystem }
 import ./places { Entrant, Place }
-import ./specs/promises {
-  adds_up, are_clubs, are_true_rows, has_true_groups, has_true_places, keeps_to_groups, is_in_order,
-  is_not_overbooked, is_true_record, is_true_table, puts_demoted_last, relegates_from_the_bottom,
-  rows_for, skips_nobody,
-}
 import ./proofs/clubs { cups_are_own }
 import ./proofs/demotions { demoted_are_last }
 import ./proofs/groups as lemmas { groups_stay_apart, positions_are_true }
@@ -16,9 +11,16 @@ import ./proofs/harm { places_do_no_harm }
 import ./proofs/order { record_adds_up, table_is_in_order }
 import ./ranking { Reason, Tier, appearances, is_ranking }
 import ./rules { Rules }
-import ./season { Ban, Season, SeasonError, Stage, Team, are_teams_of }
-import ./specs/splits { can_be_ranked, current_stage }
+import ./season { Ban, Season, SeasonError, Team }
+import ./specs/promises {
+  adds_up, are_clubs, are_true_rows, has_true_groups, has_true_places, keeps_to_groups, is_in_order,
+  is_not_overbooked, is_true_record, is_true_table, puts_demoted_last, relegates_from_the_bottom,
+  rows_for, skips_nobody,
+}
+import ./specs/splits { current_stage }
+import ./specs/stages { Stage, are_teams_of, is_team_of }
 import ./specs/totals { results_add_up }
+import ./specs/validity { is_valid }
 
 // One team's line in the table.
 pub data Row {
@@ -58,7 +60,7 @@ export fn standings(rules: Rules, season: Season) -> List<Row> fails SeasonError
   spec stage = current_stage(rules, season)
 
   // A season is refused just if something in it makes no sense.
-  claim succeeds == (can_be_ranked(rules, season) and are_entries_known(rules, season))
+  claim succeeds == is_valid(rules, season)
 
   // Each team is there once, with its true totals, and with a true reason or a true tie below it.
   claim if succeeds { is_true_table(result, rules, stage) }
@@ -209,7 +211,7 @@ fn rows_of(tiers: [Tier], rules: Rules, stage: ProofOnly<Stage>) -> List<Row> {
 
 fn record_of(team: Team, points: PointsSystem) -> Record {
   claim every stage: Stage {
-    if team.is_from(stage) { is_true_record(result, team.name, points, stage) }
+    if is_team_of(team, stage) { is_true_record(result, team.name, points, stage) }
   } by {
     results_add_up(stage.results, points, team.name)
   }

@@ -1,10 +1,10 @@
 // Carries what's proved of entrants over to the rows of a table.
 
-import /eligibility { are_outsiders_apart }
 import /places { Entrant }
+import /season { Season }
 import /specs/promises { are_clubs, rows_for }
 import /specs/runs { have_own_cups }
-import /season { Season }
+import /specs/validity { are_outsiders_apart }
 import /tiebreak { Row }
 
 pub proof fn cups_are_own(entrants: [Entrant], rows: [Row], season: Season) {

@@ -1,14 +1,15 @@
 // Shows that the table at the split fills each group exactly, and that the groups then stay apart.
 
-import /specs/procedure { is_above }
-import /specs/promises { has_true_groups, is_in_group, is_true_table, keeps_to_groups, rows_for }
 import /proofs/order { positions_are_in_order }
 import /rules { Rules }
-import /season { Season, Stage }
+import /season { Season }
+import /specs/procedure { is_above }
+import /specs/promises { has_true_groups, is_in_group, is_true_table, keeps_to_groups, rows_for }
 import /specs/splits {
   crosses_boundary, current_stage, first_stage, groups_between, last_position_of, outcome_of,
   position_of,
 }
+import /specs/stages { Stage }
 import /tiebreak { Row }
 
 // True if the rows are the stage's teams, and each row's tie begins and ends where the rules say.

@@ -153,8 +153,7 @@ proof fn totals_agree(
 }
 
 proof fn stages_agree(rules: Rules, season: Season, shuffled: Season) {
-  require is_shuffled(season.as_stage(), shuffled.as_stage()),
-    season.has_split == shuffled.has_split
+  require is_shuffled(stage_of(season), stage_of(shuffled)), season.has_split == shuffled.has_split
   claim is_shuffled(current_stage(rules, season), current_stage(rules, shuffled))
 
   prove is_shuffled(first_stage(season), first_stage(shuffled))

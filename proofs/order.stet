@@ -1,14 +1,14 @@
 // Shows that the rules order teams consistently, so that a table whose neighbors are right is right
 // all through.
 
+import /rules { Rules }
 import /specs/procedure { Step, are_tied, first_step, is_above }
 import /specs/promises {
   adds_up, are_ties_marked, are_true_rows, is_in_order, is_true_record, is_true_table,
 }
-import /rules { Rules }
-import /season { Stage }
-import /tiebreak { Row }
+import /specs/stages { Stage }
 import /specs/totals { points_add_up }
+import /tiebreak { Row }
 
 pub proof fn table_is_in_order(rows: [Row], rules: Rules, stage: Stage) {
   require is_true_table(rows, rules, stage)

@@ -2,7 +2,7 @@
 // from the start. It reads a stage's results directly, and only claims use it.
 
 import ../rules { Comparison, Rules }
-import ../season { Stage, has_demotion, has_lot }
+import ./stages { Stage, has_demotion, has_lot }
 import ./totals { meetings_of, total }
 
 // A point in the rules that some teams have reached while still level. Both lists are by name.

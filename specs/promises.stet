@@ -2,13 +2,14 @@
 
 import ../measure { PointsSystem }
 import ../places { Entrant, Place }
-import ./procedure { are_tied, deciding_step, is_above, waits_for_split }
 import ../ranking { Reason }
 import ../rules { Allocation, Comparison, Rules }
-import ./runs { are_true_places, offers_of }
-import ../season { Season, Stage, deducted_from, has_demotion }
-import ./splits { first_stage, groups_between, last_position_of, outcome_of, position_of }
+import ../season { Season }
 import ../tiebreak { Record, Row }
+import ./procedure { are_tied, deciding_step, is_above, waits_for_split }
+import ./runs { are_true_places, offers_of }
+import ./splits { first_stage, groups_between, last_position_of, outcome_of, position_of }
+import ./stages { Stage, deducted_from, has_demotion }
 import ./totals { draws_of, losses_of, total }
 
 // True if `reason` is a true reason, under the rules, for `upper` to stand above `lower`.

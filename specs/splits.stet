@@ -1,14 +1,15 @@
 // Defines what a split does to a season, from the order that procedure.stet gives. Only claims use
 // this.
 
-import ./procedure { is_above }
 import ../rules { Group, Halving, Rules }
-import ../season { Outcome, Season, Stage }
+import ../season { Season }
+import ./procedure { is_above }
+import ./stages { Outcome, Stage, stage_of }
 import ./totals { total }
 
 // Returns what the season's table is ranked on.
 pub spec fn current_stage(rules: Rules, season: Season) -> Stage {
-  if not season.has_split { return season.as_stage() }
+  if not season.has_split { return stage_of(season) }
   Stage {
     teams: season.teams,
     results: season.results,
@@ -81,41 +82,4 @@ pub spec fn crosses_boundary(rules: Rules, stage: Stage, name: Text) -> Bool {
   any group in rules.groups {
     position_of(rules, stage, name) <= group.last < last_position_of(rules, stage, name)
   }
-}
-
-// True if the teams, results, penalties and lots make sense, and so does the split or its absence.
-// A lot only makes sense if the rules can use it.
-pub spec fn can_be_ranked(rules: Rules, season: Season) -> Bool {
-  (season.lots.is_empty() or any comparison in rules.comparisons { comparison.measure is :lots })
-    and suits_groups(rules, season)
-    and if season.has_split {
-      can_be_divided(rules, season)
-    } else {
-      season.as_stage().makes_sense()
-    }
-}
-
-pub spec fn suits_groups(rules: Rules, season: Season) -> Bool {
-  (rules.groups.is_empty() or rules.groups.last()?.last == season.teams.size)
-    and if season.has_split {
-      not rules.groups.is_empty()
-    } else {
-      (every played in season.results { not played.is_after_split })
-        and (every penalty in season.penalties { not penalty.is_after_split })
-        and every lot in season.lots { not lot.is_after_split }
-    }
-}
-
-pub spec fn can_be_divided(rules: Rules, season: Season) -> Bool {
-  opaque
-
-  first = first_stage(season)
-  first.makes_sense()
-    and current_stage(rules, season).makes_sense()
-    and (every name in season.teams { not crosses_boundary(rules, first, name) })
-    and every played in season.results {
-      if played.is_after_split {
-        outcome_of(rules, first, played.home).group == outcome_of(rules, first, played.away).group
-      }
-    }
 }

@@ -1,9 +1,8 @@
 // Defines a team's totals straight from the caller's results and penalties. Only claims use this.
 
 import ../measure { Measure, PointsSystem }
-import ../season {
-  Game, MatchResult, Stage, deducted_from, fair_play_points_of, games_of, has_demotion, lot_of,
-}
+import ../season { Game, MatchResult }
+import ./stages { Stage, deducted_from, fair_play_points_of, games_of, has_demotion, lot_of }
 
 // With `among`, a match counts only if the opponent is one of those teams, and no penalty or
 // halving counts.
