@@ -6,9 +6,9 @@ import ./helpers {
 }
 import ./measure { Measure }
 import ./ranking { Reason }
+import ./rows { Row }
 import ./rules { RulesError }
 import ./season { CupWinner, Penalty, Season, SeasonError }
-import ./tiebreak { Row }
 
 const with_places = by_points("""
   head-to-head: points

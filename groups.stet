@@ -5,6 +5,7 @@ import ./proofs/groups as lemmas {
   are_groups_full, groups_are_full, has_true_positions, is_end_of_tie, outcome_is_kept,
   positions_are_true,
 }
+import ./rows { Row, rank_rows }
 import ./rules { Rules }
 import ./season { MatchResult, Season, SeasonError, Start, Team }
 import ./specs/promises { are_true_groups, is_true_record, is_true_table }
@@ -13,7 +14,6 @@ import ./specs/splits {
 }
 import ./specs/stages { Stage, are_starts_of, are_teams_of, is_start_of }
 import ./specs/validity { can_be_divided, suits_groups }
-import ./tiebreak { Row, rank_rows }
 
 // Checks that the season is one that the rules' groups are for.
 pub fn check(rules: Rules, season: Season) fails SeasonError {

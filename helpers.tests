@@ -1,9 +1,10 @@
 // What the tests share: short ways to write rules and seasons, and to read a table.
 
 import ./places { Place }
+import ./rows { Row }
 import ./rules { compile }
 import ./season { MatchResult, Penalty, Season, SeasonError }
-import ./tiebreak { Row, standings }
+import ./tiebreak { standings }
 
 pub const three_for_a_win = "points: win 3, draw 1, loss 0\n"
 

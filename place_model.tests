@@ -1,8 +1,8 @@
 // A slow and plain way to give out places, written from the description of the rules.
 
 import random
+import ./rows { Row }
 import ./season { Ban, CupWinner, Season }
-import ./tiebreak { Row }
 
 // A plain model of a line that gives places. `cup` is empty for a line that goes by the table.
 pub data Offer { competition: Text, count: Int, cup: Text = "", passes_down: Bool = true }

@@ -2,9 +2,9 @@ import random
 import ./helpers { by_points, europe, places_of, round_robin, season_ending, season_of, table_of }
 import ./model { add_demotions }
 import ./place_model { Offers, add_cups_and_bans, model_places, random_offers, settlements }
+import ./rows { Row }
 import ./rules { RulesError }
 import ./season { Ban, CupWinner, Penalty, Season }
-import ./tiebreak { Row }
 
 const ladder = by_points("top 2: CL\ntop 1: EL\nbottom 1: Down\nbottom 1: Playoff")
 

@@ -5,6 +5,7 @@ part proofs/input_order
 import ./measure { Measure, PointsSystem }
 import ./proofs/order { has_one_verdict }
 import ./ranking { Reason }
+import ./rows { Row }
 import ./rules { Rules }
 import ./season { Season }
 import ./specs/procedure { Step, are_tied, deciding_step, first_step, is_above }
@@ -15,7 +16,7 @@ import ./specs/promises {
 import ./specs/splits { current_stage, first_stage, last_position_of, outcome_of, position_of }
 import ./specs/stages { Stage, stage_of }
 import ./specs/totals { meetings_of, total, worth }
-import ./tiebreak { Row, standings }
+import ./tiebreak { standings }
 
 // The order of the input changes no row's team, position, tie, demotion, record, reason or groups.
 // Nor do the bans, cup winners and outsiders, which may be different altogether.

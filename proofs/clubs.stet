@@ -1,11 +1,11 @@
 // Carries what's proved of entrants over to the rows of a table.
 
 import /places { Entrant }
+import /rows { Row }
 import /season { Season }
 import /specs/promises { are_clubs, rows_for }
 import /specs/runs { have_own_cups }
 import /specs/validity { are_outsiders_apart }
-import /tiebreak { Row }
 
 pub proof fn cups_are_own(entrants: [Entrant], rows: [Row], season: Season) {
   require are_clubs(entrants, rows, season), are_outsiders_apart(season)

@@ -2,13 +2,13 @@
 
 import /proofs/groups { outcome_is_kept }
 import /proofs/order { positions_are_in_order }
+import /rows { Row }
 import /rules { Rules }
 import /season { Season }
 import /specs/procedure { deciding_step, is_above }
 import /specs/promises { is_true_table, must_be_below, puts_demoted_last, rows_for }
 import /specs/splits { current_stage, first_stage, outcome_of }
 import /specs/stages { Stage, has_demotion }
-import /tiebreak { Row }
 
 pub proof fn demoted_are_last(rows: [Row], rules: Rules, season: Season) {
   spec stage = current_stage(rules, season)

@@ -1,6 +1,7 @@
 // Shows that the table at the split fills each group exactly, and that the groups then stay apart.
 
 import /proofs/order { positions_are_in_order }
+import /rows { Row }
 import /rules { Rules }
 import /season { Season }
 import /specs/procedure { is_above }
@@ -10,7 +11,6 @@ import /specs/splits {
   position_of,
 }
 import /specs/stages { Stage }
-import /tiebreak { Row }
 
 // True if the rows are the stage's teams, and each row's tie begins and ends where the rules say.
 pub spec fn has_true_positions(rows: [Row], rules: Rules, stage: Stage) -> Bool {

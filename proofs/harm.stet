@@ -2,13 +2,13 @@
 
 import /places { Entrant, Place }
 import /proofs/fairness { shows_it_may_get, some_run }
+import /rows { Row }
 import /rules { Allocation, Rules }
 import /season { Season }
 import /specs/promises {
   are_clubs, are_shown, are_upside_down, is_not_overbooked, relegates_from_the_bottom, skips_nobody,
 }
 import /specs/runs { Run, are_true_places, gives, is_fair, may_get, offers_of, repeated }
-import /tiebreak { Row }
 
 pub proof fn places_do_no_harm(
   rows: [Row],

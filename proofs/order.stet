@@ -1,6 +1,7 @@
 // Shows that the rules order teams consistently, so that a table whose neighbors are right is right
 // all through.
 
+import /rows { Row }
 import /rules { Rules }
 import /specs/procedure { Step, are_tied, first_step, is_above }
 import /specs/promises {
@@ -8,7 +9,6 @@ import /specs/promises {
 }
 import /specs/stages { Stage }
 import /specs/totals { points_add_up }
-import /tiebreak { Row }
 
 pub proof fn table_is_in_order(rows: [Row], rules: Rules, stage: Stage) {
   require is_true_table(rows, rules, stage)

@@ -3,9 +3,9 @@
 import ../measure { PointsSystem }
 import ../places { Entrant, Place }
 import ../ranking { Reason }
+import ../rows { Record, Row }
 import ../rules { Allocation, Comparison, Rules }
 import ../season { Season }
-import ../tiebreak { Record, Row }
 import ./procedure { are_tied, deciding_step, is_above, waits_for_split }
 import ./runs { are_true_places, offers_of }
 import ./splits { first_stage, groups_between, last_position_of, outcome_of, position_of }
