@@ -3,7 +3,7 @@
 import ./places { Place }
 import ./rows { Row }
 import ./rules { compile }
-import ./season { MatchResult, Penalty, Season, SeasonError }
+import ./season { Lot, MatchResult, Penalty, Season, SeasonError }
 import ./tiebreak { standings }
 
 pub const three_for_a_win = "points: win 3, draw 1, loss 0\n"
@@ -17,6 +17,16 @@ pub const europe =
 
 // These rules split four teams in two, and halve nothing.
 pub const up_and_low = by_points("group of 2: Up\ngroup of 2: Low")
+
+// These halve both of their groups, and have a place at each end of the table.
+pub const halved_groups = """
+  points: win 3, draw 1, loss 0
+  overall: points, unrounded points, goal difference, lots
+  group of 2: Upper; points halved, rounded up
+  group of 2: Lower; points halved, rounded up
+  top 1: Europe
+  bottom 1: Down
+  """
 
 // These give A 7 points, B 6, C 3 and D 1.
 pub const round_robin = "A 1-0 B, A 2-0 C, A 0-0 D, B 1-0 C, B 1-0 D, C 1-0 D"
@@ -64,6 +74,10 @@ pub fn season_ending(order: Str) -> Season {
 // Returns a demotion for each letter.
 pub fn demotions_of(letters: Str, is_after_split: Bool = false) -> List<Penalty> {
   letters.char_list().map(letter => Penalty { team: "{letter}", is_demotion: true, is_after_split })
+}
+
+pub fn lot_since_split(team: Text, number: Int) -> Lot {
+  Lot { team, number, is_after_split: true }
 }
 
 fn result_of(score: Str) -> MatchResult {

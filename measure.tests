@@ -1,3 +1,4 @@
+import ./checks { gather_teams }
 import ./helpers { season_of }
 import ./season { Lot, Penalty }
 
@@ -8,7 +9,7 @@ fn sample_team() -> Team {
   var season = season_of("ABC", "A 4-1 B, B 0-2 A, A 1-0 C, C 3-3 A, C 2-1 A, B 9-0 C")
   season.penalties = [Penalty { team: "A", points: 7, fair_play_points: 12 }]
   season.lots = [Lot { team: "A", number: 2 }]
-  Team { ..season.gather_teams()[0], start: Start { group: 8, position: 9 } }
+  Team { ..gather_teams(season)[0], start: Start { group: 8, position: 9 } }
 }
 
 test "each measure totals the whole season" {

@@ -1,5 +1,6 @@
 // Ranks a league's teams by its own rules, and explains the order.
 
+import ./checks { checked_teams }
 import ./eligibility { entrant_for }
 import ./groups
 import ./measure { Measure }
@@ -76,10 +77,7 @@ export fn standings(rules: Rules, season: Season) -> List<Row> fails SeasonError
     }
   }
 
-  check_lots(rules, season)
-  groups.check(rules, season)
-  teams = if season.has_split { groups.divide(rules, season) } else { season.gather_teams() }
-  eligibility.check(rules, season)
+  teams = checked_teams(rules, season)
   var rows = rank_rows(rules, teams, proof_only(stage))
   for at in 1..rows.size {
     rows[at - 1].explanation = explain(rows[at - 1], rows[at].team, rules)
@@ -104,13 +102,6 @@ export fn standings(rules: Rules, season: Season) -> List<Row> fails SeasonError
 
   proof places_do_no_harm(rows, entrants, upside_down, rules, season)
   rows
-}
-
-// A play-off that the rules don't rank by would leave its teams tied, with nothing to say why.
-fn check_lots(rules: Rules, season: Season) {
-  if not season.lots.is_empty() and not rules.comparisons.any(each => each.measure is :lots) {
-    fail SeasonError { message: "the season has lots, but the rules don't rank by lots" }
-  }
 }
 
 fn explain(row: Row, next_team: Str, rules: Rules) -> Text {

@@ -1,42 +1,10 @@
 // Tests of whole tables, most of them for random leagues.
 
 import random
-import ./helpers {
-  by_points, idle_lots, order_of, places_of, refusal_of, season_of, season_with_tie, table_of,
-  up_and_low,
-}
+import ./helpers { by_points, idle_lots, refusal_of, season_with_tie, table_of }
 import ./model { League, add_demotions, random_league, random_league_with_groups }
 import ./place_model { add_cups_and_bans, random_offers }
 import ./places { Place }
-import ./season { Ban, Lot, Penalty }
-
-test "a play-off isn't ignored by rules that don't rank by lots" {
-  var season = season_of("AB")
-  season.lots = [Lot { team: "A", number: 2 }, Lot { team: "B", number: 1 }]
-  expect table_of(by_points("top 1: Europe"), season) fails SeasonError { message }
-    and message == idle_lots
-
-  rows = table_of(by_points("top 1: Europe\noverall: lots"), season)
-  expect order_of(rows) == "1B 2A" and places_of(rows) == "B:Europe"
-}
-
-test "fair play points are accepted by rules that don't rank by them" {
-  season = Season { ..season_of("AB"), penalties: [Penalty { team: "A", fair_play_points: 2 }] }
-  expect order_of(table_of(by_points("top 1: Europe"), season)) == "1A= 1B="
-}
-
-test "a season with several faults is refused for its lots, then its size, results and bans" {
-  var season = season_of("ABCDE", "A 1-0 X")
-  season.lots = [Lot { team: "A", number: 1 }]
-  season.bans = [Ban { team: "A", competition: "Asia" }]
-  expect refusal_of(up_and_low, season) == idle_lots
-  season.lots = []
-  expect refusal_of(up_and_low, season) == "the groups are for 4 teams, but the season has 5"
-  season.teams.retain(team => team != "E")
-  expect refusal_of(up_and_low, season) == "A v X: \"X\" isn't one of the season's teams"
-  season.results = []
-  expect refusal_of(up_and_low, season) == "the rules have no \"Asia\" to be banned from"
-}
 
 test "each row but the last explains itself in a sentence" {
   season = season_with_tie("ABC", "ABCDE", "B 1-0 A, A 9-0 C, A 9-0 C, B 1-0 C")

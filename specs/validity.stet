@@ -17,7 +17,7 @@ pub spec fn is_valid(rules: Rules, season: Season) -> Bool {
     and are_entries_known(rules, season)
 }
 
-spec fn can_use_lots(rules: Rules, season: Season) -> Bool {
+pub spec fn can_use_lots(rules: Rules, season: Season) -> Bool {
   season.lots.is_empty() or any comparison in rules.comparisons { comparison.measure is :lots }
 }
 
