@@ -1,11 +1,11 @@
 // Divides a table into the rules' groups.
 
 import ./places { Place }
-import ./proofs/groups as lemmas { has_true_positions, is_end_of_tie }
+import ./proofs/groups as lemmas { has_true_positions, is_end_of_tie, positions_are_true }
 import ./rows { Row }
 import ./rules { Rules }
 import ./season { Start, Team }
-import ./specs/promises { are_true_groups, is_true_record, is_true_table }
+import ./specs/promises { are_true_groups, has_true_groups, is_true_record, is_true_table }
 import ./specs/splits { crosses_boundary, last_position_of, outcome_of, position_of }
 import ./specs/stages { Stage, are_starts_of, are_teams_of, is_start_of }
 
@@ -71,8 +71,21 @@ fn start_for(row: Row, rules: Rules) -> Start {
   Start { ..start, halved_points: points, lost_to_halving: points - carried }
 }
 
+// Shows in each row the groups that its team could be in.
+pub fn add_groups(edit rows: List<Row>, rules: Rules, stage: ProofOnly<Stage>) {
+  proved require is_true_table(rows, rules, stage) and stage.teams.all_distinct(name => name)
+
+  claim has_true_groups(rows, rules, stage)
+  claim rows.size == (old rows).size
+    and every at, row in rows { identical(row, Row { ..(old rows)[at], groups: row.groups }) }
+
+  proof positions_are_true(rows, rules, stage)
+  shown = rows.map(row => shown_for(row, rows, rules))
+  for at, edit row in rows { row.groups = shown[at] }
+}
+
 // Returns the groups that the row's position is in. A tie across a boundary has more than one.
-pub fn shown_for(row: Row, rows: [Row], rules: Rules) -> List<Place> {
+fn shown_for(row: Row, rows: [Row], rules: Rules) -> List<Place> {
   claim every stage: Stage {
     if row.position == position_of(rules, stage, row.team)
         and is_end_of_tie(last_position_of(rules, stage, row.team), row, rows) {

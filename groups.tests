@@ -203,17 +203,6 @@ test "a team whose half was rounded up is below one that has the points in full"
   expect rows[0].explanation == "B is above A on unrounded points: 3 to 2.5."
 }
 
-test "half points below zero keep their sign" {
-  (deducted, values) = each((3, "0 to -0.5"), (4, "-1 to -1.5"))
-  var season = split_season(round_robin)
-  season.penalties = [
-    Penalty { team: "A", points: deducted + 1, is_after_split: true },
-    Penalty { team: "B", points: deducted, is_after_split: true },
-  ]
-  expect table_of(halved_groups, season)[0].explanation
-    == "B is above A on unrounded points: {values}."
-}
-
 test "head-to-head points are never halved, and the position at the split can settle a tie" {
   season = split_season(round_robin, "B 0-0 A")
   source = halved_groups

@@ -1,21 +1,18 @@
 // Ranks a league's teams by its own rules, and explains the order.
 
 import ./checks { checked_teams }
-import ./eligibility { entrant_for }
-import ./groups
-import ./measure { Measure }
-import ./places { Entrant }
-import ./proofs/clubs { cups_are_own }
+import ./eligibility { add_places }
+import ./explanations { add_explanations }
+import ./groups { add_groups }
 import ./proofs/demotions { demoted_are_last }
-import ./proofs/groups as lemmas { groups_stay_apart, positions_are_true }
-import ./proofs/harm { places_do_no_harm }
+import ./proofs/groups as lemmas { groups_stay_apart }
 import ./proofs/order { record_adds_up, table_is_in_order }
 import ./rows { Row, rank_rows }
 import ./rules { Rules }
-import ./season { Ban, Season, SeasonError }
+import ./season { Season, SeasonError }
 import ./specs/promises {
-  adds_up, are_clubs, has_true_groups, has_true_places, is_in_order, is_not_overbooked,
-  is_true_table, keeps_to_groups, puts_demoted_last, relegates_from_the_bottom, skips_nobody,
+  adds_up, has_true_groups, has_true_places, is_in_order, is_not_overbooked, is_true_table,
+  keeps_to_bans, keeps_to_groups, puts_demoted_last, relegates_from_the_bottom, skips_nobody,
 }
 import ./specs/splits { current_stage }
 import ./specs/validity { is_valid }
@@ -69,66 +66,12 @@ export fn standings(rules: Rules, season: Season) -> List<Row> fails SeasonError
   }
 
   // Nobody is shown in a competition that it's banned from.
-  claim if succeeds {
-    every row in result {
-      every place in row.qualification {
-        not season.bans.has(Ban { team: row.team, competition: place.competition })
-      }
-    }
-  }
+  claim if succeeds { keeps_to_bans(result, season) }
 
   teams = checked_teams(rules, season)
   var rows = rank_rows(rules, teams, proof_only(stage))
-  for at in 1..rows.size {
-    rows[at - 1].explanation = explain(rows[at - 1], rows[at].team, rules)
-  }
-
-  proof positions_are_true(rows, rules, stage)
-  shown_groups = rows.map(row => groups.shown_for(row, rows, rules))
-  entrants = rows.map(row => entrant_for(row.team, row.position, season))
-    + season.outsiders.map(club => entrant_for(club, none, season))
-  prove are_clubs(entrants, rows, season)
-  proof cups_are_own(entrants, rows, season)
-  qualification = places.award(rules.qualification, entrants)
-
-  // Relegation reads the table upside down, and no cup or ban saves a team from it.
-  upside_down = rows.map(row => Entrant { position: -row.position })
-  relegation = places.award(rules.relegation, upside_down)
-  for at, edit row in rows {
-    row.groups = shown_groups[at]
-    row.qualification = qualification[at]
-    row.relegation = relegation[at]
-  }
-
-  proof places_do_no_harm(rows, entrants, upside_down, rules, season)
+  add_explanations(edit rows, rules)
+  add_groups(edit rows, rules, proof_only(stage))
+  add_places(edit rows, rules, season)
   rows
-}
-
-fn explain(row: Row, next_team: Str, rules: Rules) -> Text {
-  reason = row.reason else return "{row.team} is tied with {next_team}: no rule separates them."
-  if reason.measure is :group {
-    upper = "{row.team} is in {rules.groups[reason.value - 1].name}"
-    lower = "{next_team} is in {rules.groups[reason.next_value - 1].name}"
-    return "{row.team} is above {next_team} after the split: {upper}, and {lower}."
-  }
-
-  if reason.measure is :demotion {
-    return "{row.team} is above {next_team} because {next_team} is demoted."
-  }
-
-  title = reason.measure.title
-  comparison = match reason.among {
-    some([_, _]) => "head-to-head {title}"
-    some(teams) => "head-to-head {title} among {teams.join(", ")}"
-    none => title
-  }
-
-  values = [reason.value, reason.next_value].map(value => words_for(value, reason.measure))
-  "{row.team} is above {next_team} on {comparison}: {values.join(" to ")}."
-}
-
-// Unrounded points are counted in halves, and told as points.
-fn words_for(value: Int, measure: Measure) -> Text {
-  if measure is not :unrounded_points { return "{value}" }
-  "{if value < 0 { "-" } else { "" }}{value.abs() / 2}{if value % 2 == 0 { "" } else { ".5" }}"
 }

@@ -1,23 +1,10 @@
 // Tests of whole tables, most of them for random leagues.
 
 import random
-import ./helpers { by_points, idle_lots, refusal_of, season_with_tie, table_of }
+import ./helpers { idle_lots, refusal_of, table_of }
 import ./model { League, add_demotions, random_league, random_league_with_groups }
 import ./place_model { add_cups_and_bans, random_offers }
 import ./places { Place }
-
-test "each row but the last explains itself in a sentence" {
-  season = season_with_tie("ABC", "ABCDE", "B 1-0 A, A 9-0 C, A 9-0 C, B 1-0 C")
-  expect table_of(by_points("head-to-head: points; restart at once"), season)
-      .map(row => row.explanation)
-    == [
-      "B is above A on head-to-head points: 3 to 0.",
-      "A is above C on head-to-head points among A, B, C: 6 to 0.",
-      "C is above D on points: 0 to -1.",
-      "D is tied with E: no rule separates them.",
-      "",
-    ]
-}
 
 // Words a row's reason as the model does.
 fn verdict_of(row: Row) -> Text {

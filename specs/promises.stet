@@ -5,7 +5,7 @@ import ../places { Entrant, Place }
 import ../ranking { Reason }
 import ../rows { Record, Row }
 import ../rules { Allocation, Comparison, Rules }
-import ../season { Season }
+import ../season { Ban, Season }
 import ./procedure { are_tied, deciding_step, is_above, waits_for_split }
 import ./runs { are_true_places, offers_of }
 import ./splits { first_stage, groups_between, last_position_of, outcome_of, position_of }
@@ -341,6 +341,15 @@ pub spec fn relegates_from_the_bottom(rows: [Row]) -> Bool {
       if upper.position < lower.position and lower.relegation.is_empty() {
         upper.relegation.is_empty()
       }
+    }
+  }
+}
+
+// True if no team is shown in a competition that it's banned from.
+pub spec fn keeps_to_bans(rows: [Row], season: Season) -> Bool {
+  every row in rows {
+    every place in row.qualification {
+      not season.bans.has(Ban { team: row.team, competition: place.competition })
     }
   }
 }
