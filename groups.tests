@@ -1,6 +1,6 @@
 import ./helpers {
-  by_points, demotions_of, groups_of, halved_groups, lot_since_split, places_of, refusal_of,
-  round_robin, season_of, split_season, table_of, up_and_low,
+  by_points, demotions_of, groups_of, halved_groups, lot_since_split, places_of, points_of,
+  refusal_of, round_robin, season_of, split_season, table_of, up_and_low,
 }
 import ./ranking { Reason }
 import ./rules { RulesError, compile }
@@ -142,32 +142,12 @@ test "the reason between two groups is the group, whoever is demoted" {
   expect rows[1].reason == Reason { line: 3, measure: :group, value: 1, next_value: 2 }
 }
 
-// Returns each team's points, and what halving took.
-fn points_of(rows: [Row]) -> Text {
-  rows.map(row => "{row.team} {row.record.points} ({row.record.lost_to_halving})").join(", ")
-}
-
 test "a halved group's teams carry half of their points" {
   season = split_season(round_robin)
   expect points_of(table_of(halved_groups, season)) == "A 4 (3), B 3 (3), C 2 (1), D 1 (0)"
   expect points_of(
     table_of(halved_groups.replace("Lower; points halved, rounded up", "Lower"), season)
   ) == "A 4 (3), B 3 (3), C 3 (0), D 1 (0)"
-}
-
-test "a name may have a comma, and a comment a number" {
-  source = """
-    points: win 3, draw 1, loss 0
-    overall: points
-    #1 is the best place
-    top 1: Champions League, league phase # 1 place, see #2
-    top 1: Pot 2 #second
-    group of 2: Up; points halved, rounded up
-    group of 2: Low
-    """
-  rows = table_of(source, split_season(round_robin))
-  expect points_of(rows[..2]) == "A 4 (3), B 3 (3)"
-  expect places_of(rows) == "A:Champions League, league phase B:Pot 2"
 }
 
 test "a later result counts in full, and lifts nobody above an earlier group" {

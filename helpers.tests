@@ -100,9 +100,24 @@ pub fn refusal_of(source: Str, season: Season) -> Text {
 
 pub const idle_lots = "the season has lots, but the rules don't rank by lots"
 
+// Returns what's wrong with a rule that follows a good points line.
+pub fn mistake_in(rule: Str) -> Text {
+  _ = compile(three_for_a_win + rule) catch error {
+    expect error.line == 2
+    return error.message
+  }
+
+  "nothing"
+}
+
 // Returns each team's position and name, with = for a tie, as in "1A 2B= 2C=".
 pub fn order_of(rows: [Row]) -> Text {
   rows.map(row => "{row.position}{row.team}{if row.is_tied { "=" } else { "" }}").join(" ")
+}
+
+// Returns each team's points, and what halving took, as in "A 4 (3), B 3 (0)".
+pub fn points_of(rows: [Row]) -> Text {
+  rows.map(row => "{row.team} {row.record.points} ({row.record.lost_to_halving})").join(", ")
 }
 
 // Returns each team's position and groups, with ? for an uncertain one, as in "1A:Upper?Lower?".

@@ -3,7 +3,6 @@ import ./helpers { by_points, europe, places_of, round_robin, season_ending, sea
 import ./model { add_demotions }
 import ./place_model { Offers, add_cups_and_bans, model_places, random_offers, settlements }
 import ./rows { Row }
-import ./rules { RulesError }
 import ./season { Ban, CupWinner, Penalty, Season }
 
 const ladder = by_points("top 2: CL\ntop 1: EL\nbottom 1: Down\nbottom 1: Playoff")
@@ -112,26 +111,6 @@ test "a ban can make a tied team's place certain" {
   var season = season_ending("AB C")
   season.bans = [Ban { team: "A", competition: "CL" }]
   expect places_of(table_of(by_points("top 1: CL"), season)) == "B:CL"
-}
-
-test "a ban can't be missed by spelling its competition another way" {
-  var season = season_of("ABCD", round_robin)
-  season.bans = [Ban { team: "A", competition: "Europe" }]
-  expect places_of(table_of(by_points("top 1: Europe\ntop 1: Europe"), season))
-    == "B:Europe C:Europe"
-
-  problem = "differ only in upper and lower case, or by a no-break space"
-  expect table_of(by_points("top 1: Europe\ntop 1: europe"), season) fails RulesError {
-    line: 4,
-    message,
-  } and message == "\"Europe\" and \"europe\" {problem}"
-
-  season.bans = [Ban { team: "A", competition: "Europa League" }]
-  expect table_of(
-    by_points("top 1: Europa League\nwinner of Cup: Europa\u{a0}League"),
-    season,
-  ) fails RulesError { line: 4, message }
-    and message == "\"Europa League\" and \"Europa\u{a0}League\" {problem}"
 }
 
 // Checks a row's places against what it gets in each settlement, where "" is no place.

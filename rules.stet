@@ -1,7 +1,7 @@
 // Compiles the text of a competition's rules. README.md describes the language.
 
-import unicode
 import ./measure { Measure, PointsSystem }
+import ./slips { Mistake, Spellings, parse_name, rule_in }
 
 pub type Rules {
   pub readonly points: PointsSystem,
@@ -67,12 +67,8 @@ type Draft {
   qualification: List<Allocation> = [],
   relegation: List<Allocation> = [],
   groups: List<Group> = [],
-  // Each competition's name as it's written, by its plain spelling.
-  spellings: Map<Text, Text> = Map(),
+  spellings: Spellings = Spellings(),
 }
-
-// What's wrong with the line that's being read.
-type Mistake { message: Text }
 
 // These have no lines of their own, and come before those that do.
 pub const by_group = Comparison { line: 0, measure: :group, line_start: 0 }
@@ -91,53 +87,44 @@ export fn compile(source: Str) -> Rules fails RulesError {
     invariant if draft.points is some(given) { rewards_winning(given) }
 
     line = index + 1
-    if has_line_break(text.trim()) {
-      fail RulesError {
-        line,
-        message: "a line has to end with LF or CR LF, and this one has another kind of line break",
-      }
-    }
-
-    (rule, comment) = text.cut('#')
-    if rule.is_blank() { continue }
-    if comment is some(remark) and remark.chars.first() is some(c) and unicode.is_digit(c) {
-      advice = "leave the # out of a name, or put a space after it for a comment"
-      fail RulesError { line, message: "\"#{remark.trim()}\" would be a comment ({advice})" }
-    }
-
-    draft.add_rule(rule, line) catch mistake { fail RulesError { line, message: mistake.message } }
+    draft.add_line(text, line) catch mistake { fail RulesError { line, message: mistake.message } }
   }
 
   points = draft.points else fail RulesError { line: 0, message: "the rules have no points line" }
-  if draft.comparisons.is_empty() {
+  draft.check_as_a_whole()
+  Rules {
+    points,
+    comparisons: draft.all_comparisons(),
+    qualification: draft.qualification,
+    relegation: draft.relegation,
+    groups: draft.groups,
+  }
+}
+
+// Finds the mistakes that only show once every line has been read.
+fn Draft.check_as_a_whole(self) {
+  if @comparisons.is_empty() {
     fail RulesError { line: 0, message: "the rules have nothing to rank teams by" }
   }
 
-  if draft.groups is [lone] {
+  if @groups is [lone] {
     fail RulesError { line: lone.line, message: "a season can't split into just one group" }
   }
 
-  if draft.groups.is_empty()
-      and draft.comparisons.first_where(each => each.measure.needs_split()) is some(idle) {
+  if @groups.is_empty()
+      and @comparisons.first_where(each => each.measure.needs_split()) is some(idle) {
     fail RulesError {
       line: idle.line,
       message: "\"{idle.measure.title}\" is for rules with groups",
     }
   }
+}
 
-  // Groups come before demotions, since nothing may put a team below a later group.
-  within_group = led_by(by_demotion, draft.comparisons)
-  Rules {
-    points,
-    comparisons: if draft.groups.is_empty() {
-      within_group
-    } else {
-      led_by(by_group, within_group)
-    },
-    qualification: draft.qualification,
-    relegation: draft.relegation,
-    groups: draft.groups,
-  }
+// Puts the comparisons that have no line before those that do. Groups come before demotions, since
+// nothing may put a team below a later group.
+fn Draft.all_comparisons(self) -> List<Comparison> {
+  within_group = led_by(by_demotion, @comparisons)
+  if @groups.is_empty() { within_group } else { led_by(by_group, within_group) }
 }
 
 // Once `first` has been compared, the others order each part that it leaves by itself.
@@ -152,18 +139,14 @@ fn led_by(first: Comparison, comparisons: [Comparison]) -> List<Comparison> {
   [first] + comparisons.map(each => Comparison { ..each, line_start: each.line_start + 1 })
 }
 
-// An editor may show what follows one of these as a rule, when it's part of a comment or a name.
-fn has_line_break(text: Str) -> Bool {
-  text.chars.any(c => c is '\r' | '\u{b}' | '\u{c}' | '\u{85}' | '\u{2028}' | '\u{2029}')
-}
-
-fn Draft.add_rule(edit self, rule: Str, line: Int) {
+fn Draft.add_line(edit self, text: Str, line: Int) {
   claim if line > 0 and are_well_formed_up_to(old @comparisons, line) {
     are_well_formed_up_to(@comparisons, line)
   }
 
   claim if are_consecutive(old @groups) { are_consecutive(@groups) }
 
+  rule = rule_in(text) else return
   (head, rest) = rule.cut(':')
   body = rest else fail Mistake { message: "a rule needs a colon, as in \"overall: points\"" }
   words = head.words().list()
@@ -174,10 +157,8 @@ fn Draft.add_rule(edit self, rule: Str, line: Int) {
     }
     ["overall"] => @add_overall(body, line)
     ["head-to-head"] => @add_head_to_head(body, line)
-    ["top", count] => @qualification.push(parse_table_places(count, body, edit @spellings))
-    ["bottom", count] => @relegation.push(parse_table_places(count, body, edit @spellings))
-    ["winner", "of", _, ..] =>
-      @qualification.push(parse_cup_place(words[2..].join(" "), body, edit @spellings))
+    ["top" | "bottom", count] => @add_table_places(words[0], count, body)
+    ["winner", "of", _, ..] => @add_cup_place(words[2..].join(" "), body)
     ["group", "of", size] => @add_group(size, body, line)
     else => fail Mistake { message: "\"{head.trim()}\" isn't a kind of rule" }
   }
@@ -217,6 +198,37 @@ fn Draft.add_head_to_head(edit self, body: Str, line: Int) {
       conditions: options.conditions,
     })
   }
+}
+
+fn Draft.add_table_places(edit self, end: Str, count: Str, body: Str) {
+  places = Allocation { competition: @read_competition(body), count: parse_number(count, 1) }
+  if end == "top" { @qualification.push(places) } else { @relegation.push(places) }
+}
+
+fn Draft.add_cup_place(edit self, name: Str, body: Str) {
+  (title, option) = body.cut(';')
+  if option is some(text) and text.words().list() is not ["never", "passed", "down"] {
+    fail Mistake { message: "\"{text.trim()}\" isn't an option of a cup's place" }
+  }
+
+  competition = @read_competition(title)
+  cup = Cup { name, passes_down: option is none }
+  @qualification.push(Allocation { competition, count: 1, cup })
+}
+
+// Returns the competition's name, and notes how it's spelled.
+fn Draft.read_competition(edit self, text: Str) -> Text {
+  if text.is_blank() {
+    fail Mistake { message: "the place needs a name, after the colon" }
+  }
+
+  if text.has(';') {
+    fail Mistake { message: "this kind of place has no options" }
+  }
+
+  name = parse_name(text)
+  @spellings.add(name)
+  name
 }
 
 fn Draft.add_group(edit self, size: Str, body: Str, line: Int) {
@@ -262,72 +274,6 @@ fn set_once<T>(edit option: T?, take value: T, text: Str) {
   }
 
   option = value
-}
-
-fn parse_table_places(count: Str, body: Str, edit spellings: Map<Text, Text>) -> Allocation {
-  Allocation { competition: parse_competition(body, edit spellings), count: parse_number(count, 1) }
-}
-
-fn parse_cup_place(name: Str, body: Str, edit spellings: Map<Text, Text>) -> Allocation {
-  (competition, option) = body.cut(';')
-  if option is some(text) and text.words().list() is not ["never", "passed", "down"] {
-    fail Mistake { message: "\"{text.trim()}\" isn't an option of a cup's place" }
-  }
-
-  cup = Cup { name, passes_down: option is none }
-  Allocation { competition: parse_competition(competition, edit spellings), count: 1, cup }
-}
-
-fn parse_competition(text: Str, edit spellings: Map<Text, Text>) -> Text {
-  if text.is_blank() {
-    fail Mistake { message: "the place needs a name, after the colon" }
-  }
-
-  if text.has(';') {
-    fail Mistake { message: "this kind of place has no options" }
-  }
-
-  // Names are matched exactly, so a ban from one spelling wouldn't keep a team out of the other.
-  name = parse_name(text)
-  earlier = spellings.get_or_insert(plain_spelling(name), name)
-  if earlier != name {
-    problem = "differ only in upper and lower case, or by a no-break space"
-    fail Mistake { message: "\"{earlier}\" and \"{name}\" {problem}" }
-  }
-
-  name
-}
-
-// Reads a competition's or a group's name. A slip in punctuation would leave an option or a second
-// rule in it, where that would have no effect.
-fn parse_name(text: Str) -> Text {
-  name = text.words().list().join(" ")
-  problem = if name.has(':') {
-    "it has a colon (give each rule its own line)"
-  } else if has_phrase(name, "points halved") {
-    "\"points halved\" belongs in a group's option, after a semicolon"
-  } else if has_phrase(name, "never passed down") {
-    "\"never passed down\" belongs in a cup's option, after a semicolon"
-  } else {
-    return name
-  }
-
-  fail Mistake { message: "\"{name}\" can't be a name, since {problem}" }
-}
-
-// The phrase is in lower case, and has to be there as whole words.
-fn has_phrase(name: Str, phrase: Str) -> Bool {
-  unicode
-    .split_where(plain_spelling(name), c => c != ' ' and not unicode.is_letter(c))
-    .any(clause => " {clause} ".contains(" {phrase} "))
-}
-
-// Returns the name in lower case, with one plain space between its words.
-fn plain_spelling(name: Str) -> Text {
-  spaced = unicode.split_where(name, c => c is '\u{a0}' | '\u{2007}' | '\u{202f}').join(" ")
-
-  // Turkish pairs İ with i and I with ı, which Unicode's folding doesn't.
-  unicode.fold_full(spaced.replace("İ", "i").replace("ı", "i")).words().list().join(" ")
 }
 
 fn parse_points(text: Str) -> PointsSystem {
