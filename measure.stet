@@ -5,23 +5,27 @@ import ./specs/stages { Stage, is_team_of }
 import ./specs/totals { games_add_up, total, worth }
 
 // `title` is the measure's name in the rules and in explanations.
-pub table Measure  | title: Str              | is_more_better: Bool | is_from_matches: Bool {
-  points           | "points"                | true                 | true
-  goal_difference  | "goal difference"       | true                 | true
-  goals_scored     | "goals scored"          | true                 | true
-  goals_conceded   | "goals conceded"        | false                | true
-  wins             | "wins"                  | true                 | true
-  away_wins        | "away wins"             | true                 | true
-  away_goals       | "away goals"            | true                 | true
-  fair_play        | "fair play points"      | false                | false
-  lots             | "lots"                  | false                | false
-  unrounded_points | "unrounded points"      | true                 | false
-  split_position   | "position at the split" | false                | false
-  group            | "group"                 | false                | false
-  demotion         | "demotion"              | false                | false
+pub table Measure  | title: Str              | is_more_better: Bool | named_in: Lines {
+  points           | "points"                | true                 | :any_line
+  goal_difference  | "goal difference"       | true                 | :any_line
+  goals_scored     | "goals scored"          | true                 | :any_line
+  goals_conceded   | "goals conceded"        | false                | :any_line
+  wins             | "wins"                  | true                 | :any_line
+  away_wins        | "away wins"             | true                 | :any_line
+  away_goals       | "away goals"            | true                 | :any_line
+  fair_play        | "fair play points"      | false                | :overall_lines
+  lots             | "lots"                  | false                | :overall_lines
+  unrounded_points | "unrounded points"      | true                 | :overall_lines
+  split_position   | "position at the split" | false                | :overall_lines
+  group            | "group"                 | false                | :no_line
+  demotion         | "demotion"              | false                | :no_line
 }
 
-// The ranking and its claims both read this column, so they'd agree on a slip in it.
+// The ranking lines that may name a measure. A head-to-head line can only compare what comes from
+// matches. No line names groups or demotions, since the rules always compare those first.
+pub type Lines = any_line | overall_lines | no_line
+
+// The ranking and its claims both read `is_more_better`, so they'd agree on a slip in it.
 claim every measure: Measure {
   measure.is_more_better
     == (measure is not :goals_conceded | :fair_play | :lots | :split_position | :group | :demotion)

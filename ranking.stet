@@ -198,7 +198,7 @@ fn split(rules: Rules, tie: Tie, stage: ProofOnly<Stage>) -> List<Tier> {
 
     // The last part stands above whatever the whole tie stood above, for the same reason.
     next = levels.get(at + 1) else return Tier { teams: level.teams, reason: tie.tier.reason }
-    line = if measure is :group { rules.groups[level.value - 1].line } else { comparison.line }
+    line = rules.line_for_reason(comparison, level.value)
     Tier {
       teams: level.teams,
       reason: Reason { line, measure, among, value: level.value, next_value: next.value },
@@ -290,8 +290,11 @@ fn applies(comparison: Comparison, teams: [Frozen<Team>]) -> Bool {
     }
   }
 
-  if comparison.measure.needs_split() and teams[0].start is none { return false }
+  // This one is only for speed. Every table compares demotions, and few have any. With none,
+  // scoring and sorting the teams would just leave them all level.
   if comparison.measure is :demotion and not teams.any(team => team.is_demoted) { return false }
+
+  if comparison.measure.needs_split() and teams[0].start is none { return false }
   if comparison.measure is :lots and teams.any(team => team.lot is none) { return false }
   if comparison.conditions.max_teams is some(most) and teams.size > most { return false }
   least = comparison.conditions.min_meetings else return true

@@ -139,6 +139,12 @@ fn led_by(first: Comparison, comparisons: [Comparison]) -> List<Comparison> {
   [first] + comparisons.map(each => Comparison { ..each, line_start: each.line_start + 1 })
 }
 
+// Returns the line to give in a reason, where `value` is the upper team's. One comparison stands
+// for all of the groups, so there it's the line of that team's own group.
+pub fn Rules.line_for_reason(self, comparison: Comparison, value: Int) -> Int {
+  if comparison.measure is :group { @groups[value - 1].line } else { comparison.line }
+}
+
 fn Draft.add_line(edit self, text: Str, line: Int) {
   claim if line > 0 and are_well_formed_up_to(old @comparisons, line) {
     are_well_formed_up_to(@comparisons, line)
@@ -179,7 +185,7 @@ fn Draft.add_head_to_head(edit self, body: Str, line: Int) {
 
   line_start = @comparisons.size
   for at, measure in measures {
-    if not measure.is_from_matches {
+    if measure.named_in is not :any_line {
       fail Mistake { message: "\"{measure.title}\" can't be compared head-to-head" }
     }
 
@@ -305,7 +311,7 @@ fn parse_measures(text: Str) -> List<Measure> { text.split(',').map(name => pars
 
 fn parse_measure(text: Str) -> Measure {
   title = text.words().list().join(" ")
-  choices = Measure.all.filter(measure => measure is not :group | :demotion)
+  choices = Measure.all.filter(measure => measure.named_in is not :no_line)
   choices.first_where(measure => measure.title == title) else {
     known = choices.map(measure => measure.title).join(", ")
     fail Mistake { message: "\"{title}\" isn't a measure (choose from {known})" }

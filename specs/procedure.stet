@@ -87,6 +87,8 @@ pub spec fn Step.score(self, rules: Rules, stage: Stage, name: Text) -> Int {
   }
 }
 
+// True if the comparison isn't made for this tie. Demotions are skipped only where they'd give
+// everyone 0 anyway.
 pub spec fn is_skipped(comparison: Comparison, tied: [Text], stage: Stage) -> Bool {
   (comparison.measure is :lots and any name in tied { not has_lot(stage.lots, name) })
     or (comparison.measure is :demotion
