@@ -1,6 +1,6 @@
 // Checks a season against the rules, and gathers it by team. Every refusal of a season is here.
 
-import ./groups { crosses_a_boundary, starts_from, with_starts }
+import ./groups { is_group_undecided, starts_from, with_starts }
 import ./proofs/groups as lemmas {
   are_groups_full, groups_are_full, has_true_positions, outcome_is_kept, positions_are_true,
 }
@@ -10,7 +10,7 @@ import ./season { Game, Lot, MatchResult, Penalty, Season, SeasonError, Start, T
 import ./specs/splits { crosses_boundary, current_stage, first_stage, outcome_of }
 import ./specs/stages { Stage, are_ascending, are_gathered, are_starts_of, are_teams_of, stage_of }
 import ./specs/validity {
-  are_entries_known, are_good_lots, are_good_names, can_be_divided, can_use_lots, is_good_penalty,
+  are_entries_known, are_good_lots, are_good_names, can_split, can_use_lots, is_good_penalty,
   is_good_result, is_known_winner, is_valid, makes_sense, suits_groups,
 }
 
@@ -186,7 +186,7 @@ fn gather_split_teams(rules: Rules, season: Season) -> List<Team> fails SeasonEr
 
   proved require season.has_split and suits_groups(rules, season)
 
-  claim succeeds == can_be_divided(rules, season)
+  claim succeeds == can_split(rules, season)
   claim if succeeds {
     are_teams_of(result, stage) and are_groups_full(rules, stage)
   }
@@ -210,7 +210,7 @@ fn check_boundaries(rows: [Row], rules: Rules, stage: ProofOnly<Stage>) fails Se
 
   claim succeeds == every name in stage.teams { not crosses_boundary(rules, stage, name) }
 
-  undecided = rows.filter(row => crosses_a_boundary(row, rows, rules))
+  undecided = rows.filter(row => is_group_undecided(row, rows, rules))
   if undecided.is_empty() { return }
   ties = undecided.chunks_by(row => row.position).map(tie => tie.map(row => row.team).join(", "))
   fail SeasonError { message: "a tie at the split crosses a group's boundary: {ties.join("; ")}" }

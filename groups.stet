@@ -9,7 +9,7 @@ import ./specs/promises { are_true_groups, has_true_groups, is_true_record, is_t
 import ./specs/splits { crosses_boundary, last_position_of, outcome_of, position_of }
 import ./specs/stages { Stage, are_starts_of, are_teams_of, is_start_of }
 
-pub fn crosses_a_boundary(row: Row, rows: [Row], rules: Rules) -> Bool {
+pub fn is_group_undecided(row: Row, rows: [Row], rules: Rules) -> Bool {
   claim every stage: Stage {
     if row.position == position_of(rules, stage, row.team)
         and is_end_of_tie(last_position_of(rules, stage, row.team), row, rows) {

@@ -14,8 +14,9 @@ import ./specs/runs {
   nobody, offers_of, repeated,
 }
 
-// A place that a team has, or may have.
+// A place that a team has, or may have, in a competition or in one of the split's groups.
 pub data Place {
+  // In a row's `groups`, this is the group's name.
   competition: Text,
   // If this is false, the team gets the place only if a tie is settled in some ways and not others.
   is_certain: Bool,

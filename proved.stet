@@ -30,7 +30,7 @@ pub proof fn input_order_is_ignored(rules: Rules, season: Season, shuffled: Seas
     spec others = standings(rules, shuffled)
     stages_agree(rules, season, shuffled)
     tables_agree(rows, others, rules, current_stage(rules, season), current_stage(rules, shuffled))
-    headings_agree(
+    shown_groups_agree(
       rows,
       others,
       rules,

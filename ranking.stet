@@ -1,4 +1,4 @@
-// Puts teams in order, by splitting ties until the rules run out.
+// Puts teams in order, by separating those that are tied until the rules run out.
 
 part proofs/ranking
 
@@ -25,7 +25,7 @@ pub data Reason {
   next_value: Int,
 }
 
-// A tier that the comparisons from `next` on may yet split.
+// A tier that the comparisons from `next` on may yet separate.
 type Tie {
   tier: Tier,
   next: Size,
@@ -55,9 +55,9 @@ pub fn rank(rules: Rules, teams: [Team], stage: ProofOnly<Stage>) -> List<Tier> 
 
   proof everyone_is_reached(pending[0], rules, stage)
   while pending.pop() is some(tie) {
-    // Each pass splits a tie, finishes one, restarts it with a smaller table, or moves it on.
+    // Each pass separates a tie, finishes one, restarts it with a smaller table, or moves it on.
     decreases (
-      splits_left(pending),
+      separations_left(pending),
       pending.size,
       pending.last()?.rivals.size else 0,
       rules.comparisons.size - (pending.last()?.next else 0),
@@ -75,12 +75,12 @@ pub fn rank(rules: Rules, teams: [Team], stage: ProofOnly<Stage>) -> List<Tier> 
       continue
     }
 
-    parts = split(rules, tie, proof_only(stage))
+    parts = separate(rules, tie, proof_only(stage))
     spec before = pending
     for at, part in reverse parts {
       invariant is_stacked(pending, before, parts[at..], rules, stage)
-      invariant splits_left(pending)
-        == splits_left(before) + team_count(parts[at..]) - (parts.size - at)
+      invariant separations_left(pending)
+        == separations_left(before) + team_count(parts[at..]) - (parts.size - at)
       invariant at == parts.size or is_further_on(pending[pending.size - 1], tie)
       invariant every name: Text {
         still_tied(pending, name) == still_tied(before, name) + appearances(parts[at..], name)
@@ -156,7 +156,7 @@ fn advance(rules: Rules, tie: Tie, take part: Tier) -> Tie {
 }
 
 // Makes the tie's next comparison, and returns a tier for each value, best first.
-fn split(rules: Rules, tie: Tie, stage: ProofOnly<Stage>) -> List<Tier> {
+fn separate(rules: Rules, tie: Tie, stage: ProofOnly<Stage>) -> List<Tier> {
   proved require is_sound(tie, rules, stage)
 
   claim every part in result { is_part(part, tie, rules, stage) }

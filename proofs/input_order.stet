@@ -197,7 +197,13 @@ proof fn positions_agree(rules: Rules, stage: Stage, shuffled: Stage, name: Text
   )
 }
 
-proof fn headings_agree(rows: [Row], others: [Row], rules: Rules, stage: Stage, shuffled: Stage) {
+proof fn shown_groups_agree(
+  rows: [Row],
+  others: [Row],
+  rules: Rules,
+  stage: Stage,
+  shuffled: Stage,
+) {
   require is_shuffled(stage, shuffled)
   require has_true_groups(rows, rules, stage), has_true_groups(others, rules, shuffled)
   claim show_the_same_groups(rows, others)

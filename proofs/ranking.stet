@@ -340,7 +340,7 @@ spec fn still_tied(pending: [Tie], name: Text) -> Int { pending.sum(tie => tie.t
 
 spec fn team_count(tiers: [Tier]) -> Int { tiers.sum(tier => tier.teams.size) }
 
-spec fn splits_left(pending: [Tie]) -> Int { pending.sum(tie => tie.tier.teams.size - 1) }
+spec fn separations_left(pending: [Tie]) -> Int { pending.sum(tie => tie.tier.teams.size - 1) }
 
 spec fn is_further_on(later: Tie, tie: Tie) -> Bool {
   later.rivals.size < tie.rivals.size

@@ -9,11 +9,7 @@ import ./stages { Stage, stage_of }
 pub spec fn is_valid(rules: Rules, season: Season) -> Bool {
   can_use_lots(rules, season)
     and suits_groups(rules, season)
-    and (if season.has_split {
-      can_be_divided(rules, season)
-    } else {
-      makes_sense(stage_of(season))
-    })
+    and (if season.has_split { can_split(rules, season) } else { makes_sense(stage_of(season)) })
     and are_entries_known(rules, season)
 }
 
@@ -32,7 +28,7 @@ pub spec fn suits_groups(rules: Rules, season: Season) -> Bool {
     }
 }
 
-pub spec fn can_be_divided(rules: Rules, season: Season) -> Bool {
+pub spec fn can_split(rules: Rules, season: Season) -> Bool {
   opaque
 
   first = first_stage(season)
