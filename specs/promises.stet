@@ -30,9 +30,8 @@ pub spec fn is_true_reason(
         and comparison.measure == measure
         and comparison.is_head_to_head == (among is not none)
     })
-    and (measure is :group or every comparison in rules.comparisons {
-      comparison.line >= line or is_level(comparison, rules, stage, upper, lower)
-    })
+    // Groups are compared first, wherever their lines are.
+    and (measure is :group or are_level_above_line(line, rules, stage, upper, lower))
 }
 
 // Returns the line that a reason gives, where `value` is the upper team's.
@@ -66,9 +65,27 @@ pub spec fn is_first_reason(
 }
 
 // True if none of the rules' first `count` comparisons separates the two teams overall.
+//
+// This is a check on `are_tied`, which implies it only if procedure.stet is right. That file skips
+// and restarts much as the code does, so both could pass over a comparison by the same slip. This
+// follows no steps, and would then fail.
 pub spec fn are_level(count: Int, rules: Rules, stage: Stage, one: Text, other: Text) -> Bool {
   every at, comparison in rules.comparisons {
     at >= count or is_level(comparison, rules, stage, one, other)
+  }
+}
+
+// True if no line above this one separates the two teams overall. It's the same check on
+// `is_first_reason`.
+spec fn are_level_above_line(
+  line: Int,
+  rules: Rules,
+  stage: Stage,
+  one: Text,
+  other: Text,
+) -> Bool {
+  every comparison in rules.comparisons {
+    comparison.line >= line or is_level(comparison, rules, stage, one, other)
   }
 }
 
