@@ -1,59 +1,94 @@
 # tiebreak
 
-A library for Go that compiles a soccer league's ranking rules, and turns results and penalties into
-a table: positions, groups, qualification and relegation places, and the reason each team stands
-above the next. It's written in Stet and called through cgo. Live feeds stay with the caller.
+This is a Go library for a soccer league's results service. You give it the league's ranking rules
+as text, and the season's results and penalties. It returns the table, with each team's position and
+record, its qualification or relegation place, and the reason that it stands above the next team. It
+handles head-to-head tiebreakers, places that pass down from a cup's winner, and leagues that split
+into groups. It doesn't read live feeds or store anything.
 
-## Build and run it
-You need Go 1.24 or later, and a C compiler.
+The library is written in Stet, a language whose compiler proves claims about the code, and Go calls
+it through cgo. The order, the reasons and the places are [proved](#whats-proved) to follow the
+compiled rules. Reading the rules' text, the wording of sentences and the Go code are
+[only tested](#whats-only-tested).
+
+## Getting a table
+You need Stet, Go 1.24 or later, and a C compiler. First build the library, in this folder.
 
 ```sh
 stet release tiebreak.stet --lib c -o hosts/go/lib
-cd hosts/go
-go run ./cmd/table sample/rules.txt sample/season.json
-go test ./...
 ```
 
-That prints [a sample table](hosts/go/sample/table.txt). To use the package from your own module,
-run `go mod edit -require tiebreak@v0.0.0 -replace tiebreak=PATH/hosts/go`, and import `"tiebreak"`.
-If you vendor your dependencies, run `go mod vendor` after each build of the library. The library
-has Unicode's tables in it, so ship lib/tiebreak.licenses.txt, which the release writes, with any
-program that you distribute.
+Then set up your own module in another folder. Replace `PATH` with the path of this one.
+
+```sh
+go mod init service
+go mod edit -require tiebreak@v0.0.0 -replace tiebreak=PATH/hosts/go
+```
+
+Save this program there as main.go.
 
 ```go
-rules, err := tiebreak.Compile(`
-	points: win 3, draw 1, loss 0
-	overall: points
-	head-to-head: points, goal difference; restart after the table
-	overall: goal difference
-	top 1: Champions League`)
-if err != nil {
-	log.Fatal(err)
+package main
+
+import (
+	"fmt"
+	"log"
+
+	"tiebreak"
+)
+
+func main() {
+	rules, err := tiebreak.Compile(`
+		points: win 3, draw 1, loss 0
+		overall: points
+		head-to-head: points, goal difference; restart after the table
+		overall: goal difference
+		top 1: Champions League`)
+	if err != nil {
+		log.Fatal(err)
+	}
+	rows, err := rules.Table(tiebreak.Season{
+		Teams: []string{"Albion", "Borough", "City"},
+		Results: []tiebreak.Result{
+			{Home: "Albion", Away: "City", HomeGoals: 5, AwayGoals: 0},
+			{Home: "Borough", Away: "Albion", HomeGoals: 1, AwayGoals: 0},
+		},
+	})
+	if err != nil {
+		log.Fatal(err)
+	}
+	for _, row := range rows {
+		fmt.Printf("%d. %s, %d points %+v\n", row.Position, row.Team, row.Points, row.Qualification)
+	}
+	fmt.Println(rows[0].Explanation)
 }
-rows, err := rules.Table(tiebreak.Season{
-	Teams: []string{"Albion", "Borough", "City"},
-	Results: []tiebreak.Result{
-		{Home: "Albion", Away: "City", HomeGoals: 5, AwayGoals: 0},
-		{Home: "Borough", Away: "Albion", HomeGoals: 1, AwayGoals: 0},
-	},
-})
-if err != nil {
-	log.Fatal(err)
-}
-fmt.Println(rows[0].Position, rows[0].Team, rows[0].Qualification)
-fmt.Println(rows[0].Explanation)
-// Output:
-// 1 Borough [{Champions League true}]
-// Borough is above Albion on head-to-head points: 3 to 0.
 ```
 
-Compile once, and call `Table` with the whole season whenever a score changes. Goroutines may share
-the rules. List each match that has kicked off once, with its score so far, and leave out the rest.
-A `Season` also takes penalties, [demotions](#demotions), lots, bans and cup winners: see
-[tiebreak.go](hosts/go/tiebreak.go).
+`go run .` prints the table, and why its first team is above the second.
 
-A table for 20 teams and 380 matches takes about 0.4 ms, and one for 1,000 teams and a million
-matches about 3.5 s. Once a season has split, a table takes about twice as long.
+```text
+1. Borough, 3 points [{Competition:Champions League Certain:true}]
+2. Albion, 3 points []
+3. City, 0 points []
+Borough is above Albion on head-to-head points: 3 to 0.
+```
+
+Compile the rules once, and call `Table` with the whole season whenever a score changes. Goroutines
+may share the rules. List each match that has kicked off once, with its score so far, and leave out
+the rest. A `Season` also takes penalties, [demotions](#demotions), lots, bans and cup winners,
+which [tiebreak.go](hosts/go/tiebreak.go) describes. Rules or a season that make no sense are
+refused, with a `*RulesError` or a `*SeasonError` that says what's wrong.
+
+If you vendor your dependencies, run `go mod vendor` after each build of the library. The library
+has Unicode's tables in it, so ship hosts/go/lib/tiebreak.licenses.txt, which the release writes,
+with any program that you distribute.
+
+To try some rules without writing Go, use the `table` command, which reads a season from JSON. In
+hosts/go, this prints [a sample table](hosts/go/sample/table.txt).
+
+```sh
+go run ./cmd/table sample/rules.txt sample/season.json
+```
 
 ## The rules
 Each line is one rule, and `#` begins a comment.
@@ -86,8 +121,11 @@ by name.
 The measures are `points`, `goal difference`, `goals scored`, `goals conceded`, `wins`, `away wins`
 and `away goals`. An `overall` line may also have `fair play points` and `lots`, and two more if
 there are [groups](#groups). More is better, except for goals conceded, fair play points, lots and
-position at the split. Lots, which can also record a play-off, are skipped unless every team in the
-tie has one.
+position at the split.
+
+Lots, which can also record a play-off, are skipped unless every team in the tie has one. Their
+numbers are all compared as one draw, even if they came from several, so **remove lots when their
+tie changes.**
 
 A `head-to-head` line may end with options, each after a `;`.
 
@@ -100,7 +138,9 @@ A `head-to-head` line may end with options, each after a `;`.
 
 ### Places
 Qualification places go out in the order of their lines, so put the best first. A team is eligible
-for one if it has none yet, and isn't banned from that competition.
+for one if it has none yet, and isn't banned from that competition. Since a team gets just one, **an
+honor such as "Champion" isn't a place.** With `top 1: Champion` and then `top 2: Europe`, Europe
+goes to the second and third teams.
 
 | Line | Who gets it |
 |-|-|
@@ -110,7 +150,8 @@ for one if it has none yet, and isn't banned from that competition.
 | `bottom 2: NAME` | The next two teams from the bottom, whatever they've qualified for |
 
 If a tie decides a place, each team that could get it has it with `Certain` false. A place is
-certain when the team gets it however the ties are settled, as the results stand.
+certain when the team gets it however the ties are settled, as the season stands. A later result or
+cup winner can still change it.
 
 **Spell each competition alike throughout** the rules and the bans. Two spellings that differ only by
 case or a no-break space are [refused](#slips-that-are-refused). Competitions aren't declared, so any
@@ -130,30 +171,33 @@ group of 4: Rest
 Until the split, each row's `Groups` has the group that its team is heading for. Where a tie crosses
 a boundary, it has each possible group, with `Certain` false.
 
-When the league splits, set the season's `HasSplit`. From then on, mark new results, penalties and
-lots by putting them in `AfterSplit`, and leave the earlier ones where they are.
+When the league splits, set the season's `HasSplit`. From then on, put new results, penalties,
+demotions and lots in the lists inside `AfterSplit`, and leave the earlier ones outside it.
 
 ```go
 season.HasSplit = true
 season.AfterSplit.Results = []tiebreak.Result{{Home: "City", Away: "Dynamo", HomeGoals: 1}}
 ```
 
+**A match that's postponed past the split goes with the earlier results,** outside `AfterSplit`. It
+then counts in the table at the split, so it can change the groups.
+
 The `table` command's JSON has the same two fields, as in
 [this season](hosts/go/sample/split-season.json), with [its rules](hosts/go/sample/split-rules.txt)
 and [its table](hosts/go/sample/split-table.txt).
 
-- The table at the split is the one that the unmarked results, penalties and lots give. It decides
-  the groups, and each row shows its own.
+- The table at the split is the one that the lists outside `AfterSplit` give. It decides the groups,
+  and each row shows its own.
 - A halved group's teams carry half of their points from that table, after its deductions. Up is
   toward the higher number, also below zero. Later results and deductions count in full. A row's
   `LostToHalving` is what halving took.
 - Groups stand in the order of their lines, and positions and places run on through them. Demotions
   and then the ranking lines order each group by itself.
 - Records, fair play points, meetings and head-to-head tables count the whole season, and
-  head-to-head points are never halved. Only marked lots count within the groups, and a team may
-  have one lot of each kind.
+  head-to-head points are never halved. Only the lots in `AfterSplit` count within the groups, and a
+  team may have one lot there and one outside it.
 - The reason of a team that's above the next group has its own group's line, the measure `group`,
-  and the two groups' numbers, from 1.
+  and the two groups' numbers, from 1. No ranking line can name that measure.
 
 These measures are for `overall` lines in rules with groups, and are skipped until the split.
 
@@ -162,9 +206,10 @@ These measures are for `overall` lines in rules with groups, and are skipped unt
 | `unrounded points` | The team's points had its half not been rounded. A reason's numbers count half points, and its sentence gives points, such as 2.5. |
 | `position at the split` | The team's position in the table at the split |
 
-A season is refused if it hasn't split and something is marked. One that has split is refused if the
-rules have no groups, a tie at the split crosses a boundary, or a marked result is between teams of
-different groups. To settle such a tie, rank by `lots`, and give its teams unmarked ones.
+A season is refused if it hasn't split and has anything in `AfterSplit`. One that has split is
+refused if the rules have no groups, a tie at the split crosses a boundary, or a result in
+`AfterSplit` is between teams of different groups. To settle such a tie, rank by `lots`, and give
+its teams lots outside `AfterSplit`.
 
 ### Demotions
 A demotion is a penalty that puts a team last, whatever its points. It needs no line in the rules.
@@ -184,9 +229,9 @@ In the `table` command's JSON, that's `"Demotions": [{"Team": "Albion"}]`.
 - A second demotion changes nothing. Only the season's teams can be demoted, and not outsiders.
 
 **After a split, a demoted team is last in its own group,** and still above every later group. Put a
-demotion from after the split in `AfterSplit.Demotions`, where it changes nobody's group. An unmarked
-one counts in the table at the split, and so helps to decide the groups. A team that's last in an
-upper group may still qualify, so to keep it out of a competition, ban it too.
+demotion from after the split in `AfterSplit.Demotions`, where it changes nobody's group. One outside
+`AfterSplit` counts in the table at the split, and so helps to decide the groups. A team that's last
+in an upper group may still qualify, so to keep it out of a competition, ban it too.
 
 ### Slips that are refused
 These look like good input, but would give a wrong table. A refusal of the rules gives the line, and
@@ -204,6 +249,15 @@ says what's wrong.
 **No check can catch every slip, and others pass.** For example, `group of 2: Up, points halfed`
 names a group and halves nothing, and `top 1: Pot #A` gives a place in "Pot". So read the names in a
 table before you publish it.
+
+## How long a table takes
+A table for 20 teams and 380 matches takes about 0.4 ms, and one for 1,000 teams and a million
+matches about 3.5 s. Once a season has split, a table takes about twice as long.
+
+### A limit on long chains of restarts
+Each restart makes a new head-to-head table, so a long chain of them among very many teams is much
+slower. If those 1,000 teams separate one at a time, a table can take a minute or more. With 40
+teams, it takes a few milliseconds.
 
 ### A limit on ties with many different bans
 Working out uncertain places takes exponential time and memory when tied teams differ in their cups
@@ -246,7 +300,7 @@ entry belonged in `AfterSplit`, or that two spellings mean one competition.
 - In any rules that compile, a win is worth more than a loss, and a draw no more than a win and no
   less than a loss. So a match never earns a team fewer points for scoring more or conceding less.
 - Compiling the rules and making a table both come to an end, however the rules restart. That says
-  nothing of [how long they take](#a-limit-on-ties-with-many-different-bans).
+  nothing of [how long they take](#how-long-a-table-takes).
 
 **Ranking,** before a split and after it
 - Each team is in the table once, with the whole record that its results and penalties give it. Its
@@ -292,39 +346,59 @@ entry belonged in `AfterSplit`, or that two spellings mean one competition.
   both could enter. No team is shown as going down while a lower one is safe.
 - No team is shown as qualifying for a competition that it's banned from.
 
-The proofs compare the code with this page's rules as they're restated in totals.stet,
-procedure.stet, splits.stet and runs.stet. A slip there could go unnoticed, so the tests also
-compare the code with plain models that share no code with those files.
+The proofs compare the code with this page's rules as they're restated in the files of
+[specs/](#where-things-are). A slip there could go unnoticed, so the tests also compare the code
+with plain models that share no code with those files.
 
 ## What's only tested
-- That the rules' text compiles to the comparisons, restarts, groups and places that it describes,
-  and which text is refused, including the slips in names and comments. The models' leagues all go
-  through it: 10,000 for ranking, of which 4,000 have groups, and 6,000 for places, of which 2,000
+Tests check each of these, but no proof does.
+- The rules' text compiles to the comparisons, restarts, groups and places that it describes, and
+  bad text is refused, including the slips in names and comments. The models' leagues all go through
+  that step: 10,000 for ranking, of which 4,000 have groups, and 6,000 for places, of which 2,000
   have split. Half of each may have demotions.
-- That choosing among tied teams one place at a time gives the same places as settling each tie
-  first. The model for places tries every way of settling them.
-- That the order of the input changes no places, and that a row lists its places in the rules'
-  order.
-- The sentences that explain rows, and the wording of refusals, including which tied teams they
-  name.
-- All of the Go code, including the copying of seasons and rows, and the command's reading of JSON.
-- That the package builds when it's vendored, and gives the same tables.
+- Choosing among tied teams one place at a time gives the same places as settling each tie first.
+  The model for places tries every way of settling them.
+- The order of the input changes no places, and a row lists its places in the rules' order.
+- The sentences that explain rows are worded rightly, and so are refusals, including which tied
+  teams they name and which of several faults they report.
+- The Go code works, including its copying of seasons and rows, and the command's reading of JSON.
+- This page's program runs as shown. The package also builds when it's vendored, and gives the same
+  tables.
 
 Indexes and sums are checked at run time, as is that teams have lots when those are compared, and
 groups after the split. A failed check would be an error from that one call. Time and memory are
 only measured.
 
 ## Where things are
-| File | What it has |
+To check a change, run `stet prove --thorough`, and then `stet test --thorough --scripts`, which
+runs Go's tests too.
+
+| Code | What it does |
 |-|-|
-| tiebreak.stet | Builds the table |
-| rules.stet | Compiles the rules |
-| season.stet, eligibility.stet | Check the caller's input |
-| measure.stet, ranking.stet, places.stet | Total, order and award |
-| groups.stet | Splits a season, and shows each row's groups |
-| promises.stet, totals.stet | What the claims on a table mean |
-| procedure.stet, splits.stet, runs.stet | For those claims, which comparison decides, what a split does, and who may get a place |
+| tiebreak.stet | Makes a table in five steps, and has the claims on it. Start here. |
+| rules.stet, slips.stet | Compile the rules, and refuse slips in their names and comments |
+| season.stet | Declares a season, and a team |
+| checks.stet | Makes every refusal of a season, and gathers it by team |
+| measure.stet, ranking.stet | Total the teams' measures, and put the teams in order |
+| rows.stet, explanations.stet | Make the rows, and write their sentences |
+| groups.stet | Works out each team's group and halving |
+| eligibility.stet, places.stet | Work out who can enter what, and hand out the places |
+| hosts/go/ | Has the Go package, a small caller in cmd/table, and their tests |
+
+| What the claims rest on | What it defines |
+|-|-|
+| specs/promises.stet | What it means for a table to be right |
+| specs/validity.stet | Which seasons get a table |
+| specs/stages.stet | What a table is ranked on, and each team's matches, penalties and lot in that |
+| specs/totals.stet | Each team's total in each measure |
+| specs/procedure.stet | Which comparison decides between two teams |
+| specs/splits.stet | What a split does |
+| specs/runs.stet | Who may get which place |
+
+| Other checks | What it has |
+|-|-|
 | proved.stet | The claims that compare two tables, or two scores |
 | proofs/ | The proofs' lemmas |
-| model.tests, place_model.tests | The plain models |
-| hosts/go/ | The Go package, a small caller in cmd/table, and their tests |
+| model.tests, place_model.tests | The plain models, which tiebreak.tests and places.tests compare with the code |
+| helpers.tests | What the tests share |
+| demotions.tests | The tests of demotions, which have no module. Every other .tests file has its module's name. |

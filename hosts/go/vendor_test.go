@@ -9,16 +9,10 @@ import (
 )
 
 func TestExampleBuildsInAModuleThatVendors(t *testing.T) {
-	example, err := os.ReadFile("example_test.go")
-	must(t, err)
-	program := strings.NewReplacer("package tiebreak_test", "package main", "func Example", "func main")
-	module := t.TempDir()
-	must(t, os.WriteFile(filepath.Join(module, "main.go"), []byte(program.Replace(string(example))), 0o644))
-
+	module := folderWithExample(t)
 	vendorInto(t, module)
 	runIn(t, module, "go", "build")
-	expectEqual(t, runIn(t, module, "./service"),
-		"1 Borough [{Champions League true}]\nBorough is above Albion on head-to-head points: 3 to 0.\n")
+	expectEqual(t, runIn(t, module, "./service"), readmeBlock(t, "text", ""))
 }
 
 // The table command's tests compare whole tables with the samples, and run here without vendoring too.
